@@ -20,6 +20,10 @@ pub type Ramp<T: Owned + Copy> {
 }
   claim @markers.size >= 2
   claim is_in_order(@markers)
+  claim every j in 0..@markers.size {
+    every i in 0..j { @markers[i].id != @markers[j].id }
+  }
+  claim every marker in @markers { marker.id < @next_id }
 
 spec fn is_in_order<T: Owned + Copy>(markers: [Marker<T>]) -> Bool {
   every j in 0..markers.size {
@@ -30,7 +34,9 @@ spec fn is_in_order<T: Owned + Copy>(markers: [Marker<T>]) -> Bool {
 pub data TooFewStops { count: Int }
 
 TooFewStops is Shown {
-  fn text(self) -> Text { "a ramp needs at least two stops, and was given {@count}" }
+  fn text(self) -> Text {
+    "a ramp needs at least two stops, but this would have {@count}"
+  }
 }
 
 // The stops may come in any order, and stacked ones keep the order that they came in.
@@ -76,8 +82,69 @@ pub fn Ramp.samples(self, count: Size) -> List<T> {
   })
 }
 
+// Adds a stop with the value that the ramp has there, after any others at that position. The
+// midpoints on either side are set so that the ramp keeps its shape.
+pub fn Ramp.add(edit self, at: Position) -> ignorable StopId {
+  spec before = old @markers
+  spec place = (old self).count_up_to(at)
+
+  claim @markers.size == before.size + 1
+  claim @markers[place].id == result and @markers[place].stop.position == at
+  claim identical(@markers[place].stop.value, (old self).sample(at))
+  claim every i, marker in before {
+    is_undisturbed(marker, @markers[if i < place { i } else { i + 1 }])
+  }
+
+  index = @count_up_to(at)
+  var stop = Stop { position: at, value: @sample(at) }
+  if 0 < index < @markers.size {
+    (left, right) = between(@markers[index - 1].stop, @markers[index].stop).split(at)
+    @markers[index - 1].stop.midpoint = left
+    stop.midpoint = right
+  }
+
+  id = @next_id
+  @markers.insert(index, Marker { id, stop })
+  @next_id += 1
+  id
+}
+
+spec fn is_undisturbed<T: Owned + Copy>(before: Marker<T>, after: Marker<T>) -> Bool {
+  after.id == before.id
+    and after.stop.position == before.stop.position
+    and identical(after.stop.value, before.stop.value)
+}
+
+// Removes all of these stops, or none of them if that would leave fewer than two. Here and in the
+// other edits, an id that the ramp doesn't have is passed over.
+pub fn Ramp.remove(edit self, ids: Set<StopId>) fails TooFewStops {
+  spec others = (old @markers).filter(marker => not ids.has(marker.id))
+
+  claim fails == (others.size < 2)
+  claim if succeeds { identical(@markers, others) } else { identical(self, old self) }
+
+  count = @markers.count(marker => not ids.has(marker.id))
+  if count < 2 { fail TooFewStops { count } }
+  @markers.retain(marker => not ids.has(marker.id))
+}
+
+pub fn Ramp.set_value(edit self, ids: Set<StopId>, value: T) {
+  for edit marker in @markers {
+    if ids.has(marker.id) { marker.stop.value = value }
+  }
+}
+
+pub fn Ramp.set_midpoint(edit self, ids: Set<StopId>, midpoint: Midpoint) {
+  for edit marker in @markers {
+    if ids.has(marker.id) { marker.stop.midpoint = midpoint }
+  }
+}
+
 // How many stops are at or before a position.
 fn Ramp.count_up_to(self, at: Position) -> Int {
+  claim 0 <= result <= @markers.size
+  claim every i, marker in @markers { (marker.stop.position <= at) == (i < result) }
+
   @markers.partition_point(marker => marker.stop.position <= at)
 }
 

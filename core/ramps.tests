@@ -1,4 +1,4 @@
-import ./helpers { mix, points, ramp_of }
+import ./helpers { Sketch, ids, mix, points, ramp_of }
 
 test "a ramp needs two stops" {
   expect ramp_of([]) fails TooFewStops { count: 0 }
@@ -37,4 +37,40 @@ test "any value can be blended, and a stop's own value never is" {
     Stop { position: 1, value: "fire" },
   ]
   expect Ramp<Text>.new(stops, describe_blend).samples(3) == ["ice", "ice to fire at 0.5", "fire"]
+}
+
+test "a new stop takes the value that was there" {
+  var ramp = ramp_of([(0.2, 0.0), (0.6, 8.0), (0.6, 20.0), (0.8, 30.0)])
+  ramp.add(each(0, 0.3, 0.6, 0.9))
+  expect ramp.markers.size == 5
+  added = ramp.markers.first_where(marker => marker.id == 4) else panic("it has the next id")
+  expected: List<(Position, F64)> = [(0, 0.0), (0.3, 2.0), (0.6, 20.0), (0.9, 30.0)]
+  expect expected.has((added.stop.position, added.stop.value))
+}
+
+test "adding a stop doesn't change the picture" (sketch: Sketch, at: Position) {
+  before = sketch.ramp()
+  var after = sketch.ramp()
+  after.add(at)
+  expect after.sample(at) == before.sample(at)
+
+  expected = before.samples(101)
+  for index, value in after.samples(101) {
+    expect value.is_near(expected[index], 1e-7 * F64(before.markers.size))
+  }
+}
+
+test "stops are only removed if two remain" {
+  var ramp = ramp_of([(0, 1.0), (0.5, 2.0), (1, 3.0)])
+  expect ramp.remove(ids([0, 2])) fails TooFewStops { count: 1 }
+  ramp.remove(ids([0, 77]))
+  expect points(ramp) == [(0.5, 2.0), (1, 3.0)]
+  expect ramp.add(0) == 3
+}
+
+test "values and midpoints can be set" {
+  var ramp = ramp_of([(0, 1.0), (0.5, 2.0), (1, 3.0)])
+  ramp.set_value(ids([1, 2]), 9.0)
+  ramp.set_midpoint(ids([0]), 0.2)
+  expect points(ramp) == [(0, 1.0), (0.5, 9.0), (1, 9.0)] and ramp.sample(0.1) == 5.0
 }

@@ -8,3 +8,9 @@ test "the blend never turns back" (midpoint: Midpoint, a: Position, b: Position)
   expect 0.0 <= segment.weight(min(a, b)) <= segment.weight(max(a, b)) + 1e-15
   expect segment.weight(max(a, b)) <= 1.0
 }
+
+test "any segment can be split anywhere" (segment: Segment, at: Position) {
+  (left, right) = segment.split(at.clamp(segment.start, segment.end))
+  tilt = (segment.midpoint - 0.5).abs()
+  expect (left - 0.5).abs() <= tilt and (right - 0.5).abs() <= tilt
+}
