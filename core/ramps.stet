@@ -140,6 +140,82 @@ pub fn Ramp.set_midpoint(edit self, ids: Set<StopId>, midpoint: Midpoint) {
   }
 }
 
+// Mirrors the ramp from end to end.
+pub fn Ramp.reverse(edit self) {
+  claim is_mirror_image(@markers, old @markers, 0, @markers.size - 1, 1)
+
+  @markers = mirrored(@markers, 0, @markers.size - 1, 1)
+}
+
+// Mirrors the part of the ramp from the first of these stops to the last, where it stands. Any
+// other stops between them are part of that picture, so they go along.
+pub fn Ramp.reverse_group(edit self, ids: Set<StopId>) {
+  (first, last) = @group_ends(ids) else return
+  ends_sum = @markers[first].stop.position + @markers[last].stop.position
+  @markers = mirrored(@markers, first, last, ends_sum)
+}
+
+// The indexes of the first and the last of these stops, or none if the ramp has none of them.
+internal fn Ramp.group_ends(self, ids: Set<StopId>) -> (Int, Int)? {
+  first = try @markers.find_where(marker => ids.has(marker.id))
+  last = try @markers.find_last_where(marker => ids.has(marker.id))
+  (first, last)
+}
+
+// Turns around the markers from first to last, and takes each position p to ends_sum - p.
+fn mirrored<T: Owned + Copy>(
+  markers: [Marker<T>],
+  first: Int,
+  last: Int,
+  ends_sum: Offset,
+) -> List<Marker<T>> {
+  require 0 <= first <= last < markers.size
+  claim is_mirror_image(result, markers, first, last, ends_sum)
+
+  List.filled_by(markers.size, index => {
+    if not first <= index <= last { return markers[index] }
+
+    // A stop's midpoint is for the blend to its right, which used to be on its left. The blend
+    // after the last one isn't mirrored.
+    source = first + last - index
+    midpoint: Midpoint = if index == last {
+      markers[last].stop.midpoint
+    } else {
+      1 - markers[source - 1].stop.midpoint
+    }
+
+    stop = markers[source].stop
+    Marker {
+      id: markers[source].id,
+      stop: Stop { ..stop, position: ends_sum - stop.position, midpoint },
+    }
+  })
+}
+
+spec fn is_mirror_image<T: Owned + Copy>(
+  after: [Marker<T>],
+  before: [Marker<T>],
+  first: Int,
+  last: Int,
+  ends_sum: Offset,
+) -> Bool {
+  after.size == before.size and 0 <= first <= last < after.size and every i, marker in after {
+    if first <= i <= last {
+      twin = before[first + last - i]
+      marker.id == twin.id
+        and identical(marker.stop.value, twin.stop.value)
+        and marker.stop.position + twin.stop.position == ends_sum
+        and if i < last {
+          marker.stop.midpoint + before[first + last - i - 1].stop.midpoint == 1
+        } else {
+          marker.stop.midpoint == before[i].stop.midpoint
+        }
+    } else {
+      identical(marker, before[i])
+    }
+  }
+}
+
 // How many stops are at or before a position.
 fn Ramp.count_up_to(self, at: Position) -> Int {
   claim 0 <= result <= @markers.size

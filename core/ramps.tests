@@ -74,3 +74,34 @@ test "values and midpoints can be set" {
   ramp.set_midpoint(ids([0]), 0.2)
   expect points(ramp) == [(0, 1.0), (0.5, 9.0), (1, 9.0)] and ramp.sample(0.1) == 5.0
 }
+
+test "reversing turns a hard edge around" {
+  var ramp = ramp_of([(0.1, 1.0), (0.3, 2.0), (0.3, 3.0), (0.3, 4.0), (1, 5.0)])
+  ramp.reverse()
+  expect points(ramp) == [(0, 5.0), (0.7, 4.0), (0.7, 3.0), (0.7, 2.0), (0.9, 1.0)]
+}
+
+test "a reversed ramp is a mirror image, midpoints and all" (sketch: Sketch, at: Position) {
+  before = sketch.ramp()
+  var after = sketch.ramp()
+  after.reverse()
+
+  // Right on a hard edge, each of them takes the value to its own right.
+  if before.markers.count(marker => marker.stop.position == at) < 2 {
+    expect after.sample(1 - at).is_near(before.sample(at), 1e-9)
+  }
+}
+
+test "a group is reversed where it stands, with the stops inside it" {
+  var ramp = ramp_of([(0, 1.0), (0.2, 2.0), (0.3, 3.0), (0.6, 4.0), (0.6, 5.0)])
+  ramp.reverse_group(ids([1, 3]))
+  expect points(ramp) == [(0, 1.0), (0.2, 4.0), (0.5, 3.0), (0.6, 2.0), (0.6, 5.0)]
+}
+
+test "reversing twice gives the original stops" (sketch: Sketch) {
+  var ramp = sketch.ramp()
+  for _ in 0..2 { ramp.reverse() }
+  expect ramp.markers == sketch.ramp().markers
+  for _ in 0..2 { ramp.reverse_group(sketch.selection()) }
+  expect ramp.markers == sketch.ramp().markers
+}
