@@ -14,6 +14,7 @@ pub type Stop<T: Owned + Copy> = ramps.Stop<T>
 pub type StopId = ramps.StopId
 pub type Marker<T: Owned + Copy> = ramps.Marker<T>
 pub type Ramp<T: Owned + Copy> = ramps.Ramp<T>
+pub type GroupEnd = ramps.GroupEnd
 pub type TooFewStops = ramps.TooFewStops
 
 // Returns the position that's nearest to a fraction of the bar, or none for NaN. A fraction that's

@@ -140,6 +140,80 @@ pub fn Ramp.set_midpoint(edit self, ids: Set<StopId>, midpoint: Midpoint) {
   }
 }
 
+// Moves these stops together, as far as they can go with all of them on the bar, and returns how
+// far that was. They cross any others in the way. One that lands right on another stacks with it,
+// on the side that it came from.
+pub fn Ramp.move(edit self, ids: Set<StopId>, offset: Offset) -> ignorable Offset {
+  claim only_these_moved(@markers, old @markers, ids)
+  claim min(offset, 0) <= result <= max(offset, 0)
+  claim every before in old @markers {
+    if ids.has(before.id) {
+      any after in @markers {
+        after.id == before.id and after.stop.position == before.stop.position + result
+      }
+    }
+  }
+
+  claim if offset == 0 { identical(@markers, old @markers) }
+
+  (first, last) = @group_ends(ids) else return 0
+  allowed = offset.clamp(-@markers[first].stop.position, 1 - @markers[last].stop.position)
+  @markers = repositioned(@markers, ids, position => position + allowed)
+  allowed
+}
+
+pub type GroupEnd = first | last
+
+// Takes one end of a group to a position, while its other end stays and the stops between keep
+// their proportions. It can be squeezed as far as a stack, but not turned inside out. A group
+// that's already a stack has no proportions, and stays as it is.
+pub fn Ramp.stretch(edit self, ids: Set<StopId>, end: GroupEnd, to: Position) {
+  claim only_these_moved(@markers, old @markers, ids)
+
+  (first, last) = @group_ends(ids) else return
+  low = @markers[first].stop.position
+  high = @markers[last].stop.position
+  if low == high { return }
+
+  (new_low, new_high) = match end {
+    :first => (min(to, high), high)
+    :last => (low, max(to, low))
+  }
+
+  @markers = repositioned(@markers, ids, position => {
+    along = (position - low).mul_div((new_high - new_low).units, (high - low).units, :half_even)
+      else panic("the result is within the group's new length")
+    new_low + along
+  })
+}
+
+fn repositioned<T: Owned + Copy>(
+  markers: [Marker<T>],
+  ids: Set<StopId>,
+  new_position: fn(Position) -> Position,
+) -> List<Marker<T>> {
+  in_order(markers.map(marker => {
+    if not ids.has(marker.id) { return marker }
+    Marker { ..marker, stop: Stop { ..marker.stop, position: new_position(marker.stop.position) } }
+  }))
+}
+
+// Every stop is still there with its value and midpoint, and only these may be somewhere else.
+pub spec fn only_these_moved<T: Owned + Copy>(
+  after: [Marker<T>],
+  before: [Marker<T>],
+  ids: Set<StopId>,
+) -> Bool {
+  after.size == before.size and every was in before {
+    any now in after {
+      now.id == was.id
+        and identical(now.stop.value, was.stop.value)
+        and now.stop.midpoint == was.stop.midpoint
+        and (ids.has(was.id) or now.stop.position == was.stop.position)
+    }
+  }
+}
+
 // Mirrors the ramp from end to end.
 pub fn Ramp.reverse(edit self) {
   claim is_mirror_image(@markers, old @markers, 0, @markers.size - 1, 1)

@@ -105,3 +105,53 @@ test "reversing twice gives the original stops" (sketch: Sketch) {
   for _ in 0..2 { ramp.reverse_group(sketch.selection()) }
   expect ramp.markers == sketch.ramp().markers
 }
+
+test "a stop crosses others, and stacks on the side that it came from" {
+  var ramp = ramp_of([(0, 1.0), (0.5, 2.0), (1, 3.0)])
+  ramp.move(ids([0]), 0.5)
+  expect points(ramp) == [(0.5, 1.0), (0.5, 2.0), (1, 3.0)]
+  ramp.move(ids([0]), 0.25)
+  expect points(ramp) == [(0.5, 2.0), (0.75, 1.0), (1, 3.0)]
+  ramp.move(ids([0]), -0.25)
+  expect points(ramp) == [(0.5, 2.0), (0.5, 1.0), (1, 3.0)]
+}
+
+test "a group keeps its spacing at the end of the bar" {
+  var ramp = ramp_of([(0.2, 1.0), (0.5, 2.0), (0.7, 3.0)])
+  expect ramp.move(ids([0, 2]), 5) == 0.3
+  expect points(ramp) == [(0.5, 1.0), (0.5, 2.0), (1, 3.0)]
+  expect ramp.move(ids([0, 2]), -5) == -0.5
+}
+
+test "a group stretches from either end, past stops that stay" {
+  var ramp = ramp_of([(0.2, 1.0), (0.3, 2.0), (0.6, 3.0), (0.7, 4.0)])
+  ramp.stretch(ids([0, 1, 2]), :last, 1)
+  expect points(ramp) == [(0.2, 1.0), (0.4, 2.0), (0.7, 4.0), (1, 3.0)]
+  ramp.stretch(ids([0, 1, 2]), :first, 0.6)
+  expect points(ramp) == [(0.6, 1.0), (0.7, 2.0), (0.7, 4.0), (1, 3.0)]
+}
+
+test "a group that's squeezed too far becomes a stack" {
+  var ramp = ramp_of([(0.2, 1.0), (0.3, 2.0), (0.6, 3.0)])
+  ramp.stretch(ids([0, 1, 2]), :last, 0)
+  expect points(ramp) == [(0.2, 1.0), (0.2, 2.0), (0.2, 3.0)]
+  ramp.stretch(ids([0, 1, 2]), :last, 1)
+  expect points(ramp) == [(0.2, 1.0), (0.2, 2.0), (0.2, 3.0)]
+}
+
+fn order_of(ramp: Ramp<F64>, group: Set<StopId>) -> List<StopId> {
+  ramp.markers.map(marker => marker.id).filter(id => group.has(id))
+}
+
+test "a group stays in its own order" (
+  sketch: Sketch,
+  offset: Offset,
+  end: GroupEnd,
+  to: Position,
+) {
+  group = sketch.selection()
+  var ramp = sketch.ramp()
+  ramp.move(group, offset)
+  ramp.stretch(group, end, to)
+  expect order_of(ramp, group) == order_of(sketch.ramp(), group)
+}
