@@ -3,6 +3,7 @@
 
 pub module
 
+import ./core/guides
 import ./core/positions
 import ./core/ramps
 
@@ -16,6 +17,11 @@ pub type Marker<T: Owned + Copy> = ramps.Marker<T>
 pub type Ramp<T: Owned + Copy> = ramps.Ramp<T>
 pub type GroupEnd = ramps.GroupEnd
 pub type TooFewStops = ramps.TooFewStops
+
+pub type Point = guides.Point
+pub type Shape = guides.Shape
+pub type Guide = guides.Guide
+pub type BadGuide = guides.BadGuide
 
 // Returns the position that's nearest to a fraction of the bar, or none for NaN. A fraction that's
 // beyond either end gets that end.

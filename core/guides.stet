@@ -1,0 +1,90 @@
+// Lays the bar on a line or a circle. Points are in the caller's pixels, with y pointing down.
+
+import math { tau }
+import vectors { Vec2, vec2 }
+import ./positions { Position, nearest_position }
+
+pub type Point = Vec2<F64>
+
+// A radial gradient's bar runs from the center out to the rim. A conic one's runs once around the
+// rim, clockwise, so its two ends meet.
+pub type Shape = line | radial | conic
+
+// For a circle, start is the center and end is on the rim.
+pub type Guide { pub readonly shape: Shape, pub readonly start: Point, pub readonly end: Point }
+
+pub Guide is Equal
+
+pub data BadGuide {}
+
+BadGuide is Shown {
+  fn text(self) -> Text {
+    "a guide needs two different points, a finite distance apart"
+  }
+}
+
+pub fn Guide.new(shape: Shape, start: Point, end: Point) -> Guide fails BadGuide {
+  guide = Guide { shape, start, end }
+  if not 0.0 < guide.length() < F64.infinity() { fail BadGuide {} }
+  guide
+}
+
+// The length of the bar.
+pub fn Guide.length(self) -> F64 {
+  match @shape {
+    :line | :radial => @reach()
+    :conic => @reach() * tau
+  }
+}
+
+// The point at a position on the bar, or that many pixels to one side of it. A positive `across` is
+// below a bar that runs to the right, and outside a conic one.
+pub fn Guide.point_at(self, at: Position, across: F64 = 0.0) -> Point {
+  match @shape {
+    :line | :radial => @start.mix(@end, F64(at)) + @direction().perpendicular() * across
+    :conic => {
+      angle = F64(at) * tau
+      @start + @direction().rotate(vec2(angle.cos(), angle.sin())) * (@reach() + across)
+    }
+  }
+}
+
+// The position whose value paints a point of the artwork, or none if the point isn't finite.
+pub fn Guide.position_at(self, point: Point) -> Position? {
+  spot = try @locate(point)
+  nearest_position(match @shape {
+    :line | :conic => spot.along
+    :radial => distance(@start, point) / @reach()
+  })
+}
+
+// A point in the bar's own terms. `along` is a fraction of its length, which is outside 0 to 1
+// beyond the ends of a straight bar, and `across` is in pixels.
+pub data Spot { along: F64, across: F64 }
+
+// Undoes `point_at`. It's none if the point isn't finite, or is too far away to measure.
+internal fn Guide.locate(self, point: Point) -> Spot? {
+  forward = @direction().dot(point - @start)
+  sideways = @direction().cross(point - @start)
+  spot = match @shape {
+    :line | :radial => Spot { along: forward / @reach(), across: sideways }
+    :conic => Spot {
+      along: (sideways.atan2(forward) / tau).floor_mod(1.0),
+      across: distance(@start, point) - @reach(),
+    }
+  }
+
+  if spot.along.is_finite() and spot.across.is_finite() { spot } else { none }
+}
+
+// How many pixels along the bar a position is ahead of a fraction of it, by the shortest way.
+internal fn Guide.pixels_ahead(self, at: Position, along: F64) -> F64 {
+  gap = F64(at) - along
+  @length() * (if @shape is :conic { gap - gap.round() } else { gap })
+}
+
+fn Guide.reach(self) -> F64 { distance(@start, @end) }
+
+fn Guide.direction(self) -> Point { (@end - @start).map(part => part / @reach()) }
+
+pub fn distance(a: Point, b: Point) -> F64 { (b.x - a.x).hypot(b.y - a.y) }
