@@ -1,4 +1,4 @@
-fn guide_of(shape: Shape) -> Guide { Guide.new(shape, vec2(100.0, 100.0), vec2(200.0, 100.0)) }
+import ./helpers { guide_of }
 
 test "a guide needs two different, finite points" {
   end = each(vec2(1.0, 1.0), vec2(F64.nan(), 0.0), vec2(0.0, F64.infinity()))

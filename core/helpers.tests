@@ -1,5 +1,7 @@
-// Ramps of plain numbers, for the tests.
+// Ramps of plain numbers, and guides to lay them on, for the tests.
 
+import vectors { vec2 }
+import ./guides { Guide, Shape }
 import ./positions { Midpoint, Offset, Position }
 import ./ramps { Ramp, Stop, StopId }
 
@@ -48,3 +50,6 @@ pub fn Sketch.selection(self) -> Set<StopId> {
 
   selection
 }
+
+// On a straight bar, position p is at x = 100 + 100 p.
+pub fn guide_of(shape: Shape) -> Guide { Guide.new(shape, vec2(100.0, 100.0), vec2(200.0, 100.0)) }

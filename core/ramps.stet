@@ -298,6 +298,6 @@ fn Ramp.count_up_to(self, at: Position) -> Int {
   @markers.partition_point(marker => marker.stop.position <= at)
 }
 
-fn between<T: Owned + Copy>(left: Stop<T>, right: Stop<T>) -> Segment {
+internal fn between<T: Owned + Copy>(left: Stop<T>, right: Stop<T>) -> Segment {
   Segment { start: left.position, end: right.position, midpoint: left.midpoint }
 }

@@ -15,6 +15,11 @@ pub fn Segment.weight(self, at: Position) -> F64 {
   F64(@pull_to_end(at)) / F64(@total_pull(at))
 }
 
+// Where on the bar the midpoint is.
+pub fn Segment.halfway(self) -> Position {
+  @start + ((@end - @start).mul(@midpoint, :half_even) else panic("it's within the segment"))
+}
+
 // The midpoints with which the two parts, on either side of a new stop, follow the same curve as
 // the whole did.
 pub fn Segment.split(self, at: Position) -> (Midpoint, Midpoint) {

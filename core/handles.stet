@@ -1,0 +1,169 @@
+// Where the handles are, and what a press at a point would do.
+//
+// Each kind of handle has its own row, so that none can hide another. For a bar that runs to the
+// right, they are:
+//
+//        [         ]        the ends of a selected group
+//           .    .     .    midpoints
+//     o==================o  the bar, with its anchors on the canvas
+//        ^     ^   ^     ^  stops
+//              ^            and the rest of a stack
+
+import ./guides { Guide, Point, Spot, distance }
+import ./positions { Position, nearest_position }
+import ./ramps { GroupEnd, Marker, Ramp, StopId, between }
+
+pub type Pixels = F64 where it >= 0.0 and it.is_finite()
+
+// The defaults suit a mouse.
+pub data Metrics {
+  grab_radius: Pixels = 8.0,
+  bar_thickness: Pixels = 20.0,
+  row_spacing: Pixels = 18.0,
+}
+
+pub type Anchor = start | end
+
+// A midpoint is named by the stop to its left.
+pub type Part = stop(StopId) | midpoint(StopId) | stretch(GroupEnd) | anchor(Anchor)
+
+// Draw it at `point`. `foot` is the place on the bar that it stands for, and only a stop has a
+// value.
+pub data Handle<T: Owned + Copy> {
+  part: Part,
+  point: Point,
+  foot: Point,
+  is_selected: Bool = false,
+  value: T? = none,
+}
+
+pub type Target = grab(Part) | add(Position) | nothing
+
+// One place where the ramp is shown.
+pub data View { guide: Guide, has_anchors: Bool, metrics: Metrics }
+
+// The stops from left to right, and then the midpoints, the group's ends and the anchors.
+pub fn View.handles<T: Owned + Copy>(
+  self,
+  ramp: Ramp<T>,
+  selection: Set<StopId>,
+) -> List<Handle<T>> {
+  var handles = @stop_handles(ramp.markers, selection)
+  handles.append(@midpoint_handles(ramp.markers))
+  handles.append(@stretch_handles(ramp, selection))
+  if @has_anchors {
+    handles.push(Handle { part: :anchor(:start), point: @guide.start, foot: @guide.start })
+    handles.push(Handle { part: :anchor(:end), point: @guide.end, foot: @guide.end })
+  }
+
+  handles
+}
+
+fn View.stop_handles<T: Owned + Copy>(
+  self,
+  markers: [Marker<T>],
+  selection: Set<StopId>,
+) -> List<Handle<T>> {
+  var stack_sizes = Map<Position, Int>(), handles = List<Handle<T>>()
+  for marker in markers {
+    edit row = stack_sizes.get_or_insert(@place_of(marker.stop.position), 0)
+    row += 1
+    handles.push(Handle {
+      ..@handle_at<T>(:stop(marker.id), marker.stop.position, row),
+      is_selected: selection.has(marker.id),
+      value: marker.stop.value,
+    })
+  }
+
+  handles
+}
+
+// A blend that's too short to see has no handle, which would only crowd its neighbors'.
+fn View.midpoint_handles<T: Owned + Copy>(self, markers: [Marker<T>]) -> List<Handle<T>> {
+  var handles = List<Handle<T>>()
+  for index in 1..markers.size {
+    left = markers[index - 1]
+    right = markers[index]
+    if left.stop.position == right.stop.position { continue }
+
+    segment = between(left.stop, right.stop)
+    if F64(segment.end - segment.start) * @guide.length() >= 2.0 * @metrics.grab_radius {
+      handles.push(@handle_at<T>(:midpoint(left.id), segment.halfway(), -1))
+    }
+  }
+
+  handles
+}
+
+fn View.stretch_handles<T: Owned + Copy>(
+  self,
+  ramp: Ramp<T>,
+  selection: Set<StopId>,
+) -> List<Handle<T>> {
+  (first, last) = ramp.group_ends(selection) else return []
+  low = ramp.markers[first].stop.position
+  high = ramp.markers[last].stop.position
+  if low == high { return [] }
+
+  last_row = if @place_of(low) == @place_of(high) { -3 } else { -2 }
+  [@handle_at<T>(:stretch(:first), low, -2), @handle_at<T>(:stretch(:last), high, last_row)]
+}
+
+fn View.handle_at<T: Owned + Copy>(self, part: Part, at: Position, row: Int) -> Handle<T> {
+  point = @guide.point_at(at, F64(row) * @metrics.row_spacing)
+  Handle { part, point, foot: @guide.point_at(at) }
+}
+
+// The two ends of a conic bar are the same place.
+fn View.place_of(self, at: Position) -> Position {
+  if @guide.shape is :conic and at == 1 { 0 } else { at }
+}
+
+// A press grabs the nearest handle in reach. Otherwise, on the bar or in the row of stops, it adds
+// a stop, unless it's level with one: a near miss shouldn't leave a twin behind.
+pub fn View.target<T: Owned + Copy>(
+  self,
+  ramp: Ramp<T>,
+  selection: Set<StopId>,
+  point: Point,
+) -> Target {
+  if @handle_in_reach(@handles(ramp, selection), point) is some(part) { return :grab(part) }
+
+  spot = @guide.locate(point) else return :nothing
+  at = nearest_position(spot.along) else panic("a spot is finite")
+  if not @is_on_bar(spot, at) { return :nothing }
+  if @stop_level_with(ramp.markers, spot.along) is some(id) { :grab(:stop(id)) } else { :add(at) }
+}
+
+fn View.handle_in_reach<T: Owned + Copy>(self, handles: [Handle<T>], point: Point) -> Part? {
+  var nearest: Part? = none, reach: F64 = @metrics.grab_radius
+  for handle in reverse handles {
+    gap = distance(handle.point, point)
+    if gap <= reach {
+      nearest = handle.part
+      reach = gap
+    }
+  }
+
+  nearest
+}
+
+fn View.is_on_bar(self, spot: Spot, nearest: Position) -> Bool {
+  edge = @metrics.bar_thickness / 2.0
+  -edge <= spot.across <= max(edge, @metrics.row_spacing + @metrics.grab_radius)
+    and @guide.pixels_ahead(nearest, spot.along).abs() <= @metrics.grab_radius
+}
+
+// Of a stack, this picks the stop whose value shows on the pointer's side of the hard edge.
+fn View.stop_level_with<T: Owned + Copy>(self, markers: [Marker<T>], along: F64) -> StopId? {
+  nearest = try markers.min_by(marker => @guide.pixels_ahead(marker.stop.position, along).abs())
+  ahead = @guide.pixels_ahead(nearest.stop.position, along)
+  if ahead.abs() > @metrics.grab_radius { return none }
+
+  stack =
+    markers.filter(marker => @place_of(marker.stop.position) == @place_of(nearest.stop.position))
+
+  // Where a conic bar's ends meet, the stops at 1 come before those at 0.
+  in_turn = stack.sorted_by(marker => -marker.stop.position)
+  if ahead > 0.0 { in_turn.first()?.id } else { in_turn.last()?.id }
+}
