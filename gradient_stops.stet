@@ -3,7 +3,9 @@
 
 pub module
 
+import ./core/editors
 import ./core/guides
+import ./core/handles
 import ./core/positions
 import ./core/ramps
 
@@ -22,6 +24,18 @@ pub type Point = guides.Point
 pub type Shape = guides.Shape
 pub type Guide = guides.Guide
 pub type BadGuide = guides.BadGuide
+
+pub type Editor<T: Owned + Copy> = editors.Editor<T>
+pub type Surface = editors.Surface
+pub type Modifiers = editors.Modifiers
+pub type Response = editors.Response
+
+pub type Handle<T: Owned + Copy> = handles.Handle<T>
+pub type Part = handles.Part
+pub type Anchor = handles.Anchor
+pub type Target = handles.Target
+pub type Metrics = handles.Metrics
+pub type Pixels = handles.Pixels
 
 // Returns the position that's nearest to a fraction of the bar, or none for NaN. A fraction that's
 // beyond either end gets that end.

@@ -20,6 +20,11 @@ pub data Metrics {
   grab_radius: Pixels = 8.0,
   bar_thickness: Pixels = 20.0,
   row_spacing: Pixels = 18.0,
+  // How far the pointer goes before a click becomes a drag.
+  drag_threshold: Pixels = 3.0,
+  snap_distance: Pixels = 4.0,
+  // How far it goes beyond the bar, or beyond the row that it pressed in, to tear a stop off.
+  tear_distance: Pixels = 40.0,
 }
 
 pub type Anchor = start | end

@@ -123,9 +123,14 @@ pub fn Ramp.remove(edit self, ids: Set<StopId>) fails TooFewStops {
   claim fails == (others.size < 2)
   claim if succeeds { identical(@markers, others) } else { identical(self, old self) }
 
-  count = @markers.count(marker => not ids.has(marker.id))
-  if count < 2 { fail TooFewStops { count } }
+  if not @can_remove(ids) { fail TooFewStops { count: @count_others(ids) } }
   @markers.retain(marker => not ids.has(marker.id))
+}
+
+pub fn Ramp.can_remove(self, ids: Set<StopId>) -> Bool { @count_others(ids) >= 2 }
+
+fn Ramp.count_others(self, ids: Set<StopId>) -> Int {
+  @markers.count(marker => not ids.has(marker.id))
 }
 
 pub fn Ramp.set_value(edit self, ids: Set<StopId>, value: T) {

@@ -1,0 +1,89 @@
+// What a drag does to the ramp.
+//
+// Each move starts again from the ramp as it was when it was grabbed. So nothing is lost along the
+// way, whatever the pointer crossed, squeezed or tore off, and going back restores it exactly.
+
+import ./guides { Point, Spot, distance }
+import ./handles { View }
+import ./positions { Offset, Position, nearest_position }
+import ./ramps { Ramp, StopId, only_these_moved }
+
+// How far past the seam of a conic bar the pointer can go, as a fraction of a turn, before what it
+// holds leaves that end and jumps to the other.
+const seam_hold = 0.125
+
+// Follows a pointer that has grabbed something at a position on the bar.
+pub type Grip { pub readonly origin: Position, pressed: Spot, previous: Position }
+
+// Where the pointer would put what it holds. `along` isn't kept within the bar.
+pub data Aim { along: F64, is_away: Bool }
+
+pub fn Grip.new(origin: Position, pressed: Spot) -> Grip {
+  Grip { origin, pressed, previous: origin }
+}
+
+pub fn Grip.follow(edit self, view: View, pointer: Spot) -> Aim {
+  // What's held moves as far as the pointer has, so it doesn't jump if it was grabbed off center.
+  var along = F64(@origin) + (pointer.along - @pressed.along)
+  if view.guide.shape is :conic { along = around_circle(along, @previous) }
+
+  tear = view.metrics.tear_distance
+  is_away =
+    not min(@pressed.across, 0.0) - tear <= pointer.across <= max(@pressed.across, 0.0) + tear
+
+  // A pointer that's away may cut across a circle, which says nothing about the end it's nearer to.
+  @previous = if is_away { @origin } else { position_of(along) }
+  Aim { along, is_away }
+}
+
+// Picks among the fractions that are the same place on a circle. Near the seam it stays with the
+// end that it was at, or a stop there would flicker from one end of the ramp to the other.
+fn around_circle(along: F64, previous: Position) -> F64 {
+  nearest = along + (F64(previous) - along).round()
+  if -seam_hold <= nearest <= 1.0 + seam_hold { nearest } else { nearest.floor_mod(1.0) }
+}
+
+fn position_of(along: F64) -> Position {
+  nearest_position(along) else panic("it comes from finite spots")
+}
+
+// The nearest magnet that's in range, or else just where the pointer aims. A magnet doesn't win
+// over the place where the drag began, so it's always possible to go back there.
+pub fn Grip.landing(self, view: View, aim: Aim, magnets: [Position]) -> Position {
+  gap_to_origin = (F64(@origin) - aim.along).abs()
+  if magnets.min_by(magnet => (F64(magnet) - aim.along).abs()) is some(magnet) {
+    gap = (F64(magnet) - aim.along).abs()
+    if gap <= gap_to_origin and gap * view.guide.length() <= view.metrics.snap_distance {
+      return magnet
+    }
+  }
+
+  position_of(aim.along)
+}
+
+// The ramp when a group has been dragged by an offset, and perhaps away from the bar.
+pub fn dragged<T: Owned + Copy>(
+  grabbed: Ramp<T>,
+  group: Set<StopId>,
+  offset: Offset,
+  is_away: Bool,
+) -> Ramp<T> {
+  spec others = grabbed.markers.filter(marker => not group.has(marker.id))
+
+  claim if is_away and others.size >= 2 {
+    identical(result.markers, others)
+  } else {
+    only_these_moved(result.markers, grabbed.markers, group)
+  }
+
+  claim if offset == 0 and not is_away { identical(result.markers, grabbed.markers) }
+
+  var ramp = grabbed
+  if is_away and ramp.can_remove(group) {
+    ramp.remove(group) catch _ { panic("two others remain") }
+  } else {
+    ramp.move(group, offset)
+  }
+
+  ramp
+}

@@ -1,0 +1,195 @@
+// Turns pointer and key events into edits of a ramp.
+
+import ./drags { Grip, dragged }
+import ./guides { Guide, Point, Spot, distance }
+import ./handles { Handle, Metrics, Part, Target, View }
+import ./positions { Position }
+import ./ramps { Ramp, StopId }
+
+// The ramp can be shown in two places at once: on a bar in a panel, and in the artwork.
+pub type Surface = bar | canvas
+
+// Shift adds to the selection, and alt turns snapping off.
+pub data Modifiers { shift: Bool = false, alt: Bool = false }
+
+// An event that's `ignored` changed nothing, and is the caller's to use. After any other, draw
+// again. `committed` says that an edit is complete, which is the time to save it or record an undo
+// step.
+pub type Response = ignored | updated | committed
+
+pub type Editor<T: Owned + Copy> {
+  pub readonly ramp: Ramp<T>,
+  pub readonly selection: Set<StopId>,
+  metrics: Metrics,
+  bar: Guide? = none,
+  canvas: Guide? = none,
+  gesture: Gesture<T>? = none,
+}
+
+// What happens between a press and its release.
+type Gesture<T: Owned + Copy> {
+  surface: Surface,
+  pressed_at: Point,
+  modifiers: Modifiers,
+  held: Held,
+  // Before the press, and after it, which differ if it added or selected a stop.
+  before: Snapshot<T>,
+  grabbed: Snapshot<T>,
+  has_moved: Bool = false,
+}
+
+type Snapshot<T: Owned + Copy> { ramp: Ramp<T>, selection: Set<StopId> }
+
+type Held = stop(StopId, Grip)
+
+// It isn't shown anywhere until `place` is called.
+pub fn Editor.new(take ramp: Ramp<T>, metrics: Metrics = Metrics {}) -> Editor<T> {
+  Editor { ramp, selection: Set(), metrics }
+}
+
+// Shows the ramp along a guide, or with none hides it. Call it again when the layout or zoom
+// changes.
+pub fn Editor.place(edit self, surface: Surface, guide: Guide?) {
+  match surface {
+    :bar => @bar = guide
+    :canvas => @canvas = guide
+  }
+}
+
+pub fn Editor.guide(self, surface: Surface) -> Guide? {
+  match surface {
+    :bar => @bar
+    :canvas => @canvas
+  }
+}
+
+fn Editor.view(self, surface: Surface) -> View? {
+  View { guide: try @guide(surface), has_anchors: false, metrics: @metrics }
+}
+
+pub fn Editor.handles(self, surface: Surface) -> List<Handle<T>> {
+  view = @view(surface) else return []
+  view.handles(@ramp, @selection)
+}
+
+// What a press there would do, as for choosing a cursor or previewing a new stop.
+pub fn Editor.target(self, surface: Surface, point: Point) -> Target {
+  view = @view(surface) else return :nothing
+  view.target(@ramp, @selection, point)
+}
+
+pub fn Editor.is_dragging(self) -> Bool { @gesture is not none }
+
+// Whether letting go now would remove the stops that are held.
+pub fn Editor.is_tearing_off(self) -> Bool {
+  @gesture is some(gesture) and @ramp.markers.size < gesture.grabbed.ramp.markers.size
+}
+
+// Grabs a handle or adds a stop. A second press, before the first is released, is ignored.
+pub fn Editor.press(
+  edit self,
+  surface: Surface,
+  point: Point,
+  modifiers: Modifiers = Modifiers {},
+) -> ignorable Response {
+  claim if (old self).target(surface, point) is not :add(_) { identical(@ramp, old @ramp) }
+
+  if @is_dragging() { return :ignored }
+  spot = @guide(surface)?.locate(point) else return :ignored
+  before = @snapshot()
+  held: Held = match @target(surface, point) {
+    :nothing => return :ignored
+    :add(at) => {
+      id = @ramp.add(at)
+      @selection = Set.of([id])
+      :stop(id, Grip.new(at, spot))
+    }
+    :grab(:stop(id)) => {
+      if modifiers.shift and @selection.swap_remove(id) { return :updated }
+      if not modifiers.shift and not @selection.has(id) { @selection.clear() }
+      @selection.add(id)
+      :stop(id, Grip.new(@ramp.markers[index_of(@ramp, id)].stop.position, spot))
+    }
+    :grab(_) => return :ignored
+  }
+
+  @gesture = Gesture { surface, pressed_at: point, modifiers, held, before, grabbed: @snapshot() }
+  :updated
+}
+
+fn Editor.snapshot(self) -> Snapshot<T> { Snapshot { ramp: @ramp, selection: @selection } }
+
+fn index_of<T: Owned + Copy>(ramp: Ramp<T>, id: StopId) -> Int {
+  ramp.markers.find_where(marker => marker.id == id) else panic("a handle's stop is in the ramp")
+}
+
+// Follows the pointer, whose point is on the surface that was pressed. With no press, it's ignored.
+pub fn Editor.drag(
+  edit self,
+  point: Point,
+  modifiers: Modifiers = Modifiers {},
+) -> ignorable Response {
+  view = @view(@gesture?.surface else return :ignored) else return :ignored
+  spot = view.guide.locate(point) else return :ignored
+  edit gesture = @gesture else return :ignored
+
+  // A hand that shakes during a click shouldn't move anything.
+  if not gesture.has_moved and distance(gesture.pressed_at, point) < @metrics.drag_threshold {
+    return :updated
+  }
+
+  gesture.has_moved = true
+  can_snap = not modifiers.alt
+  match edit gesture.held {
+    :stop(_, grip) => {
+      group = gesture.grabbed.selection
+      aim = grip.follow(view, spot)
+      magnets = if can_snap { other_positions(gesture.grabbed) } else { [] }
+      offset = grip.landing(view, aim, magnets) - grip.origin
+      @ramp = dragged(gesture.grabbed.ramp, group, offset, aim.is_away)
+      is_torn_off = @ramp.markers.size < gesture.grabbed.ramp.markers.size
+      @selection = if is_torn_off { Set() } else { group }
+
+      // Adding a stop split a midpoint, so tearing that stop off again has to undo the split too.
+      if is_torn_off and gesture.has_added() { @ramp = gesture.before.ramp }
+    }
+  }
+
+  :updated
+}
+
+fn Gesture.has_added(self) -> Bool { @grabbed.ramp.markers.size > @before.ramp.markers.size }
+
+fn other_positions<T: Owned + Copy>(snapshot: Snapshot<T>) -> List<Position> {
+  snapshot.ramp.markers.filter_map(marker => {
+    if snapshot.selection.has(marker.id) { none } else { marker.stop.position }
+  })
+}
+
+// Ends the drag where `drag` last left it.
+pub fn Editor.release(edit self) -> ignorable Response {
+  claim identical(@ramp, old @ramp)
+
+  gesture = @gesture.take() else return :ignored
+
+  // A press keeps a group together in case it's dragged, so only now is it known to be a click.
+  if not gesture.has_moved and not gesture.modifiers.shift and gesture.held is :stop(id, _) {
+    @selection = Set.of([id])
+  }
+
+  if is_arranged_alike(@ramp, gesture.before.ramp) { :updated } else { :committed }
+}
+
+// Events never change a stop's value, so there's no need for values that can be compared.
+fn is_arranged_alike<T: Owned + Copy>(a: Ramp<T>, b: Ramp<T>) -> Bool {
+  a.markers.map(marker => (marker.id, marker.stop.position, marker.stop.midpoint))
+    == b.markers.map(marker => (marker.id, marker.stop.position, marker.stop.midpoint))
+}
+
+// Puts everything back as it was before the press. Call it if the pointer is lost.
+pub fn Editor.cancel(edit self) -> ignorable Response {
+  gesture = @gesture.take() else return :ignored
+  @ramp = gesture.before.ramp
+  @selection = gesture.before.selection
+  :updated
+}

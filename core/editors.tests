@@ -1,0 +1,165 @@
+import vectors { vec2 }
+import ./guides { Shape }
+import ./helpers { Sketch, guide_of, ids, points, ramp_of }
+
+const three_stops: List<(Position, F64)> = [(0, 0.0), (0.5, 10.0), (1, 40.0)]
+const shift = Modifiers { shift: true }
+const alt = Modifiers { alt: true }
+
+// The row of stops is at this height.
+const row = 118.0
+
+fn editor_of(stops: [(Position, F64)], shape: Shape = :line) -> Editor<F64> {
+  var editor = Editor<F64>.new(ramp_of(stops))
+  editor.place(:bar, guide_of(shape))
+  editor
+}
+
+fn click(edit editor: Editor<F64>, x: F64, modifiers: Modifiers = Modifiers {}) {
+  editor.press(:bar, vec2(x, row), modifiers)
+  editor.release()
+}
+
+test "a press on the bar adds a stop, which can be dragged at once" {
+  var editor = editor_of(three_stops)
+  expect editor.press(:bar, vec2(125.0, 100.0)) == :updated
+  expect points(editor.ramp)[1] == (0.25, 5.0) and editor.selection == ids([3])
+  editor.drag(vec2(180.0, 100.0))
+  expect editor.release() == :committed
+  expect points(editor.ramp) == [(0, 0.0), (0.5, 10.0), (0.8, 5.0), (1, 40.0)]
+}
+
+test "a shaky click selects a stop and moves nothing" {
+  var editor = editor_of(three_stops)
+  editor.press(:bar, vec2(153.0, row))
+  editor.drag(vec2(155.0, row))
+  expect editor.release() == :updated
+  expect points(editor.ramp) == three_stops and editor.selection == ids([1])
+}
+
+test "a stop that's grabbed off center doesn't jump" {
+  var editor = editor_of(three_stops)
+  editor.press(:bar, vec2(155.0, row))
+  editor.drag(vec2(165.0, row))
+  expect points(editor.ramp)[1] == (0.6, 10.0)
+}
+
+test "a stop snaps into a hard edge, unless alt is down, and then crosses" {
+  var editor = editor_of(three_stops)
+  editor.press(:bar, vec2(100.0, row))
+  editor.drag(vec2(each(147.0, 153.0), row))
+  expect points(editor.ramp) == [(0.5, 0.0), (0.5, 10.0), (1, 40.0)]
+  editor.drag(vec2(147.0, row), alt)
+  expect points(editor.ramp) == [(0.47, 0.0), (0.5, 10.0), (1, 40.0)]
+  editor.drag(vec2(155.0, row))
+  expect points(editor.ramp) == [(0.5, 10.0), (0.55, 0.0), (1, 40.0)]
+}
+
+test "a stop that began close to another can go back there" {
+  var editor = editor_of([(0.5, 1.0), (0.52, 2.0)])
+  editor.press(:bar, vec2(150.0, row))
+  editor.drag(vec2(120.0, row))
+  editor.drag(vec2(150.0, row))
+  expect editor.release() == :updated and points(editor.ramp) == [(0.5, 1.0), (0.52, 2.0)]
+}
+
+test "a stop is torn off to either side, and comes back" {
+  var editor = editor_of(three_stops)
+  editor.press(:bar, vec2(150.0, row))
+  editor.drag(vec2(150.0, each(59.0, 159.0)))
+  expect editor.is_tearing_off() and points(editor.ramp) == [(0, 0.0), (1, 40.0)]
+  editor.drag(vec2(170.0, each(61.0, 157.0)))
+  expect not editor.is_tearing_off() and editor.selection == ids([1])
+  expect points(editor.ramp) == [(0, 0.0), (0.7, 10.0), (1, 40.0)]
+}
+
+test "letting go of a torn stop removes it, but the last two only slide" {
+  var editor = editor_of(three_stops)
+  for x in [150.0, 100.0] {
+    editor.press(:bar, vec2(x, row))
+    editor.drag(vec2(x + 20.0, 300.0))
+    expect editor.release() == :committed
+  }
+
+  expect points(editor.ramp) == [(0.2, 0.0), (1, 40.0)]
+}
+
+test "a stop that's added and torn off leaves no trace" {
+  var editor = editor_of(three_stops)
+  editor.ramp.set_midpoint(ids([0]), 0.2)
+  before = editor.ramp.markers
+  editor.press(:bar, vec2(130.0, 100.0))
+  editor.drag(vec2(130.0, 300.0))
+  expect editor.release() == :updated and editor.ramp.markers == before
+}
+
+test "shift picks a group, which moves as one until a plain click" {
+  var editor = editor_of(three_stops)
+  for x in [100.0, 150.0, 200.0, 200.0] { click(edit editor, x, shift) }
+  expect editor.selection == ids([0, 1])
+  editor.press(:bar, vec2(100.0, row))
+  editor.drag(vec2(120.0, 300.0))
+  editor.release()
+  expect points(editor.ramp) == [(0.2, 0.0), (0.7, 10.0), (1, 40.0)]
+  click(edit editor, 120.0)
+  expect editor.selection == ids([0])
+}
+
+test "a group is torn off as one" {
+  var editor = editor_of(three_stops + [(0.8, 7.0)])
+  for x in [100.0, 180.0] { click(edit editor, x, shift) }
+  editor.press(:bar, vec2(100.0, row))
+  editor.drag(vec2(100.0, 300.0))
+  editor.release()
+  expect points(editor.ramp) == [(0.5, 10.0), (1, 40.0)] and editor.selection.is_empty()
+}
+
+test "on a conic bar, a stop waits at the seam before it jumps to the other end" {
+  var editor = editor_of(three_stops, :conic)
+  guide = guide_of(:conic)
+  editor.press(:bar, guide.point_at(0.5))
+  path: List<(Position, Position)> = [(0.7, 0.7), (0.95, 0.95), (0.1, 1), (0.2, 0.2), (0.9, 0)]
+  for (pointer, expected) in path {
+    editor.drag(guide.point_at(pointer))
+    expect points(editor.ramp).has((expected, 10.0))
+  }
+}
+
+test "dragging away and back restores the ramp" (
+  sketch: Sketch,
+  shape: Shape,
+  pick: u8,
+  detour: List<(i16, i16)>,
+) {
+  var editor = Editor<F64>.new(sketch.ramp())
+  editor.place(:bar, guide_of(shape))
+  editor.selection = sketch.selection()
+  start = editor.handles(:bar)[Int(pick) % editor.ramp.markers.size].point
+  editor.press(:bar, start)
+  for (x, y) in detour { editor.drag(start + vec2(F64(x), F64(y))) }
+  editor.drag(vec2(900.0, 900.0))
+  editor.drag(start)
+  expect editor.release() == :updated and editor.ramp.markers == sketch.ramp().markers
+}
+
+test "canceling undoes the drag, the new stop and its selection" {
+  var editor = editor_of(three_stops)
+  click(edit editor, 200.0)
+  editor.press(:bar, vec2(125.0, 100.0))
+  editor.drag(vec2(180.0, 100.0))
+  expect editor.cancel() == :updated and not editor.is_dragging()
+  expect points(editor.ramp) == three_stops and editor.selection == ids([2])
+}
+
+test "stray events are ignored" {
+  var editor = editor_of(three_stops)
+  expect editor.drag(vec2(1.0, 1.0)) == :ignored
+  expect editor.release() == :ignored and editor.cancel() == :ignored
+  expect editor.press(:bar, vec2(150.0, 300.0)) == :ignored
+  expect editor.press(:canvas, vec2(150.0, row)) == :ignored
+
+  editor.press(:bar, vec2(150.0, row))
+  expect editor.press(:bar, vec2(125.0, row)) == :ignored
+  expect editor.drag(vec2(each(F64.nan(), F64.infinity()), row)) == :ignored
+  expect points(editor.ramp) == three_stops
+}
