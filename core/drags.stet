@@ -3,10 +3,11 @@
 // Each move starts again from the ramp as it was when it was grabbed. So nothing is lost along the
 // way, whatever the pointer crossed, squeezed or tore off, and going back restores it exactly.
 
-import ./guides { Point, Spot, distance }
+import ./guides { Spot }
 import ./handles { View }
-import ./positions { Offset, Position, nearest_position }
+import ./positions { Midpoint, Offset, Position, nearest_position }
 import ./ramps { Ramp, StopId, only_these_moved }
+import ./segments { Segment }
 
 // How far past the seam of a conic bar the pointer can go, as a fraction of a turn, before what it
 // holds leaves that end and jumps to the other.
@@ -49,9 +50,9 @@ fn position_of(along: F64) -> Position {
 
 // The nearest magnet that's in range, or else just where the pointer aims. A magnet doesn't win
 // over the place where the drag began, so it's always possible to go back there.
-pub fn Grip.landing(self, view: View, aim: Aim, magnets: [Position]) -> Position {
+pub fn Grip.landing(self, view: View, aim: Aim, magnets: [Position], can_snap: Bool) -> Position {
   gap_to_origin = (F64(@origin) - aim.along).abs()
-  if magnets.min_by(magnet => (F64(magnet) - aim.along).abs()) is some(magnet) {
+  if can_snap and magnets.min_by(magnet => (F64(magnet) - aim.along).abs()) is some(magnet) {
     gap = (F64(magnet) - aim.along).abs()
     if gap <= gap_to_origin and gap * view.guide.length() <= view.metrics.snap_distance {
       return magnet
@@ -60,6 +61,27 @@ pub fn Grip.landing(self, view: View, aim: Aim, magnets: [Position]) -> Position
 
   position_of(aim.along)
 }
+
+// Where a dragged midpoint ends up. It stays out of the last 5% at each end, where the blend would
+// look like a hard edge, unless it began there.
+pub fn midpoint_at(segment: Segment, landing: Position) -> Midpoint {
+  // A position is rounded, so these two wouldn't always come out exactly from the ratio.
+  if landing == segment.halfway() { return segment.midpoint }
+  if landing == center_of(segment) { return 0.5 }
+
+  ratio = Offset.from_ratio(
+    (landing - segment.start).units,
+    (segment.end - segment.start).units,
+    :half_even,
+  ) else panic("a segment has a length")
+  limited_midpoint(ratio, segment.midpoint)
+}
+
+pub fn limited_midpoint(wanted: Offset, current: Midpoint) -> Midpoint {
+  wanted.clamp(min(current, 0.05), max(current, 0.95))
+}
+
+pub fn center_of(segment: Segment) -> Position { Segment { ..segment, midpoint: 0.5 }.halfway() }
 
 // The ramp when a group has been dragged by an offset, and perhaps away from the bar.
 pub fn dragged<T: Owned + Copy>(

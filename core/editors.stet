@@ -1,10 +1,11 @@
 // Turns pointer and key events into edits of a ramp.
 
-import ./drags { Grip, dragged }
+import ./drags { Grip, center_of, dragged, midpoint_at }
 import ./guides { Guide, Point, Spot, distance }
 import ./handles { Handle, Metrics, Part, Target, View }
 import ./positions { Position }
-import ./ramps { Ramp, StopId }
+import ./ramps { GroupEnd, Ramp, StopId, between }
+import ./segments { Segment }
 
 // The ramp can be shown in two places at once: on a bar in a panel, and in the artwork.
 pub type Surface = bar | canvas
@@ -40,7 +41,7 @@ type Gesture<T: Owned + Copy> {
 
 type Snapshot<T: Owned + Copy> { ramp: Ramp<T>, selection: Set<StopId> }
 
-type Held = stop(StopId, Grip)
+type Held = stop(StopId, Grip) | midpoint(StopId, Segment, Grip) | stretch(GroupEnd, Grip)
 
 // It isn't shown anywhere until `place` is called.
 pub fn Editor.new(take ramp: Ramp<T>, metrics: Metrics = Metrics {}) -> Editor<T> {
@@ -104,17 +105,36 @@ pub fn Editor.press(
       @selection = Set.of([id])
       :stop(id, Grip.new(at, spot))
     }
-    :grab(:stop(id)) => {
-      if modifiers.shift and @selection.swap_remove(id) { return :updated }
-      if not modifiers.shift and not @selection.has(id) { @selection.clear() }
-      @selection.add(id)
-      :stop(id, Grip.new(@ramp.markers[index_of(@ramp, id)].stop.position, spot))
+    :grab(part) => {
+      if part is :stop(id) {
+        if modifiers.shift and @selection.swap_remove(id) { return :updated }
+        if not modifiers.shift and not @selection.has(id) { @selection.clear() }
+        @selection.add(id)
+      }
+
+      @hold(part, spot)
     }
-    :grab(_) => return :ignored
   }
 
   @gesture = Gesture { surface, pressed_at: point, modifiers, held, before, grabbed: @snapshot() }
   :updated
+}
+
+fn Editor.hold(self, part: Part, spot: Spot) -> Held {
+  markers = @ramp.markers
+  match part {
+    :stop(id) => :stop(id, Grip.new(markers[index_of(@ramp, id)].stop.position, spot))
+    :midpoint(id) => {
+      index = index_of(@ramp, id)
+      segment = between(markers[index].stop, markers[index + 1].stop)
+      :midpoint(id, segment, Grip.new(segment.halfway(), spot))
+    }
+    :stretch(end) => {
+      (first, last) = @ramp.group_ends(@selection) else panic("only a group has these handles")
+      :stretch(end, Grip.new(markers[if end is :first { first } else { last }].stop.position, spot))
+    }
+    :anchor(_) => panic("no view has anchors")
+  }
 }
 
 fn Editor.snapshot(self) -> Snapshot<T> { Snapshot { ramp: @ramp, selection: @selection } }
@@ -140,18 +160,27 @@ pub fn Editor.drag(
 
   gesture.has_moved = true
   can_snap = not modifiers.alt
+  group = gesture.grabbed.selection
   match edit gesture.held {
     :stop(_, grip) => {
-      group = gesture.grabbed.selection
       aim = grip.follow(view, spot)
-      magnets = if can_snap { other_positions(gesture.grabbed) } else { [] }
-      offset = grip.landing(view, aim, magnets) - grip.origin
+      offset = grip.landing(view, aim, other_positions(gesture.grabbed), can_snap) - grip.origin
       @ramp = dragged(gesture.grabbed.ramp, group, offset, aim.is_away)
       is_torn_off = @ramp.markers.size < gesture.grabbed.ramp.markers.size
       @selection = if is_torn_off { Set() } else { group }
 
       // Adding a stop split a midpoint, so tearing that stop off again has to undo the split too.
       if is_torn_off and gesture.has_added() { @ramp = gesture.before.ramp }
+    }
+    :midpoint(id, segment, grip) => {
+      aim = grip.follow(view, spot)
+      landing = grip.landing(view, aim, [center_of(segment)], can_snap)
+      @ramp.set_midpoint(Set.of([id]), midpoint_at(segment, landing))
+    }
+    :stretch(end, grip) => {
+      aim = grip.follow(view, spot)
+      @ramp = gesture.grabbed.ramp
+      @ramp.stretch(group, end, grip.landing(view, aim, other_positions(gesture.grabbed), can_snap))
     }
   }
 

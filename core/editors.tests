@@ -1,5 +1,6 @@
 import vectors { vec2 }
 import ./guides { Shape }
+import ./positions { Midpoint }
 import ./helpers { Sketch, guide_of, ids, points, ramp_of }
 
 const three_stops: List<(Position, F64)> = [(0, 0.0), (0.5, 10.0), (1, 40.0)]
@@ -125,7 +126,7 @@ test "on a conic bar, a stop waits at the seam before it jumps to the other end"
   }
 }
 
-test "dragging away and back restores the ramp" (
+test "dragging any handle away and back restores the ramp" (
   sketch: Sketch,
   shape: Shape,
   pick: u8,
@@ -134,7 +135,8 @@ test "dragging away and back restores the ramp" (
   var editor = Editor<F64>.new(sketch.ramp())
   editor.place(:bar, guide_of(shape))
   editor.selection = sketch.selection()
-  start = editor.handles(:bar)[Int(pick) % editor.ramp.markers.size].point
+  handles = editor.handles(:bar)
+  start = handles[Int(pick) % handles.size].point
   editor.press(:bar, start)
   for (x, y) in detour { editor.drag(start + vec2(F64(x), F64(y))) }
   editor.drag(vec2(900.0, 900.0))
@@ -162,4 +164,31 @@ test "stray events are ignored" {
   expect editor.press(:bar, vec2(125.0, row)) == :ignored
   expect editor.drag(vec2(each(F64.nan(), F64.infinity()), row)) == :ignored
   expect points(editor.ramp) == three_stops
+}
+
+test "a midpoint is dragged between its stops, and snaps to the center" {
+  var editor = editor_of(three_stops)
+  editor.press(:bar, vec2(125.0, 82.0))
+  path: List<(F64, Midpoint)> = [(110.0, 0.2), (128.0, 0.5), (0.0, 0.05), (190.0, 0.95)]
+  for (x, expected) in path {
+    editor.drag(vec2(x, each(82.0, 300.0)))
+    expect editor.ramp.markers[0].stop.midpoint == expected
+  }
+
+  expect editor.release() == :committed and points(editor.ramp) == three_stops
+}
+
+test "a group is stretched by its ends, and recovers from being squeezed flat" {
+  var editor = editor_of([(0.2, 1.0), (0.3, 2.0), (0.6, 3.0), (0.8, 4.0)])
+  for x in [120.0, 130.0, 160.0] { click(edit editor, x, shift) }
+  editor.press(:bar, vec2(160.0, 64.0))
+  editor.drag(vec2(0.0, 64.0))
+  expect points(editor.ramp) == [(0.2, 1.0), (0.2, 2.0), (0.2, 3.0), (0.8, 4.0)]
+  editor.drag(vec2(182.0, 300.0))
+  expect editor.release() == :committed
+  expect points(editor.ramp) == [(0.2, 1.0), (0.35, 2.0), (0.8, 3.0), (0.8, 4.0)]
+
+  editor.press(:bar, vec2(120.0, 64.0))
+  editor.drag(vec2(140.0, 64.0))
+  expect points(editor.ramp) == [(0.4, 1.0), (0.5, 2.0), (0.8, 3.0), (0.8, 4.0)]
 }
