@@ -3,8 +3,8 @@
 // Each move starts again from the ramp as it was when it was grabbed. So nothing is lost along the
 // way, whatever the pointer crossed, squeezed or tore off, and going back restores it exactly.
 
-import ./guides { Spot }
-import ./handles { View }
+import ./guides { Guide, Point, Spot }
+import ./handles { Anchor, View }
 import ./positions { Midpoint, Offset, Position, nearest_position }
 import ./ramps { Ramp, StopId, only_these_moved }
 import ./segments { Segment }
@@ -82,6 +82,14 @@ pub fn limited_midpoint(wanted: Offset, current: Midpoint) -> Midpoint {
 }
 
 pub fn center_of(segment: Segment) -> Position { Segment { ..segment, midpoint: 0.5 }.halfway() }
+
+// The guide when an anchor has been dragged, or none if it would have no length. A circle's center
+// carries its rim along.
+pub fn with_anchor_moved(grabbed: Guide, anchor: Anchor, shift: Point) -> Guide? {
+  start = if anchor is :start { grabbed.start + shift } else { grabbed.start }
+  end = if anchor is :end or grabbed.shape is not :line { grabbed.end + shift } else { grabbed.end }
+  Guide.new(grabbed.shape, start, end) catch _ { none }
+}
 
 // The ramp when a group has been dragged by an offset, and perhaps away from the bar.
 pub fn dragged<T: Owned + Copy>(

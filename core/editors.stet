@@ -1,13 +1,14 @@
 // Turns pointer and key events into edits of a ramp.
 
-import ./drags { Grip, center_of, dragged, midpoint_at }
+import ./drags { Grip, center_of, dragged, midpoint_at, with_anchor_moved }
 import ./guides { Guide, Point, Spot, distance }
-import ./handles { Handle, Metrics, Part, Target, View }
+import ./handles { Anchor, Handle, Metrics, Part, Target, View }
 import ./positions { Position }
 import ./ramps { GroupEnd, Ramp, StopId, between }
 import ./segments { Segment }
 
-// The ramp can be shown in two places at once: on a bar in a panel, and in the artwork.
+// The ramp can be shown in two places at once: on a bar in a panel, and in the artwork. Only the
+// canvas has anchors, which move its guide.
 pub type Surface = bar | canvas
 
 // Shift adds to the selection, and alt turns snapping off.
@@ -41,7 +42,11 @@ type Gesture<T: Owned + Copy> {
 
 type Snapshot<T: Owned + Copy> { ramp: Ramp<T>, selection: Set<StopId> }
 
-type Held = stop(StopId, Grip) | midpoint(StopId, Segment, Grip) | stretch(GroupEnd, Grip)
+type Held =
+  | stop(StopId, Grip)
+  | midpoint(StopId, Segment, Grip)
+  | stretch(GroupEnd, Grip)
+  | anchor(Anchor, Guide)
 
 // It isn't shown anywhere until `place` is called.
 pub fn Editor.new(take ramp: Ramp<T>, metrics: Metrics = Metrics {}) -> Editor<T> {
@@ -65,7 +70,7 @@ pub fn Editor.guide(self, surface: Surface) -> Guide? {
 }
 
 fn Editor.view(self, surface: Surface) -> View? {
-  View { guide: try @guide(surface), has_anchors: false, metrics: @metrics }
+  View { guide: try @guide(surface), has_anchors: surface is :canvas, metrics: @metrics }
 }
 
 pub fn Editor.handles(self, surface: Surface) -> List<Handle<T>> {
@@ -133,7 +138,7 @@ fn Editor.hold(self, part: Part, spot: Spot) -> Held {
       (first, last) = @ramp.group_ends(@selection) else panic("only a group has these handles")
       :stretch(end, Grip.new(markers[if end is :first { first } else { last }].stop.position, spot))
     }
-    :anchor(_) => panic("no view has anchors")
+    :anchor(anchor) => :anchor(anchor, @canvas else panic("only the canvas has anchors"))
   }
 }
 
@@ -182,6 +187,9 @@ pub fn Editor.drag(
       @ramp = gesture.grabbed.ramp
       @ramp.stretch(group, end, grip.landing(view, aim, other_positions(gesture.grabbed), can_snap))
     }
+    :anchor(anchor, guide) => {
+      @canvas = with_anchor_moved(guide, anchor, point - gesture.pressed_at) else view.guide
+    }
   }
 
   :updated
@@ -206,7 +214,12 @@ pub fn Editor.release(edit self) -> ignorable Response {
     @selection = Set.of([id])
   }
 
-  if is_arranged_alike(@ramp, gesture.before.ramp) { :updated } else { :committed }
+  has_guide_moved = gesture.held is :anchor(_, guide) and @canvas != guide
+  if has_guide_moved or not is_arranged_alike(@ramp, gesture.before.ramp) {
+    :committed
+  } else {
+    :updated
+  }
 }
 
 // Events never change a stop's value, so there's no need for values that can be compared.
@@ -220,5 +233,6 @@ pub fn Editor.cancel(edit self) -> ignorable Response {
   gesture = @gesture.take() else return :ignored
   @ramp = gesture.before.ramp
   @selection = gesture.before.selection
+  if gesture.held is :anchor(_, guide) and @canvas is not none { @canvas = guide }
   :updated
 }

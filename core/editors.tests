@@ -133,15 +133,16 @@ test "dragging any handle away and back restores the ramp" (
   detour: List<(i16, i16)>,
 ) {
   var editor = Editor<F64>.new(sketch.ramp())
-  editor.place(:bar, guide_of(shape))
+  editor.place(:canvas, guide_of(shape))
   editor.selection = sketch.selection()
-  handles = editor.handles(:bar)
+  handles = editor.handles(:canvas)
   start = handles[Int(pick) % handles.size].point
-  editor.press(:bar, start)
+  editor.press(:canvas, start)
   for (x, y) in detour { editor.drag(start + vec2(F64(x), F64(y))) }
   editor.drag(vec2(900.0, 900.0))
   editor.drag(start)
   expect editor.release() == :updated and editor.ramp.markers == sketch.ramp().markers
+  expect editor.guide(:canvas) == guide_of(shape)
 }
 
 test "canceling undoes the drag, the new stop and its selection" {
@@ -191,4 +192,40 @@ test "a group is stretched by its ends, and recovers from being squeezed flat" {
   editor.press(:bar, vec2(120.0, 64.0))
   editor.drag(vec2(140.0, 64.0))
   expect points(editor.ramp) == [(0.4, 1.0), (0.5, 2.0), (0.8, 3.0), (0.8, 4.0)]
+}
+
+fn on_canvas(shape: Shape) -> Editor<F64> {
+  var editor = editor_of(three_stops)
+  editor.place(:canvas, guide_of(shape))
+  editor
+}
+
+test "an anchor moves one end of a line, or the whole of a circle" {
+  shape = each(Shape.all)
+  var editor = on_canvas(shape)
+  editor.press(:canvas, vec2(101.0, 101.0))
+  editor.drag(vec2(111.0, 131.0))
+  expect editor.release() == :committed
+
+  end = if shape is :line { vec2(200.0, 100.0) } else { vec2(210.0, 130.0) }
+  expect editor.guide(:canvas) == Guide.new(shape, vec2(110.0, 130.0), end)
+  expect editor.guide(:bar) == guide_of(:line) and points(editor.ramp) == three_stops
+}
+
+test "an anchor can't be dropped on the other, and canceling puts it back" {
+  shape = each(Shape.all)
+  var editor = on_canvas(shape)
+  editor.press(:canvas, vec2(200.0, 100.0))
+  editor.drag(vec2(100.0, 150.0))
+  editor.drag(vec2(100.0, 100.0))
+  expect editor.guide(:canvas) == Guide.new(shape, vec2(100.0, 100.0), vec2(100.0, 150.0))
+  editor.cancel()
+  expect editor.guide(:canvas) == guide_of(shape)
+}
+
+test "a stop that's dragged on the canvas moves on the bar too" {
+  var editor = on_canvas(:conic)
+  editor.press(:canvas, vec2(-18.0, 100.0))
+  editor.drag(vec2(100.0, 218.0))
+  expect editor.handles(:bar)[1].point == vec2(125.0, row) and editor.handles(:bar)[1].is_selected
 }
