@@ -27,6 +27,7 @@ pub type BadGuide = guides.BadGuide
 
 pub type Editor<T: Owned + Copy> = editors.Editor<T>
 pub type Surface = editors.Surface
+pub type Key = editors.Key
 pub type Modifiers = editors.Modifiers
 pub type Response = editors.Response
 

@@ -1,9 +1,11 @@
 // Turns pointer and key events into edits of a ramp.
 
-import ./drags { Grip, center_of, dragged, midpoint_at, with_anchor_moved }
+part keys
+
+import ./drags { Grip, center_of, dragged, limited_midpoint, midpoint_at, with_anchor_moved }
 import ./guides { Guide, Point, Spot, distance }
 import ./handles { Anchor, Handle, Metrics, Part, Target, View }
-import ./positions { Position }
+import ./positions { Offset, Position }
 import ./ramps { GroupEnd, Ramp, StopId, between }
 import ./segments { Segment }
 
@@ -11,13 +13,14 @@ import ./segments { Segment }
 // canvas has anchors, which move its guide.
 pub type Surface = bar | canvas
 
-// Shift adds to the selection, and alt turns snapping off.
+// With a pointer, shift adds to the selection and alt turns snapping off. With the arrow keys,
+// shift takes larger steps and alt moves midpoints.
 pub data Modifiers { shift: Bool = false, alt: Bool = false }
 
 // An event that's `ignored` changed nothing, and is the caller's to use. After any other, draw
 // again. `committed` says that an edit is complete, which is the time to save it or record an undo
 // step.
-pub type Response = ignored | updated | committed
+pub type Response = ignored | handled | committed
 
 pub type Editor<T: Owned + Copy> {
   pub readonly ramp: Ramp<T>,
@@ -91,7 +94,7 @@ pub fn Editor.is_tearing_off(self) -> Bool {
   @gesture is some(gesture) and @ramp.markers.size < gesture.grabbed.ramp.markers.size
 }
 
-// Grabs a handle or adds a stop. A second press, before the first is released, is ignored.
+// Grabs a handle or adds a stop. A second press, before the first is released, does nothing.
 pub fn Editor.press(
   edit self,
   surface: Surface,
@@ -100,7 +103,7 @@ pub fn Editor.press(
 ) -> ignorable Response {
   claim if (old self).target(surface, point) is not :add(_) { identical(@ramp, old @ramp) }
 
-  if @is_dragging() { return :ignored }
+  if @is_dragging() { return :handled }
   spot = @guide(surface)?.locate(point) else return :ignored
   before = @snapshot()
   held: Held = match @target(surface, point) {
@@ -112,7 +115,7 @@ pub fn Editor.press(
     }
     :grab(part) => {
       if part is :stop(id) {
-        if modifiers.shift and @selection.swap_remove(id) { return :updated }
+        if modifiers.shift and @selection.swap_remove(id) { return :handled }
         if not modifiers.shift and not @selection.has(id) { @selection.clear() }
         @selection.add(id)
       }
@@ -122,7 +125,7 @@ pub fn Editor.press(
   }
 
   @gesture = Gesture { surface, pressed_at: point, modifiers, held, before, grabbed: @snapshot() }
-  :updated
+  :handled
 }
 
 fn Editor.hold(self, part: Part, spot: Spot) -> Held {
@@ -160,7 +163,7 @@ pub fn Editor.drag(
 
   // A hand that shakes during a click shouldn't move anything.
   if not gesture.has_moved and distance(gesture.pressed_at, point) < @metrics.drag_threshold {
-    return :updated
+    return :handled
   }
 
   gesture.has_moved = true
@@ -192,7 +195,7 @@ pub fn Editor.drag(
     }
   }
 
-  :updated
+  :handled
 }
 
 fn Gesture.has_added(self) -> Bool { @grabbed.ramp.markers.size > @before.ramp.markers.size }
@@ -218,7 +221,7 @@ pub fn Editor.release(edit self) -> ignorable Response {
   if has_guide_moved or not is_arranged_alike(@ramp, gesture.before.ramp) {
     :committed
   } else {
-    :updated
+    :handled
   }
 }
 
@@ -234,5 +237,5 @@ pub fn Editor.cancel(edit self) -> ignorable Response {
   @ramp = gesture.before.ramp
   @selection = gesture.before.selection
   if gesture.held is :anchor(_, guide) and @canvas is not none { @canvas = guide }
-  :updated
+  :handled
 }

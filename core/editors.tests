@@ -1,6 +1,7 @@
 import vectors { vec2 }
 import ./guides { Shape }
 import ./positions { Midpoint }
+import ./ramps { Stop }
 import ./helpers { Sketch, guide_of, ids, points, ramp_of }
 
 const three_stops: List<(Position, F64)> = [(0, 0.0), (0.5, 10.0), (1, 40.0)]
@@ -23,7 +24,7 @@ fn click(edit editor: Editor<F64>, x: F64, modifiers: Modifiers = Modifiers {}) 
 
 test "a press on the bar adds a stop, which can be dragged at once" {
   var editor = editor_of(three_stops)
-  expect editor.press(:bar, vec2(125.0, 100.0)) == :updated
+  expect editor.press(:bar, vec2(125.0, 100.0)) == :handled
   expect points(editor.ramp)[1] == (0.25, 5.0) and editor.selection == ids([3])
   editor.drag(vec2(180.0, 100.0))
   expect editor.release() == :committed
@@ -34,7 +35,7 @@ test "a shaky click selects a stop and moves nothing" {
   var editor = editor_of(three_stops)
   editor.press(:bar, vec2(153.0, row))
   editor.drag(vec2(155.0, row))
-  expect editor.release() == :updated
+  expect editor.release() == :handled
   expect points(editor.ramp) == three_stops and editor.selection == ids([1])
 }
 
@@ -61,7 +62,7 @@ test "a stop that began close to another can go back there" {
   editor.press(:bar, vec2(150.0, row))
   editor.drag(vec2(120.0, row))
   editor.drag(vec2(150.0, row))
-  expect editor.release() == :updated and points(editor.ramp) == [(0.5, 1.0), (0.52, 2.0)]
+  expect editor.release() == :handled and points(editor.ramp) == [(0.5, 1.0), (0.52, 2.0)]
 }
 
 test "a stop is torn off to either side, and comes back" {
@@ -91,7 +92,7 @@ test "a stop that's added and torn off leaves no trace" {
   before = editor.ramp.markers
   editor.press(:bar, vec2(130.0, 100.0))
   editor.drag(vec2(130.0, 300.0))
-  expect editor.release() == :updated and editor.ramp.markers == before
+  expect editor.release() == :handled and editor.ramp.markers == before
 }
 
 test "shift picks a group, which moves as one until a plain click" {
@@ -141,7 +142,7 @@ test "dragging any handle away and back restores the ramp" (
   for (x, y) in detour { editor.drag(start + vec2(F64(x), F64(y))) }
   editor.drag(vec2(900.0, 900.0))
   editor.drag(start)
-  expect editor.release() == :updated and editor.ramp.markers == sketch.ramp().markers
+  expect editor.release() == :handled and editor.ramp.markers == sketch.ramp().markers
   expect editor.guide(:canvas) == guide_of(shape)
 }
 
@@ -150,11 +151,11 @@ test "canceling undoes the drag, the new stop and its selection" {
   click(edit editor, 200.0)
   editor.press(:bar, vec2(125.0, 100.0))
   editor.drag(vec2(180.0, 100.0))
-  expect editor.cancel() == :updated and not editor.is_dragging()
+  expect editor.cancel() == :handled and not editor.is_dragging()
   expect points(editor.ramp) == three_stops and editor.selection == ids([2])
 }
 
-test "stray events are ignored" {
+test "stray events change nothing" {
   var editor = editor_of(three_stops)
   expect editor.drag(vec2(1.0, 1.0)) == :ignored
   expect editor.release() == :ignored and editor.cancel() == :ignored
@@ -162,7 +163,7 @@ test "stray events are ignored" {
   expect editor.press(:canvas, vec2(150.0, row)) == :ignored
 
   editor.press(:bar, vec2(150.0, row))
-  expect editor.press(:bar, vec2(125.0, row)) == :ignored
+  expect editor.press(:bar, vec2(125.0, row)) == :handled
   expect editor.drag(vec2(each(F64.nan(), F64.infinity()), row)) == :ignored
   expect points(editor.ramp) == three_stops
 }
@@ -228,4 +229,58 @@ test "a stop that's dragged on the canvas moves on the bar too" {
   editor.press(:canvas, vec2(-18.0, 100.0))
   editor.drag(vec2(100.0, 218.0))
   expect editor.handles(:bar)[1].point == vec2(125.0, row) and editor.handles(:bar)[1].is_selected
+}
+
+test "tab walks the stops, and lets focus go at either end" {
+  var editor = editor_of(three_stops)
+  for id in 0..3 {
+    expect editor.key(:tab) == :handled and editor.selection == ids([id])
+  }
+
+  expect editor.key(:tab) == :ignored
+  expect editor.key(:escape) == :handled and editor.key(each(:escape, :left, :delete)) == :ignored
+  for id in reverse 0..3 {
+    expect editor.key(:tab, shift) == :handled and editor.selection == ids([id])
+  }
+
+  expect editor.key(:tab, shift) == :ignored
+}
+
+test "keys nudge a stop or its midpoint, and send it to an end" {
+  var editor = editor_of(three_stops)
+  click(edit editor, 150.0)
+  expect editor.key(:right, shift) == :committed and editor.key(:left) == :committed
+  expect editor.key(:left, alt) == :committed
+  expect editor.ramp.stops()[1] == Stop<F64> { position: 0.59, value: 10.0, midpoint: 0.49 }
+
+  editor.key(:home)
+  expect points(editor.ramp) == [(0, 0.0), (0, 10.0), (1, 40.0)]
+  editor.key(:end)
+  expect points(editor.ramp) == [(0, 0.0), (1, 10.0), (1, 40.0)] and editor.key(:right) == :handled
+}
+
+test "insert adds at the next midpoint, and delete leaves two stops" {
+  var editor = editor_of([(0, 0.0), (1, 8.0)])
+  click(edit editor, each(100.0, 200.0))
+  expect editor.key(:delete) == :handled
+  expect editor.key(:insert) == :committed and points(editor.ramp)[1] == (0.5, 4.0)
+  expect editor.key(:delete) == :committed and points(editor.ramp) == [(0, 0.0), (1, 8.0)]
+}
+
+test "reverse takes a selected group, or else the whole ramp" {
+  var editor = editor_of([(0, 1.0), (0.2, 2.0), (0.6, 3.0)])
+  expect editor.key(:reverse) == :committed
+  expect points(editor.ramp) == [(0.4, 3.0), (0.8, 2.0), (1, 1.0)]
+  editor.key(:select_all)
+  editor.key(:reverse)
+  expect points(editor.ramp) == [(0.4, 1.0), (0.6, 2.0), (1, 3.0)]
+}
+
+test "during a drag, only escape does anything" {
+  var editor = editor_of(three_stops)
+  editor.press(:bar, vec2(150.0, row))
+  editor.drag(vec2(170.0, row))
+  key = each(Key.all)
+  expect editor.key(key) == :handled and editor.is_dragging() == (key != :escape)
+  expect points(editor.ramp)[1] == (if key == :escape { 0.5 } else { 0.7 }, 10.0)
 }

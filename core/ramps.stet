@@ -140,8 +140,12 @@ pub fn Ramp.set_value(edit self, ids: Set<StopId>, value: T) {
 }
 
 pub fn Ramp.set_midpoint(edit self, ids: Set<StopId>, midpoint: Midpoint) {
+  @change_midpoints(ids, _ => midpoint)
+}
+
+internal fn Ramp.change_midpoints(edit self, ids: Set<StopId>, change: fn(Midpoint) -> Midpoint) {
   for edit marker in @markers {
-    if ids.has(marker.id) { marker.stop.midpoint = midpoint }
+    if ids.has(marker.id) { marker.stop.midpoint = change(marker.stop.midpoint) }
   }
 }
 
