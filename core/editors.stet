@@ -6,7 +6,7 @@ import ./drags { Grip, center_of, dragged, limited_midpoint, midpoint_at, with_a
 import ./guides { Guide, Point, Spot, distance }
 import ./handles { Anchor, Handle, Metrics, Part, Target, View }
 import ./positions { Offset, Position }
-import ./ramps { GroupEnd, Ramp, StopId, between }
+import ./ramps { GroupEnd, Marker, Ramp, StopId, between }
 import ./segments { Segment }
 
 // The ramp can be shown in two places at once: on a bar in a panel, and in the artwork. Only the
@@ -70,6 +70,30 @@ pub fn Editor.guide(self, surface: Surface) -> Guide? {
     :bar => @bar
     :canvas => @canvas
   }
+}
+
+// Replaces the ramp, as for an undo. Selected stops that it still has stay selected. Like the next
+// two, this ends any drag where it is, since the drag's next move would wipe out the change.
+pub fn Editor.set_ramp(edit self, take ramp: Ramp<T>) {
+  @ramp = ramp
+  @select(@selection)
+}
+
+// Selects just these stops, passing over any that the ramp doesn't have.
+pub fn Editor.select(edit self, ids: Set<StopId>) {
+  @gesture = none
+  @selection = Set.of(@ramp.markers.map(marker => marker.id).filter(id => ids.has(id)))
+}
+
+// Gives the selected stops a value, as from a color picker.
+pub fn Editor.set_value(edit self, value: T) {
+  @gesture = none
+  @ramp.set_value(@selection, value)
+}
+
+// The selected stops, from left to right.
+pub fn Editor.selected(self) -> List<Marker<T>> {
+  @ramp.markers.filter(marker => @selection.has(marker.id))
 }
 
 fn Editor.view(self, surface: Surface) -> View? {

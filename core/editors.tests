@@ -284,3 +284,22 @@ test "during a drag, only escape does anything" {
   expect editor.key(key) == :handled and editor.is_dragging() == (key != :escape)
   expect points(editor.ramp)[1] == (if key == :escape { 0.5 } else { 0.7 }, 10.0)
 }
+
+test "a value that's set during a drag isn't lost" {
+  var editor = editor_of(three_stops)
+  editor.press(:bar, vec2(150.0, row))
+  editor.drag(vec2(170.0, row))
+  editor.set_value(99.0)
+  expect editor.drag(vec2(180.0, row)) == :ignored and editor.cancel() == :ignored
+  expect editor.selected().map(marker => marker.stop) == [Stop<F64> { position: 0.7, value: 99.0 }]
+}
+
+test "an undo keeps only the selected stops that still exist" {
+  var editor = editor_of(three_stops)
+  saved = editor.ramp
+  click(edit editor, 125.0)
+  editor.select(ids([0, 3, 77]))
+  expect editor.selection == ids([0, 3])
+  editor.set_ramp(saved)
+  expect points(editor.ramp) == three_stops and editor.selection == ids([0])
+}

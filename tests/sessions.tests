@@ -1,0 +1,133 @@
+// Long runs of events in any order, through the public interface, checked against the rules in
+// NOTES.md after each one.
+
+import gradient_stops {
+  Editor, Guide, Key, Marker, Modifiers, Point, Position, Ramp, Response, Shape, Stop, Surface,
+}
+import random
+import vectors { vec2 }
+
+type Event =
+  | press(Surface, Point)
+  | drag(Point)
+  | release
+  | cancel
+  | key(Key)
+  | place(Surface, Guide?)
+
+fn mix(a: F64, b: F64, weight: F64) -> F64 { a + (b - a) * weight }
+
+fn new_editor() -> Editor<F64> {
+  stops: List<Stop<F64>> = [
+    Stop { position: 0, value: 1.0, midpoint: 0.3 },
+    Stop { position: 0.5, value: 20.0 },
+    Stop { position: 0.5, value: 300.0 },
+    Stop { position: 1, value: 4000.0 },
+  ]
+
+  var editor = Editor<F64>.new(Ramp<F64>.new(stops, mix))
+  editor.place(:bar, Guide.new(:line, vec2(0.0, 0.0), vec2(300.0, 0.0)))
+  editor.place(:canvas, Guide.new(:conic, vec2(0.0, 0.0), vec2(60.0, 80.0)))
+  editor
+}
+
+fn pick<T: Copy>(edit rng: random.Rng, choices: [T]) -> T {
+  rng.choice(choices) else panic("there's a choice")
+}
+
+fn jitter(edit rng: random.Rng, reach: F64) -> Point {
+  vec2(rng.float() - 0.5, rng.float() - 0.5) * (2.0 * reach)
+}
+
+// Points are mostly on or near a handle or the bar, or few presses would hit anything.
+fn random_event(edit rng: random.Rng, editor: Editor<F64>) -> Event {
+  surface = pick(edit rng, Surface.all)
+  places =
+    editor.handles(surface).flat_map(handle => [handle.point, handle.foot]) + [vec2(0.0, 0.0)]
+  point = pick(edit rng, places) + jitter(edit rng, pick(edit rng, [0.0, 5.0, 25.0, 200.0]))
+  match rng.below(40) {
+    0..=9 => :press(surface, point)
+    10..=20 => :drag(point)
+    21..=28 => :release
+    29..=30 => :cancel
+    31..=38 => :key(pick(edit rng, Key.all))
+    else => :place(
+      surface,
+      Guide.new(pick(edit rng, Shape.all), point, jitter(edit rng, 200.0)) catch _ { none },
+    )
+  }
+}
+
+fn send(edit editor: Editor<F64>, event: Event, modifiers: Modifiers) -> Response {
+  match event {
+    :press(surface, point) => editor.press(surface, point, modifiers)
+    :drag(point) => editor.drag(point, modifiers)
+    :release => editor.release()
+    :cancel => editor.cancel()
+    :key(key) => editor.key(key, modifiers)
+    :place(surface, guide) => {
+      editor.place(surface, guide)
+      :handled
+    }
+  }
+}
+
+fn find(ramp: Ramp<F64>, wanted: Marker<F64>) -> Stop<F64>? {
+  ramp.markers.first_where(marker => marker.id == wanted.id)?.stop
+}
+
+test "no run of events breaks a rule" (seed: u32) {
+  var rng = random.new(seed), editor = new_editor()
+
+  // What an app would have saved, if it saved after each `committed`.
+  var saved = editor.ramp
+  for _ in 0..150 {
+    before = editor
+    event = random_event(edit rng, editor)
+    response =
+      send(edit editor, event, Modifiers { shift: rng.below(3) == 0, alt: rng.below(4) == 0 })
+
+    expect editor.ramp.markers.size >= 2
+    expect editor.ramp.stops().map(stop => stop.position).is_sorted()
+    expect editor.selected().size == editor.selection.size
+
+    if response is :ignored {
+      expect editor.ramp.markers == before.ramp.markers and editor.selection == before.selection
+    }
+
+    for marker in editor.ramp.markers {
+      value = find(saved, marker)?.value else find(before.ramp, marker)?.value
+      if value is some(kept) {
+        expect marker.stop.value == kept
+      } else if not before.is_tearing_off() {
+        expect marker.stop.value == saved.sample(marker.stop.position)
+      }
+    }
+
+    if event is :drag(_) and not before.is_tearing_off() {
+      for marker in before.ramp.markers.filter(marker => not before.selection.has(marker.id)) {
+        expect find(editor.ramp, marker)?.position == marker.stop.position
+      }
+    }
+
+    if response is :committed { saved = editor.ramp }
+    if not editor.is_dragging() { expect editor.ramp.markers == saved.markers }
+  }
+}
+
+test "wild points and guides never cause a panic" (
+  shape: Shape,
+  start: Point,
+  end: Point,
+  points: List<Point>,
+) {
+  var editor = new_editor()
+  editor.place(:canvas, Guide.new(shape, start, end) catch _ { none })
+  for handle in editor.handles(:canvas) {
+    editor.press(:canvas, handle.point)
+    for point in points { editor.drag(point) }
+    editor.cancel()
+  }
+
+  expect editor.ramp.markers == new_editor().ramp.markers
+}
