@@ -126,6 +126,11 @@ pub fn Editor.press(
   modifiers: Modifiers = Modifiers {},
 ) -> ignorable Response {
   claim if (old self).target(surface, point) is not :add(_) { identical(@ramp, old @ramp) }
+  claim if not (old self).is_dragging() and @is_dragging() {
+    @would_cancel_to(old @ramp, old @selection)
+  }
+
+  claim if not @is_dragging() { identical(@ramp, old @ramp) }
 
   if @is_dragging() { return :handled }
   spot = @guide(surface)?.locate(point) else return :ignored
@@ -181,6 +186,12 @@ pub fn Editor.drag(
   point: Point,
   modifiers: Modifiers = Modifiers {},
 ) -> ignorable Response {
+  claim if old @gesture is some(was) {
+    @would_cancel_to(was.before.ramp, was.before.selection)
+  } else {
+    identical(self, old self)
+  }
+
   view = @view(@gesture?.surface else return :ignored) else return :ignored
   spot = view.guide.locate(point) else return :ignored
   edit gesture = @gesture else return :ignored
@@ -257,9 +268,21 @@ fn is_arranged_alike<T: Owned + Copy>(a: Ramp<T>, b: Ramp<T>) -> Bool {
 
 // Puts everything back as it was before the press. Call it if the pointer is lost.
 pub fn Editor.cancel(edit self) -> ignorable Response {
+  claim if old @gesture is some(was) {
+    identical(@ramp, was.before.ramp) and identical(@selection, was.before.selection)
+  } else {
+    identical(self, old self)
+  }
+
   gesture = @gesture.take() else return :ignored
   @ramp = gesture.before.ramp
   @selection = gesture.before.selection
   if gesture.held is :anchor(_, guide) and @canvas is not none { @canvas = guide }
   :handled
+}
+
+pub spec fn Editor.would_cancel_to(self, ramp: Ramp<T>, selection: Set<StopId>) -> Bool {
+  @gesture is some(gesture)
+    and identical(gesture.before.ramp, ramp)
+    and identical(gesture.before.selection, selection)
 }

@@ -155,6 +155,12 @@ internal fn Ramp.change_midpoints(edit self, ids: Set<StopId>, change: fn(Midpoi
 pub fn Ramp.move(edit self, ids: Set<StopId>, offset: Offset) -> ignorable Offset {
   claim only_these_moved(@markers, old @markers, ids)
   claim min(offset, 0) <= result <= max(offset, 0)
+  claim if result != offset and (old @markers).any(before => ids.has(before.id)) {
+    any after in @markers {
+      ids.has(after.id) and after.stop.position == if offset > 0 { 1 } else { 0 }
+    }
+  }
+
   claim every before in old @markers {
     if ids.has(before.id) {
       any after in @markers {
