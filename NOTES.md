@@ -13,3 +13,17 @@
 5. Moving or stretching stops never loses one, changes its value or moves one that I didn't select.
 6. Pressing on a handle grabs it, and never adds a stop.
 7. Canceling a drag puts everything back as it was.
+
+## Other rules
+- Right on a hard edge, the ramp has the value of the stack's last stop, so a stop that's added there takes that value and goes last.
+- Adding a stop resets the midpoints on either side, so the picture stays the same, up to rounding, if the blend is linear. Removing it later doesn't put the old midpoint back, but tearing it off in the same drag does.
+- A midpoint belongs to the stop on its left, and travels with it. The editor keeps it between 5% and 95%, unless it was already outside. It has no handle if its stops are less than two grab radii apart.
+- A stop that lands on another stacks on the side that it came from. Each stop in a stack has its own handle, one row further from the bar.
+- Stops that can't be torn off keep sliding along the bar.
+- A group can be squeezed into a stack, but not turned inside out.
+- Reversing a group also mirrors any unselected stops that lie inside it.
+- On a conic guide, a dragged stop waits at the seam for an eighth of a turn before it jumps to the other end.
+- Dragging a circle's center moves the whole circle. An anchor can't be dropped on the other one. While an anchor is held, its drag overrides any guide that `place` gives the canvas.
+- A press that misses everything leaves the selection alone.
+- During a drag, a second press and every key but escape do nothing. `set_value`, `select` and `set_ramp` end the drag where it is, with no `:committed`.
+- A point that isn't finite is ignored.
