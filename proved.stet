@@ -35,6 +35,7 @@ pub fn drag_then_cancel<T: Owned + Copy>(
   if not editor.is_dragging() { return false }
 
   for (point, held) in path {
+    // No move touches the copy that the press took.
     invariant editor.would_cancel_to(old editor.ramp, old editor.selection)
 
     editor.drag(point, held)
