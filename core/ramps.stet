@@ -239,13 +239,51 @@ pub fn Ramp.reverse(edit self) {
 // Mirrors the part of the ramp from the first of these stops to the last, where it stands. Any
 // other stops between them are part of that picture, so they go along.
 pub fn Ramp.reverse_group(edit self, ids: Set<StopId>) {
+  claim is_group_mirrored(@markers, old @markers, ids)
+
   (first, last) = @group_ends(ids) else return
   ends_sum = @markers[first].stop.position + @markers[last].stop.position
   @markers = mirrored(@markers, first, last, ends_sum)
 }
 
+// The stops from the first of these to the last are mirrored in place, and nothing else changes.
+pub spec fn is_group_mirrored<T: Owned + Copy>(
+  after: [Marker<T>],
+  before: [Marker<T>],
+  ids: Set<StopId>,
+) -> Bool {
+  if not before.any(marker => ids.has(marker.id)) { return identical(after, before) }
+
+  every last, high in before {
+    every first, low in before {
+      if are_group_ends(before, ids, first, last) {
+        is_mirror_image(after, before, first, last, low.stop.position + high.stop.position)
+      }
+    }
+  }
+}
+
+spec fn are_group_ends<T: Owned + Copy>(
+  markers: [Marker<T>],
+  ids: Set<StopId>,
+  first: Int,
+  last: Int,
+) -> Bool {
+  0 <= first <= last < markers.size
+    and ids.has(markers[first].id)
+    and ids.has(markers[last].id)
+    and every i, marker in markers {
+      if ids.has(marker.id) { first <= i <= last }
+    }
+}
+
 // The indexes of the first and the last of these stops, or none if the ramp has none of them.
 internal fn Ramp.group_ends(self, ids: Set<StopId>) -> (Int, Int)? {
+  claim match result {
+    some((first, last)) => are_group_ends(@markers, ids, first, last)
+    none => not @markers.any(marker => ids.has(marker.id))
+  }
+
   first = try @markers.find_where(marker => ids.has(marker.id))
   last = try @markers.find_last_where(marker => ids.has(marker.id))
   (first, last)

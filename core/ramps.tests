@@ -98,6 +98,13 @@ test "a group is reversed where it stands, with the stops inside it" {
   expect points(ramp) == [(0, 1.0), (0.2, 4.0), (0.5, 3.0), (0.6, 2.0), (0.6, 5.0)]
 }
 
+test "a reversed group has its stops in the opposite order, however many" (sketch: Sketch) {
+  group = sketch.selection()
+  var ramp = sketch.ramp()
+  ramp.reverse_group(group)
+  expect order_of(ramp, group) == order_of(sketch.ramp(), group).reversed()
+}
+
 test "reversing twice gives the original stops" (sketch: Sketch) {
   var ramp = sketch.ramp()
   for _ in 0..2 { ramp.reverse() }
