@@ -184,6 +184,7 @@ pub type GroupEnd = first | last
 // that's already a stack has no proportions, and stays as it is.
 pub fn Ramp.stretch(edit self, ids: Set<StopId>, end: GroupEnd, to: Position) {
   claim only_these_moved(@markers, old @markers, ids)
+  claim (old self).is_stretched_into(@markers, ids, end, to)
 
   (first, last) = @group_ends(ids) else return
   low = @markers[first].stop.position
@@ -195,11 +196,64 @@ pub fn Ramp.stretch(edit self, ids: Set<StopId>, end: GroupEnd, to: Position) {
     :last => (low, max(to, low))
   }
 
-  @markers = repositioned(@markers, ids, position => {
-    along = (position - low).mul_div((new_high - new_low).units, (high - low).units, :half_even)
-      else panic("the result is within the group's new length")
-    new_low + along
-  })
+  @markers = repositioned(@markers, ids, at => rescaled(at, low, high, new_low, new_high))
+}
+
+// The end that's pulled goes as far as it may, the other stays, and the rest keep their
+// proportions.
+pub spec fn Ramp.is_stretched_into(
+  self,
+  after: [Marker<T>],
+  ids: Set<StopId>,
+  end: GroupEnd,
+  to: Position,
+) -> Bool {
+  (first, last) = @group_ends(ids) else return identical(after, @markers)
+  low = @markers[first].stop.position
+  high = @markers[last].stop.position
+  if low == high { return identical(after, @markers) }
+
+  new_low = if end is :last { low } else if to < high { to } else { high }
+  new_high = if end is :first { high } else if to > low { to } else { low }
+  every was in @markers {
+    if ids.has(was.id) {
+      any now in after {
+        now.id == was.id
+          and is_in_proportion(was.stop.position, low, high, now.stop.position, new_low, new_high)
+      }
+    }
+  }
+}
+
+// `now` is the nearest position to being as far through the new range as `was` is through the old.
+// That leaves no room for rounding at either end.
+spec fn is_in_proportion(
+  was: Position,
+  low: Position,
+  high: Position,
+  now: Position,
+  new_low: Position,
+  new_high: Position,
+) -> Bool {
+  opaque
+
+  length = (high - low).units
+  error = (now - new_low).units * length - (was - low).units * (new_high - new_low).units
+  -length <= 2 * error <= length
+}
+
+fn rescaled(
+  at: Position,
+  low: Position,
+  high: Position,
+  new_low: Position,
+  new_high: Position,
+) -> Position {
+  claim if low < high { is_in_proportion(at, low, high, result, new_low, new_high) }
+
+  along = (at - low).mul_div((new_high - new_low).units, (high - low).units, :half_even)
+    else panic("the result is within the group's new length")
+  new_low + along
 }
 
 fn repositioned<T: Owned + Copy>(
