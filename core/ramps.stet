@@ -43,6 +43,20 @@ TooFewStops is Shown {
 // `blend(a, b, weight)` should give a at a weight of 0, and b at 1.
 pub fn Ramp.new(stops: [Stop<T>], take blend: fn(T, T, F64) -> T) -> Ramp<T> fails TooFewStops {
   claim fails == (stops.size < 2)
+  claim if succeeds {
+    result.markers.size == stops.size and every index, stop in stops {
+      any marker in result.markers { marker.id == StopId(index) and identical(marker.stop, stop) }
+    }
+  }
+
+  claim if succeeds {
+    every j, right in result.markers {
+      every i in 0..j {
+        left = result.markers[i]
+        left.stop.position < right.stop.position or left.id < right.id
+      }
+    }
+  }
 
   if stops.size < 2 { fail TooFewStops { count: stops.size } }
   markers = List.filled_by(stops.size, index => Marker { id: StopId(index), stop: stops[index] })
@@ -61,6 +75,23 @@ pub fn Ramp.stops(self) -> List<Stop<T>> { @markers.map(marker => marker.stop) }
 // The value at a position. Beyond the outer stops it's theirs, and right on a hard edge it's the
 // value to the right.
 pub fn Ramp.sample(self, at: Position) -> T {
+  spec stops = @markers.map(marker => marker.stop)
+
+  claim if at < stops[0].position { identical(result, stops[0].value) }
+  claim if at >= stops[stops.size - 1].position { identical(result, stops[stops.size - 1].value) }
+  claim every i in 1..stops.size {
+    left = stops[i - 1]
+    right = stops[i]
+    if left.position == at < right.position {
+      identical(result, left.value)
+    } else if left.position < at < right.position {
+      segment = Segment { start: left.position, end: right.position, midpoint: left.midpoint }
+      identical(result, @blend(left.value, right.value, segment.weight(at)))
+    } else {
+      true
+    }
+  }
+
   next = @count_up_to(at)
   if next == 0 { return @markers[0].stop.value }
 
@@ -93,6 +124,10 @@ pub fn Ramp.add(edit self, at: Position) -> ignorable StopId {
   claim identical(@markers[place].stop.value, (old self).sample(at))
   claim every i, marker in before {
     is_undisturbed(marker, @markers[if i < place { i } else { i + 1 }])
+  }
+
+  claim every i, marker in before {
+    i == place - 1 or identical(marker, @markers[if i < place { i } else { i + 1 }])
   }
 
   index = @count_up_to(at)
@@ -134,12 +169,24 @@ fn Ramp.count_others(self, ids: Set<StopId>) -> Int {
 }
 
 pub fn Ramp.set_value(edit self, ids: Set<StopId>, value: T) {
+  claim @markers.size == old @markers.size
+  claim every i, was in old @markers {
+    stop = if ids.has(was.id) { Stop { ..was.stop, value } } else { was.stop }
+    identical(@markers[i], Marker { ..was, stop })
+  }
+
   for edit marker in @markers {
     if ids.has(marker.id) { marker.stop.value = value }
   }
 }
 
 pub fn Ramp.set_midpoint(edit self, ids: Set<StopId>, midpoint: Midpoint) {
+  claim @markers.size == old @markers.size
+  claim every i, was in old @markers {
+    stop = if ids.has(was.id) { Stop { ..was.stop, midpoint } } else { was.stop }
+    identical(@markers[i], Marker { ..was, stop })
+  }
+
   @change_midpoints(ids, _ => midpoint)
 }
 
@@ -170,6 +217,7 @@ pub fn Ramp.move(edit self, ids: Set<StopId>, offset: Offset) -> ignorable Offse
   }
 
   claim if offset == 0 { identical(@markers, old @markers) }
+  claim stacks_keep_order(@markers, old @markers)
 
   (first, last) = @group_ends(ids) else return 0
   allowed = offset.clamp(-@markers[first].stop.position, 1 - @markers[last].stop.position)
@@ -185,6 +233,7 @@ pub type GroupEnd = first | last
 pub fn Ramp.stretch(edit self, ids: Set<StopId>, end: GroupEnd, to: Position) {
   claim only_these_moved(@markers, old @markers, ids)
   claim (old self).is_stretched_into(@markers, ids, end, to)
+  claim stacks_keep_order(@markers, old @markers)
 
   (first, last) = @group_ends(ids) else return
   low = @markers[first].stop.position
@@ -279,6 +328,20 @@ pub spec fn only_these_moved<T: Owned + Copy>(
         and identical(now.stop.value, was.stop.value)
         and now.stop.midpoint == was.stop.midpoint
         and (ids.has(was.id) or now.stop.position == was.stop.position)
+    }
+  }
+}
+
+// Stops that share a position are in the order that they had before, wherever they were then.
+spec fn stacks_keep_order<T: Owned + Copy>(after: [Marker<T>], before: [Marker<T>]) -> Bool {
+  every j, right in after {
+    every i in 0..j {
+      left = after[i]
+      if left.stop.position == right.stop.position {
+        every n in 0..before.size {
+          every m in 0..n { not (before[m].id == right.id and before[n].id == left.id) }
+        }
+      }
     }
   }
 }
