@@ -115,8 +115,15 @@ fn View.stretch_handles<T: Owned + Copy>(
 }
 
 fn View.handle_at<T: Owned + Copy>(self, part: Part, at: Position, row: Int) -> Handle<T> {
-  point = @guide.point_at(at, F64(row) * @metrics.row_spacing)
+  point = @guide.point_at(at, F64(row) * @spacing_of(row))
   Handle { part, point, foot: @guide.point_at(at) }
+}
+
+// Up to three rows go inside a conic bar. On a small circle they close up, since a row that reached
+// the center would have all its handles at one point, on top of the anchor.
+fn View.spacing_of(self, row: Int) -> F64 {
+  if row >= 0 or @guide.shape is not :conic { return @metrics.row_spacing }
+  min(@metrics.row_spacing, distance(@guide.start, @guide.end) / 4.0)
 }
 
 // The two ends of a conic bar are the same place.

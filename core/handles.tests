@@ -59,3 +59,43 @@ test "every handle can be grabbed, even in a stack" (sketch: Sketch, shape: Shap
     expect view.target(sketch.ramp(), sketch.selection(), handle.point) == :grab(handle.part)
   }
 }
+
+// Lengths run from a quarter of a pixel to thousands, and often come to a whole number of rows.
+test "every handle can be grabbed on a guide of any size and direction" (
+  sketch: Sketch,
+  shape: Shape,
+  x: i8,
+  y: i8,
+  rows: u8,
+  grab_radius: u8,
+) {
+  metrics = Metrics { row_spacing: F64(rows % 40 + 1), grab_radius: F64(grab_radius % 40) }
+  start = vec2(-300.0, 70.0)
+  reach = if x == 0 and y == 0 { vec2(1.0, 0.0) } else { vec2(F64(x), F64(y)) }
+  ramp = sketch.ramp()
+  for scale in [0.25, 1.0, metrics.row_spacing, 100.0] {
+    view = View {
+      guide: Guide.new(shape, start, start + reach * scale),
+      has_anchors: true,
+      metrics,
+    }
+
+    for handle in view.handles(ramp, sketch.selection()) {
+      expect view.target(ramp, sketch.selection(), handle.point) == :grab(handle.part)
+    }
+  }
+}
+
+test "a small circle's inner handles stay on their own side of its center" {
+  center = vec2(100.0, 100.0)
+  guide = Guide.new(:conic, center, center + vec2(F64(each(1..=80)), 0.0))
+  view = View { guide, has_anchors: true, metrics: Metrics {} }
+  ramp = ramp_of([(0, 1.0), (0.25, 2.0), (0.75, 3.0), (1, 4.0)])
+  group = each(ids([1, 2]), ids([0, 3]))
+  for handle in view.handles(ramp, group) {
+    expect view.target(ramp, group, handle.point) == :grab(handle.part)
+    if handle.part is not :anchor(_) {
+      expect (handle.point - center).dot(handle.foot - center) > 0.0
+    }
+  }
+}
