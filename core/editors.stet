@@ -4,7 +4,9 @@ part keys
 
 import ./drags { Grip, center_of, dragged, limited_midpoint, midpoint_at, with_anchor_moved }
 import ./guides { Guide, Point, Spot, distance }
-import ./handles { Anchor, Handle, Metrics, Part, Target, View }
+import ./handles {
+  Anchor, Handle, Metrics, Part, Target, View, is_any_in_reach, is_nearest_in_reach,
+}
 import ./positions { Offset, Position }
 import ./ramps { GroupEnd, Marker, Ramp, StopId, between }
 import ./segments { Segment }
@@ -107,6 +109,11 @@ pub fn Editor.handles(self, surface: Surface) -> List<Handle<T>> {
 
 // What a press there would do, as for choosing a cursor or previewing a new stop.
 pub fn Editor.target(self, surface: Surface, point: Point) -> Target {
+  claim if is_any_in_reach(@handles(surface), point, @metrics.grab_radius) {
+    result is :grab(part)
+      and is_nearest_in_reach(part, @handles(surface), point, @metrics.grab_radius)
+  }
+
   view = @view(surface) else return :nothing
   view.target(@ramp, @selection, point)
 }
@@ -125,7 +132,30 @@ pub fn Editor.press(
   point: Point,
   modifiers: Modifiers = Modifiers {},
 ) -> ignorable Response {
-  claim if (old self).target(surface, point) is not :add(_) { identical(@ramp, old @ramp) }
+  spec target = (old self).target(surface, point)
+  spec is_heard = old @gesture is none and (old self).guide(surface)?.locate(point) is not none
+
+  claim if target is not :add(_) { identical(@ramp, old @ramp) }
+  claim if not is_heard or target is :nothing { identical(self, old self) }
+  claim (result is :ignored) == (old @gesture is none and (not is_heard or target is :nothing))
+  claim if is_heard and target is :add(at) {
+    @ramp.has_gained_stop(old @ramp, at) and any marker in @ramp.markers {
+      @is_holding(:stop(marker.id))
+        and marker.stop.position == at
+        and every was in old @ramp.markers { was.id != marker.id }
+        and every id: StopId { @selection.has(id) == (id == marker.id) }
+    }
+  }
+
+  // The one press that doesn't take hold of its handle is the one that deselects it.
+  claim if is_heard and target is :grab(part) {
+    if part is :stop(id) and modifiers.shift and (old @selection).has(id) {
+      @gesture is none and not @selection.has(id)
+    } else {
+      @is_holding(part)
+    }
+  }
+
   claim if not (old self).is_dragging() and @is_dragging() {
     @would_cancel_to(old @ramp, old @selection)
   }
@@ -155,6 +185,16 @@ pub fn Editor.press(
 
   @gesture = Gesture { surface, pressed_at: point, modifiers, held, before, grabbed: @snapshot() }
   :handled
+}
+
+pub spec fn Editor.is_holding(self, part: Part) -> Bool {
+  gesture = @gesture else return false
+  match gesture.held {
+    :stop(id, _) => part == :stop(id) and @selection.has(id)
+    :midpoint(id, _, _) => part == :midpoint(id)
+    :stretch(end, _) => part == :stretch(end)
+    :anchor(anchor, _) => part == :anchor(anchor)
+  }
 }
 
 fn Editor.hold(self, part: Part, spot: Spot) -> Held {

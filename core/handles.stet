@@ -148,8 +148,23 @@ pub fn View.target<T: Owned + Copy>(
 }
 
 fn View.handle_in_reach<T: Owned + Copy>(self, handles: [Handle<T>], point: Point) -> Part? {
+  claim match result {
+    some(part) => is_nearest_in_reach(part, handles, point, @metrics.grab_radius)
+    none => not is_any_in_reach(handles, point, @metrics.grab_radius)
+  }
+
   var nearest: Part? = none, reach: F64 = @metrics.grab_radius
-  for handle in reverse handles {
+  for at, handle in reverse handles {
+    invariant reach <= @metrics.grab_radius
+    invariant every i in at..handles.size { not distance(handles[i].point, point) < reach }
+    invariant match nearest {
+      some(part) => any i in at..handles.size {
+        handles[i].part == part and identical(distance(handles[i].point, point), reach)
+      }
+      none => identical(reach, F64(@metrics.grab_radius))
+        and every i in at..handles.size { not distance(handles[i].point, point) <= reach }
+    }
+
     gap = distance(handle.point, point)
     if gap <= reach {
       nearest = handle.part
@@ -158,6 +173,28 @@ fn View.handle_in_reach<T: Owned + Copy>(self, handles: [Handle<T>], point: Poin
   }
 
   nearest
+}
+
+pub spec fn is_any_in_reach<T: Owned + Copy>(
+  handles: [Handle<T>],
+  point: Point,
+  reach: F64,
+) -> Bool {
+  any handle in handles { distance(handle.point, point) <= reach }
+}
+
+pub spec fn is_nearest_in_reach<T: Owned + Copy>(
+  part: Part,
+  handles: [Handle<T>],
+  point: Point,
+  reach: F64,
+) -> Bool {
+  any handle in handles {
+    gap = distance(handle.point, point)
+    handle.part == part
+      and gap <= reach
+      and every other in handles { not distance(other.point, point) < gap }
+  }
 }
 
 fn View.is_on_bar(self, spot: Spot, nearest: Position) -> Bool {

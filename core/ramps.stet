@@ -144,6 +144,18 @@ pub fn Ramp.add(edit self, at: Position) -> ignorable StopId {
   id
 }
 
+// This ramp is an earlier one with a stop added, which has the value that the earlier one had
+// there.
+pub spec fn Ramp.has_gained_stop(self, before: Ramp<T>, at: Position) -> Bool {
+  place = before.count_up_to(at)
+  @markers.size == before.markers.size + 1
+    and @markers[place].stop.position == at
+    and identical(@markers[place].stop.value, before.sample(at))
+    and every i, marker in before.markers {
+      is_undisturbed(marker, @markers[if i < place { i } else { i + 1 }])
+    }
+}
+
 spec fn is_undisturbed<T: Owned + Copy>(before: Marker<T>, after: Marker<T>) -> Bool {
   after.id == before.id
     and after.stop.position == before.stop.position
