@@ -14,26 +14,30 @@ import ./segments { Segment }
 const seam_hold = 0.125
 
 // Follows a pointer that has grabbed something at a position on the bar.
-pub type Grip { pub readonly origin: Position, pressed: Spot, previous: Position }
+pub type Grip { pub readonly origin: Position, pressed: Spot, previous: Position, was_away: Bool }
 
 // Where the pointer would put what it holds. `along` isn't kept within the bar.
 pub data Aim { along: F64, is_away: Bool }
 
 pub fn Grip.new(origin: Position, pressed: Spot) -> Grip {
-  Grip { origin, pressed, previous: origin }
+  Grip { origin, pressed, previous: origin, was_away: false }
 }
 
 pub fn Grip.follow(edit self, view: View, pointer: Spot) -> Aim {
-  // What's held moves as far as the pointer has, so it doesn't jump if it was grabbed off center.
-  var along = F64(@origin) + (pointer.along - @pressed.along)
-  if view.guide.shape is :conic { along = around_circle(along, @previous) }
-
   tear = view.metrics.tear_distance
   is_away =
     not min(@pressed.across, 0.0) - tear <= pointer.across <= max(@pressed.across, 0.0) + tear
 
-  // A pointer that's away may cut across a circle, which says nothing about the end it's nearer to.
-  @previous = if is_away { @origin } else { position_of(along) }
+  // A pointer that was away may have cut across a circle, which says nothing about the end that
+  // it's nearer to when it comes back.
+  if @was_away and not is_away { @previous = @origin }
+
+  // What's held moves as far as the pointer has, so it doesn't jump if it was grabbed off center.
+  var along = F64(@origin) + (pointer.along - @pressed.along)
+  if view.guide.shape is :conic { along = around_circle(along, @previous) }
+
+  @previous = position_of(along)
+  @was_away = is_away
   Aim { along, is_away }
 }
 

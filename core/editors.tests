@@ -127,6 +127,29 @@ test "on a conic bar, a stop waits at the seam before it jumps to the other end"
   }
 }
 
+test "a stop that can't be torn off slides all the way around, even far from the rim" {
+  var editor = editor_of([(0, 1.0), (0.5, 2.0)], :conic)
+  guide = guide_of(:conic)
+  across = each(-70.0, 70.0)
+  editor.press(:bar, guide.point_at(0, 18.0))
+  path: List<(Position, Position)> = [(0.3, 0.3), (0.7, 0.7), (0.95, 0.95), (0.1, 1), (0.2, 0.2)]
+  for (pointer, expected) in path {
+    editor.drag(guide.point_at(pointer, across))
+    expect points(editor.ramp).has((expected, 1.0))
+  }
+}
+
+test "a stop that's torn off a conic bar comes back at the end where it began" {
+  var editor = editor_of(three_stops, :conic)
+  guide = guide_of(:conic)
+  editor.press(:bar, guide.point_at(0, 18.0))
+  path: List<Position> = [0.3, 0.7, 0.95]
+  for pointer in path { editor.drag(guide.point_at(pointer, 70.0)) }
+  expect editor.is_tearing_off()
+  editor.drag(guide.point_at(0.95, 18.0))
+  expect points(editor.ramp) == three_stops
+}
+
 test "dragging any handle away and back restores the ramp" (
   sketch: Sketch,
   shape: Shape,
