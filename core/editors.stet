@@ -8,7 +8,7 @@ import ./handles {
   Anchor, Handle, Metrics, Part, Target, View, is_any_in_reach, is_nearest_in_reach,
 }
 import ./positions { Offset, Position }
-import ./ramps { GroupEnd, Marker, Ramp, StopId, between }
+import ./ramps { GroupEnd, Marker, Ramp, Stop, StopId, between }
 import ./segments { Segment }
 
 // The ramp can be shown in two places at once: on a bar in a panel, and in the artwork. Only the
@@ -32,6 +32,8 @@ pub type Editor<T: Owned + Copy> {
   canvas: Guide? = none,
   gesture: Gesture<T>? = none,
 }
+  claim are_in_ramp(@selection, @ramp)
+  claim if @gesture is some(gesture) { gesture.fits(@ramp, @selection) }
 
 // What happens between a press and its release.
 type Gesture<T: Owned + Copy> {
@@ -45,7 +47,21 @@ type Gesture<T: Owned + Copy> {
   has_moved: Bool = false,
 }
 
+// Nothing changes until the pointer has moved, and only a stop's drag changes the selection.
+spec fn Gesture.fits(self, ramp: Ramp<T>, selection: Set<StopId>) -> Bool {
+  is_selection_kept = identical(selection, @grabbed.selection)
+  (@has_moved or (identical(ramp, @grabbed.ramp) and is_selection_kept))
+    and if @held is :stop(id, _) { @grabbed.selection.has(id) } else { is_selection_kept }
+}
+
 type Snapshot<T: Owned + Copy> { ramp: Ramp<T>, selection: Set<StopId> }
+  claim are_in_ramp(@selection, @ramp)
+
+spec fn are_in_ramp<T: Owned + Copy>(ids: Set<StopId>, ramp: Ramp<T>) -> Bool {
+  every id: StopId {
+    if ids.has(id) { ramp.has_stop(id) }
+  }
+}
 
 type Held =
   | stop(StopId, Grip)
@@ -55,6 +71,9 @@ type Held =
 
 // It isn't shown anywhere until `place` is called.
 pub fn Editor.new(take ramp: Ramp<T>, metrics: Metrics = Metrics {}) -> Editor<T> {
+  claim identical(result.ramp, ramp) and identical(result.metrics, metrics)
+  claim result.selection.is_empty() and result.gesture is none
+
   Editor { ramp, selection: Set(), metrics }
 }
 
@@ -77,18 +96,40 @@ pub fn Editor.guide(self, surface: Surface) -> Guide? {
 // Replaces the ramp, as for an undo. Selected stops that it still has stay selected. Like the next
 // two, this ends any drag where it is, since the drag's next move would wipe out the change.
 pub fn Editor.set_ramp(edit self, take ramp: Ramp<T>) {
+  claim identical(self, Editor { ..old self, ramp, selection: @selection, gesture: none })
+  claim @has_selected(old @selection)
+
+  @gesture = none
+  @selection = ids_in(ramp, @selection)
   @ramp = ramp
-  @select(@selection)
 }
 
 // Selects just these stops, passing over any that the ramp doesn't have.
 pub fn Editor.select(edit self, ids: Set<StopId>) {
+  claim identical(self, Editor { ..old self, selection: @selection, gesture: none })
+  claim @has_selected(ids)
+
   @gesture = none
-  @selection = Set.of(@ramp.markers.map(marker => marker.id).filter(id => ids.has(id)))
+  @selection = ids_in(@ramp, ids)
+}
+
+spec fn Editor.has_selected(self, ids: Set<StopId>) -> Bool {
+  every marker in @ramp.markers { @selection.has(marker.id) == ids.has(marker.id) }
+}
+
+fn ids_in<T: Owned + Copy>(ramp: Ramp<T>, ids: Set<StopId>) -> Set<StopId> {
+  Set.of(ramp.markers.map(marker => marker.id).filter(id => ids.has(id)))
 }
 
 // Gives the selected stops a value, as from a color picker.
 pub fn Editor.set_value(edit self, value: T) {
+  claim identical(self, Editor { ..old self, ramp: @ramp, gesture: none })
+  claim @ramp.markers.size == old @ramp.markers.size
+  claim every i, was in old @ramp.markers {
+    stop = if @selection.has(was.id) { Stop { ..was.stop, value } } else { was.stop }
+    identical(@ramp.markers[i], Marker { ..was, stop })
+  }
+
   @gesture = none
   @ramp.set_value(@selection, value)
 }
@@ -109,6 +150,7 @@ pub fn Editor.handles(self, surface: Surface) -> List<Handle<T>> {
 
 // What a press there would do, as for choosing a cursor or previewing a new stop.
 pub fn Editor.target(self, surface: Surface, point: Point) -> Target {
+  claim if result is :grab(:stop(id)) { @ramp.has_stop(id) }
   claim if is_any_in_reach(@handles(surface), point, @metrics.grab_radius) {
     result is :grab(part)
       and is_nearest_in_reach(part, @handles(surface), point, @metrics.grab_radius)

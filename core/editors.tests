@@ -1,7 +1,6 @@
 import vectors { vec2 }
 import ./guides { Shape }
 import ./positions { Midpoint }
-import ./ramps { Stop }
 import ./helpers { Sketch, guide_of, ids, points, ramp_of }
 
 const three_stops: List<(Position, F64)> = [(0, 0.0), (0.5, 10.0), (1, 40.0)]
@@ -315,6 +314,19 @@ test "a value that's set during a drag isn't lost" {
   editor.set_value(99.0)
   expect editor.drag(vec2(180.0, row)) == :ignored and editor.cancel() == :ignored
   expect editor.selected().map(marker => marker.stop) == [Stop<F64> { position: 0.7, value: 99.0 }]
+}
+
+test "an undo or a new selection during a drag ends it, so the next move can't wipe it out" {
+  var editor = editor_of(three_stops)
+  earlier = ramp_of([(0.1, 1.0), (0.3, 2.0)])
+  editor.press(:bar, vec2(150.0, row))
+  editor.drag(vec2(170.0, row))
+  if each(true, false) { editor.set_ramp(earlier) } else { editor.select(ids([0])) }
+  expected = editor
+
+  expect editor.drag(vec2(180.0, row)) == :ignored
+  expect editor.cancel() == :ignored and editor.release() == :ignored
+  expect editor.ramp.markers == expected.ramp.markers and editor.selection == expected.selection
 }
 
 test "an undo keeps only the selected stops that still exist" {

@@ -53,6 +53,15 @@ pub fn View.handles<T: Owned + Copy>(
   ramp: Ramp<T>,
   selection: Set<StopId>,
 ) -> List<Handle<T>> {
+  claim result.size >= ramp.markers.size
+  claim every i, handle in result {
+    if i < ramp.markers.size {
+      stands_for(handle, ramp.markers[i], selection)
+    } else {
+      handle.part is not :stop(_)
+    }
+  }
+
   var handles = @stop_handles(ramp.markers, selection)
   handles.append(@midpoint_handles(ramp.markers))
   handles.append(@stretch_handles(ramp, selection))
@@ -64,13 +73,27 @@ pub fn View.handles<T: Owned + Copy>(
   handles
 }
 
+spec fn stands_for<T: Owned + Copy>(
+  handle: Handle<T>,
+  marker: Marker<T>,
+  selection: Set<StopId>,
+) -> Bool {
+  handle.part == :stop(marker.id)
+    and handle.is_selected == selection.has(marker.id)
+    and handle.value is some(value)
+    and identical(value, marker.stop.value)
+}
+
 fn View.stop_handles<T: Owned + Copy>(
   self,
   markers: [Marker<T>],
   selection: Set<StopId>,
 ) -> List<Handle<T>> {
   var stack_sizes = Map<Position, Int>(), handles = List<Handle<T>>()
-  for marker in markers {
+  for at, marker in markers {
+    invariant handles.size == at
+    invariant every i, handle in handles { stands_for(handle, markers[i], selection) }
+
     edit row = stack_sizes.get_or_insert(@place_of(marker.stop.position), 0)
     row += 1
     handles.push(Handle {
@@ -87,6 +110,8 @@ fn View.stop_handles<T: Owned + Copy>(
 fn View.midpoint_handles<T: Owned + Copy>(self, markers: [Marker<T>]) -> List<Handle<T>> {
   var handles = List<Handle<T>>()
   for index in 1..markers.size {
+    invariant every handle in handles { handle.part is :midpoint(_) }
+
     left = markers[index - 1]
     right = markers[index]
     if left.stop.position == right.stop.position { continue }
@@ -139,6 +164,8 @@ pub fn View.target<T: Owned + Copy>(
   selection: Set<StopId>,
   point: Point,
 ) -> Target {
+  claim if result is :grab(:stop(id)) { ramp.has_stop(id) }
+
   if @handle_in_reach(@handles(ramp, selection), point) is some(part) { return :grab(part) }
 
   spot = @guide.locate(point) else return :nothing
@@ -205,6 +232,10 @@ fn View.is_on_bar(self, spot: Spot, nearest: Position) -> Bool {
 
 // Of a stack, this picks the stop whose value shows on the pointer's side of the hard edge.
 fn View.stop_level_with<T: Owned + Copy>(self, markers: [Marker<T>], along: F64) -> StopId? {
+  claim if result is some(id) {
+    any marker in markers { marker.id == id }
+  }
+
   nearest = try markers.min_by(marker => @guide.pixels_ahead(marker.stop.position, along).abs())
   ahead = @guide.pixels_ahead(nearest.stop.position, along)
   if ahead.abs() > @metrics.grab_radius { return none }

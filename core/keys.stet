@@ -40,6 +40,8 @@ pub fn Editor.key(edit self, key: Key, modifiers: Modifiers = Modifiers {}) -> i
 
 // The last stop has no blend after it, so its midpoint is left alone.
 fn Editor.nudge_midpoints(edit self, offset: Offset) {
+  proved require not @is_dragging()
+
   last = @ramp.markers[@ramp.markers.size - 1].id
   ids = @selection.filter(id => id != last)
   @ramp.change_midpoints(ids, midpoint => limited_midpoint(midpoint + offset, midpoint))

@@ -72,6 +72,10 @@ fn in_order<T: Owned + Copy>(take markers: List<Marker<T>>) -> List<Marker<T>> {
 // The stops from left to right. `Ramp.new` makes the same gradient from them.
 pub fn Ramp.stops(self) -> List<Stop<T>> { @markers.map(marker => marker.stop) }
 
+pub spec fn Ramp.has_stop(self, id: StopId) -> Bool {
+  any marker in @markers { marker.id == id }
+}
+
 // The value at a position. Beyond the outer stops it's theirs, and right on a hard edge it's the
 // value to the right.
 pub fn Ramp.sample(self, at: Position) -> T {
