@@ -3,7 +3,7 @@
 
 import ./core/editors { Editor, Modifiers, Surface }
 import ./core/guides { Point }
-import ./core/ramps { Ramp, StopId }
+import ./core/ramps { Ramp, StopId, only_these_moved }
 
 pub fn reverse_twice<T: Owned + Copy>(edit ramp: Ramp<T>) {
   claim identical(ramp.markers, old ramp.markers)
@@ -19,6 +19,46 @@ pub fn reverse_group_twice<T: Owned + Copy>(edit ramp: Ramp<T>, ids: Set<StopId>
   ramp.reverse_group(ids)
 }
 
+// Presses on a stop, takes the pointer along any path to the end, and lets go. Returns the stops
+// that were held.
+pub fn drag_and_drop<T: Owned + Copy>(
+  edit editor: Editor<T>,
+  surface: Surface,
+  start: Point,
+  modifiers: Modifiers,
+  path: [(Point, Modifiers)],
+  end: Point,
+  last_modifiers: Modifiers,
+) -> Set<StopId> {
+  require not editor.is_dragging()
+  require editor.target(surface, start) is :grab(:stop(id))
+    and not (modifiers.shift and editor.selection.has(id))
+
+  spec before = old editor.ramp.markers
+
+  claim if (old editor).pulls_away(surface, start, end) is some(is_away) {
+    others = before.filter(marker => not result.has(marker.id))
+    if is_away and others.size >= 2 {
+      identical(editor.ramp.markers, others)
+    } else {
+      only_these_moved(editor.ramp.markers, before, result)
+    }
+  }
+
+  editor.press(surface, start, modifiers)
+  spec pressed = editor
+  group = editor.selection
+  for (point, held) in path {
+    invariant editor.is_same_drag(pressed)
+
+    editor.drag(point, held)
+  }
+
+  editor.drag(end, last_modifiers)
+  editor.release()
+  group
+}
+
 // Returns whether the press began a drag.
 pub fn drag_then_cancel<T: Owned + Copy>(
   edit editor: Editor<T>,
@@ -29,14 +69,15 @@ pub fn drag_then_cancel<T: Owned + Copy>(
 ) -> Bool {
   require not editor.is_dragging()
   claim identical(editor.ramp, old editor.ramp)
-  claim if result { identical(editor.selection, old editor.selection) }
+  claim if result { identical(editor, old editor) }
 
   editor.press(surface, start, modifiers)
   if not editor.is_dragging() { return false }
 
+  spec pressed = editor
   for (point, held) in path {
     // No move touches the copy that the press took.
-    invariant editor.would_cancel_to(old editor.ramp, old editor.selection)
+    invariant editor.is_same_drag(pressed)
 
     editor.drag(point, held)
   }

@@ -14,7 +14,12 @@ import ./segments { Segment }
 const seam_hold = 0.125
 
 // Follows a pointer that has grabbed something at a position on the bar.
-pub type Grip { pub readonly origin: Position, pressed: Spot, previous: Position, was_away: Bool }
+pub type Grip {
+  pub readonly origin: Position,
+  pub readonly pressed: Spot,
+  previous: Position,
+  was_away: Bool,
+}
 
 // Where the pointer would put what it holds. `along` isn't kept within the bar.
 pub data Aim { along: F64, is_away: Bool }
@@ -24,6 +29,9 @@ pub fn Grip.new(origin: Position, pressed: Spot) -> Grip {
 }
 
 pub fn Grip.follow(edit self, view: View, pointer: Spot) -> Aim {
+  claim result.is_away == is_pulled_away(@pressed, pointer, view.metrics.tear_distance)
+  claim @origin == old @origin and identical(@pressed, old @pressed)
+
   tear = view.metrics.tear_distance
   is_away =
     not min(@pressed.across, 0.0) - tear <= pointer.across <= max(@pressed.across, 0.0) + tear
@@ -39,6 +47,14 @@ pub fn Grip.follow(edit self, view: View, pointer: Spot) -> Aim {
   @previous = position_of(along)
   @was_away = is_away
   Aim { along, is_away }
+}
+
+// The pointer is near while it's within the tearing distance of the bar, of the row that it pressed
+// in, or of anywhere between them.
+pub spec fn is_pulled_away(pressed: Spot, pointer: Spot, tear_distance: F64) -> Bool {
+  lowest = min(pressed.across, 0.0) - tear_distance
+  highest = max(pressed.across, 0.0) + tear_distance
+  not (lowest <= pointer.across and pointer.across <= highest)
 }
 
 // Picks among the fractions that are the same place on a circle. Near the seam it stays with the

@@ -2,13 +2,15 @@
 
 part keys
 
-import ./drags { Grip, center_of, dragged, limited_midpoint, midpoint_at, with_anchor_moved }
+import ./drags {
+  Grip, center_of, dragged, is_pulled_away, limited_midpoint, midpoint_at, with_anchor_moved,
+}
 import ./guides { Guide, Point, Spot, distance }
 import ./handles {
   Anchor, Handle, Metrics, Part, Target, View, is_any_in_reach, is_nearest_in_reach,
 }
 import ./positions { Offset, Position }
-import ./ramps { GroupEnd, Marker, Ramp, Stop, StopId, between }
+import ./ramps { GroupEnd, Marker, Ramp, Stop, StopId, between, only_these_moved }
 import ./segments { Segment }
 
 // The ramp can be shown in two places at once: on a bar in a panel, and in the artwork. Only the
@@ -198,6 +200,22 @@ pub fn Editor.press(
     }
   }
 
+  claim if is_heard and target is :grab(part) {
+    every id: StopId {
+      was_selected = (old @selection).has(id)
+      @selection.has(id)
+        == if part is :stop(pressed) {
+          if modifiers.shift {
+            was_selected != (id == pressed)
+          } else {
+            id == pressed or (was_selected and (old @selection).has(pressed))
+          }
+        } else {
+          was_selected
+        }
+    }
+  }
+
   claim if not (old self).is_dragging() and @is_dragging() {
     @would_cancel_to(old @ramp, old @selection)
   }
@@ -274,6 +292,15 @@ pub fn Editor.drag(
     identical(self, old self)
   }
 
+  claim @is_same_drag(old self)
+  claim if (old self).spot_of_move(point) is some(spot) {
+    @gesture is some(gesture)
+      and gesture.has_moved
+      and gesture.leads_to(@ramp, @selection, spot, @metrics)
+  } else {
+    identical(self, old self)
+  }
+
   view = @view(@gesture?.surface else return :ignored) else return :ignored
   spot = view.guide.locate(point) else return :ignored
   edit gesture = @gesture else return :ignored
@@ -313,6 +340,59 @@ pub fn Editor.drag(
   }
 
   :handled
+}
+
+// It's none for a move that doesn't count.
+spec fn Editor.spot_of_move(self, point: Point) -> Spot? {
+  gesture = try @gesture
+  is_shake = not gesture.has_moved and distance(gesture.pressed_at, point) < @metrics.drag_threshold
+  if is_shake { none } else { @guide(gesture.surface)?.locate(point) }
+}
+
+// What a drag of a stop or of a group's end may have done, with the pointer at this spot.
+spec fn Gesture.leads_to(
+  self,
+  ramp: Ramp<T>,
+  selection: Set<StopId>,
+  pointer: Spot,
+  metrics: Metrics,
+) -> Bool {
+  group = @grabbed.selection
+  others = @grabbed.ramp.markers.filter(marker => not group.has(marker.id))
+  is_kept = only_these_moved(ramp.markers, @grabbed.ramp.markers, group)
+  match @held {
+    :stop(_, grip) => if others.size >= 2
+        and is_pulled_away(grip.pressed, pointer, metrics.tear_distance) {
+      is_new = @grabbed.ramp.markers.size > @before.ramp.markers.size
+      selection.is_empty()
+        and identical(ramp.markers, if is_new { @before.ramp.markers } else { others })
+    } else {
+      is_kept and identical(selection, group)
+    }
+    :stretch(_, _) => is_kept
+    :midpoint(_, _, _) | :anchor(_, _) => true
+  }
+}
+
+// What a drag was given by its press, which no move changes.
+pub spec fn Editor.is_same_drag(self, earlier: Editor<T>) -> Bool {
+  now = @gesture else return earlier.gesture is none
+  was = earlier.gesture else return false
+  identical(@metrics, earlier.metrics)
+    and identical(@bar, earlier.bar)
+    and (was.held is :anchor(_, _) or identical(@canvas, earlier.canvas))
+    and identical(now, Gesture { ..was, held: now.held, has_moved: now.has_moved })
+    and (now.has_moved or identical(self, earlier))
+    and match was.held {
+      :stop(id, grip) => now.held is :stop(now_id, now_grip)
+        and now_id == id
+        and now_grip.origin == grip.origin
+        and identical(now_grip.pressed, grip.pressed)
+      :midpoint(_, _, _) => now.held is :midpoint(_, _, _)
+      :stretch(_, _) => now.held is :stretch(_, _)
+      :anchor(_, _) =>
+        identical(now.held, was.held) and (earlier.canvas is none or @canvas is not none)
+    }
 }
 
 fn Gesture.has_added(self) -> Bool { @grabbed.ramp.markers.size > @before.ramp.markers.size }
@@ -361,6 +441,14 @@ pub fn Editor.cancel(edit self) -> ignorable Response {
   @selection = gesture.before.selection
   if gesture.held is :anchor(_, guide) and @canvas is not none { @canvas = guide }
   :handled
+}
+
+// Whether a drag from start to end takes a stop away from the bar, or none if it's too short to be
+// a drag, or can't be measured.
+pub spec fn Editor.pulls_away(self, surface: Surface, start: Point, end: Point) -> Bool? {
+  guide = try @guide(surface)
+  if distance(start, end) < @metrics.drag_threshold { return none }
+  is_pulled_away(try guide.locate(start), try guide.locate(end), @metrics.tear_distance)
 }
 
 pub spec fn Editor.would_cancel_to(self, ramp: Ramp<T>, selection: Set<StopId>) -> Bool {

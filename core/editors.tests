@@ -74,6 +74,22 @@ test "a stop is torn off to either side, and comes back" {
   expect points(editor.ramp) == [(0, 0.0), (0.7, 10.0), (1, 40.0)]
 }
 
+test "a stop is torn off and restored on either surface, along any shape of guide" {
+  surface = each(Surface.all)
+  guide = guide_of(each(Shape.all))
+  var editor = Editor<F64>.new(ramp_of(three_stops))
+  editor.place(surface, guide)
+  editor.press(surface, guide.point_at(0.5, 18.0))
+  (near, away) = each((57.0, 59.0), (-39.0, -41.0))
+  for across in [near, away, near, away] {
+    editor.drag(guide.point_at(0.6, across))
+    expect editor.is_tearing_off() == (across == away)
+    expect points(editor.ramp).has((0.6, 10.0)) == (across == near)
+  }
+
+  expect editor.release() == :committed and points(editor.ramp) == [(0, 0.0), (1, 40.0)]
+}
+
 test "letting go of a torn stop removes it, but the last two only slide" {
   var editor = editor_of(three_stops)
   for x in [150.0, 100.0] {
