@@ -1,7 +1,7 @@
 // Rules about several calls, each as a function that makes them. This file is only here for its
 // proofs, and the package's users can't import it.
 
-import ./core/editors { Editor, Modifiers, Surface }
+import ./core/editors { Editor, Modifiers, Response, Surface }
 import ./core/guides { Point }
 import ./core/ramps { Ramp, StopId, only_these_moved }
 
@@ -57,6 +57,37 @@ pub fn drag_and_drop<T: Owned + Copy>(
   editor.drag(end, last_modifiers)
   editor.release()
   group
+}
+
+// Presses on a stop, takes the pointer along any path to a point that's away from the bar, brings
+// it back to where it pressed, and lets go.
+pub fn drag_away_and_back<T: Owned + Copy>(
+  edit editor: Editor<T>,
+  surface: Surface,
+  start: Point,
+  modifiers: Modifiers,
+  path: [(Point, Modifiers)],
+  away: Point,
+) -> Response {
+  require not editor.is_dragging()
+  require editor.target(surface, start) is :grab(:stop(id))
+    and not (modifiers.shift and editor.selection.has(id))
+
+  claim if (old editor).pulls_away(surface, start, away) == true {
+    identical(editor.ramp.markers, old editor.ramp.markers) and result is :handled
+  }
+
+  editor.press(surface, start, modifiers)
+  spec pressed = editor
+  for (point, held) in path {
+    invariant editor.is_same_drag(pressed)
+
+    editor.drag(point, held)
+  }
+
+  editor.drag(away, modifiers)
+  editor.drag(start, modifiers)
+  editor.release()
 }
 
 // Returns whether the press began a drag.

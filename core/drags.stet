@@ -5,7 +5,9 @@
 
 import ./guides { Guide, Point, Spot }
 import ./handles { Anchor, View }
-import ./positions { Midpoint, Offset, Position, nearest_position }
+import ./positions {
+  Midpoint, Offset, Position, nearest_position, stay_apart_as_floats, survives_as_float,
+}
 import ./ramps { Ramp, StopId, only_these_moved }
 import ./segments { Segment }
 
@@ -18,7 +20,7 @@ pub type Grip {
   pub readonly origin: Position,
   pub readonly pressed: Spot,
   previous: Position,
-  was_away: Bool,
+  pub readonly was_away: Bool,
 }
 
 // Where the pointer would put what it holds. `along` isn't kept within the bar.
@@ -31,6 +33,10 @@ pub fn Grip.new(origin: Position, pressed: Spot) -> Grip {
 pub fn Grip.follow(edit self, view: View, pointer: Spot) -> Aim {
   claim result.is_away == is_pulled_away(@pressed, pointer, view.metrics.tear_distance)
   claim @origin == old @origin and identical(@pressed, old @pressed)
+  claim @was_away == result.is_away
+  claim if (old self).is_back(view.guide, pointer) {
+    result.along == F64(@origin) and not result.is_away
+  }
 
   tear = view.metrics.tear_distance
   is_away =
@@ -49,6 +55,15 @@ pub fn Grip.follow(edit self, view: View, pointer: Spot) -> Aim {
   Aim { along, is_away }
 }
 
+// The pointer is right where it pressed. On a conic bar, it could also have got there by going once
+// around, which takes a stop to the other end, so there it has to be coming back from away.
+pub spec fn Grip.is_back(self, guide: Guide, pointer: Spot) -> Bool {
+  identical(pointer, @pressed)
+    and pointer.along.is_finite()
+    and pointer.across.is_finite()
+    and (guide.shape is not :conic or @was_away)
+}
+
 // The pointer is near while it's within the tearing distance of the bar, of the row that it pressed
 // in, or of anywhere between them.
 pub spec fn is_pulled_away(pressed: Spot, pointer: Spot, tear_distance: F64) -> Bool {
@@ -60,6 +75,8 @@ pub spec fn is_pulled_away(pressed: Spot, pointer: Spot, tear_distance: F64) -> 
 // Picks among the fractions that are the same place on a circle. Near the seam it stays with the
 // end that it was at, or a stop there would flicker from one end of the ramp to the other.
 fn around_circle(along: F64, previous: Position) -> F64 {
+  claim if along == F64(previous) { result == along }
+
   nearest = along + (F64(previous) - along).round()
   if -seam_hold <= nearest <= 1.0 + seam_hold { nearest } else { nearest.floor_mod(1.0) }
 }
@@ -71,10 +88,16 @@ fn position_of(along: F64) -> Position {
 // The nearest magnet that's in range, or else just where the pointer aims. A magnet doesn't win
 // over the place where the drag began, so it's always possible to go back there.
 pub fn Grip.landing(self, view: View, aim: Aim, magnets: [Position], can_snap: Bool) -> Position {
+  claim if aim.along == F64(@origin) { result == @origin }
+
+  proof survives_as_float(@origin)
   gap_to_origin = (F64(@origin) - aim.along).abs()
   if can_snap and magnets.min_by(magnet => (F64(magnet) - aim.along).abs()) is some(magnet) {
     gap = (F64(magnet) - aim.along).abs()
     if gap <= gap_to_origin and gap * view.guide.length() <= view.metrics.snap_distance {
+      proof stay_apart_as_floats(magnet, @origin)
+      prove if aim.along == F64(@origin) { gap_to_origin == 0.0 }
+      prove if aim.along == F64(@origin) { gap == (F64(magnet) - F64(@origin)).abs() }
       return magnet
     }
   }

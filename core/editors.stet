@@ -301,6 +301,15 @@ pub fn Editor.drag(
     identical(self, old self)
   }
 
+  claim if (old self).spot_of_move(point) is some(spot)
+      and old @gesture is some(was)
+      and was.held is :stop(_, grip)
+      and @guide(was.surface) is some(guide)
+      and grip.is_back(guide, spot) {
+    identical(@ramp.markers, was.grabbed.ramp.markers)
+      and identical(@selection, was.grabbed.selection)
+  }
+
   view = @view(@gesture?.surface else return :ignored) else return :ignored
   spot = view.guide.locate(point) else return :ignored
   edit gesture = @gesture else return :ignored
@@ -361,13 +370,16 @@ spec fn Gesture.leads_to(
   others = @grabbed.ramp.markers.filter(marker => not group.has(marker.id))
   is_kept = only_these_moved(ramp.markers, @grabbed.ramp.markers, group)
   match @held {
-    :stop(_, grip) => if others.size >= 2
-        and is_pulled_away(grip.pressed, pointer, metrics.tear_distance) {
+    :stop(_, grip) => {
+      is_away = is_pulled_away(grip.pressed, pointer, metrics.tear_distance)
       is_new = @grabbed.ramp.markers.size > @before.ramp.markers.size
-      selection.is_empty()
-        and identical(ramp.markers, if is_new { @before.ramp.markers } else { others })
-    } else {
-      is_kept and identical(selection, group)
+      grip.was_away == is_away
+        and if is_away and others.size >= 2 {
+          selection.is_empty()
+            and identical(ramp.markers, if is_new { @before.ramp.markers } else { others })
+        } else {
+          is_kept and identical(selection, group)
+        }
     }
     :stretch(_, _) => is_kept
     :midpoint(_, _, _) | :anchor(_, _) => true
