@@ -19,6 +19,13 @@ pub fn reverse_group_twice<T: Owned + Copy>(edit ramp: Ramp<T>, ids: Set<StopId>
   ramp.reverse_group(ids)
 }
 
+pub fn press_reverse_twice<T: Owned + Copy>(edit editor: Editor<T>) {
+  claim identical(editor.ramp.markers, old editor.ramp.markers)
+
+  editor.key(:reverse)
+  editor.key(:reverse)
+}
+
 // Presses on a stop, takes the pointer along any path to the end, and lets go. Returns the stops
 // that were held.
 pub fn drag_and_drop<T: Owned + Copy>(

@@ -10,7 +10,10 @@ import ./handles {
   Anchor, Handle, Metrics, Part, Target, View, is_any_in_reach, is_nearest_in_reach,
 }
 import ./positions { Offset, Position }
-import ./ramps { GroupEnd, Marker, Ramp, Stop, StopId, between, only_these_moved }
+import ./ramps {
+  GroupEnd, Marker, Ramp, Stop, StopId, between, is_group_mirrored, is_mirror_image,
+  only_these_moved,
+}
 import ./segments { Segment }
 
 // The ramp can be shown in two places at once: on a bar in a panel, and in the artwork. Only the
@@ -417,7 +420,9 @@ fn other_positions<T: Owned + Copy>(snapshot: Snapshot<T>) -> List<Position> {
 
 // Ends the drag where `drag` last left it.
 pub fn Editor.release(edit self) -> ignorable Response {
-  claim identical(@ramp, old @ramp)
+  claim identical(self, Editor { ..old self, selection: @selection, gesture: none })
+  claim (result is :ignored) == (old @gesture is none)
+  claim if result is :ignored { identical(self, old self) }
 
   gesture = @gesture.take() else return :ignored
 

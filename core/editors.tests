@@ -305,6 +305,22 @@ test "insert adds at the next midpoint, and delete leaves two stops" {
   expect editor.key(:delete) == :committed and points(editor.ramp) == [(0, 0.0), (1, 8.0)]
 }
 
+test "insert follows a midpoint that's off center, and adds to a stack" {
+  var editor = editor_of([(0, 0.0), (0.5, 10.0), (0.5, 20.0), (1, 40.0)])
+  editor.ramp.set_midpoint(ids([0, 2]), 0.2)
+  cases: List<(List<Int>, (Position, F64))> = [
+    ([0], (0.1, 5.0)),
+    ([1], (0.5, 20.0)),
+    ([0, 2], (0.6, 30.0)),
+    ([3], (0.6, 30.0)),
+  ]
+
+  (selected, expected) = each(cases)
+  editor.select(ids(selected))
+  expect editor.key(:insert) == :committed and editor.selection == ids([4])
+  expect editor.selected().map(marker => (marker.stop.position, marker.stop.value)) == [expected]
+}
+
 test "reverse takes a selected group, or else the whole ramp" {
   var editor = editor_of([(0, 1.0), (0.2, 2.0), (0.6, 3.0)])
   expect editor.key(:reverse) == :committed
@@ -312,6 +328,16 @@ test "reverse takes a selected group, or else the whole ramp" {
   editor.key(:select_all)
   editor.key(:reverse)
   expect points(editor.ramp) == [(0.4, 1.0), (0.6, 2.0), (1, 3.0)]
+}
+
+test "reverse takes the whole ramp if just one stop is selected, and two stops are a group" {
+  var editor = editor_of([(0, 1.0), (0.2, 2.0), (0.6, 3.0)])
+  editor.select(ids([1]))
+  expect editor.key(:reverse) == :committed and editor.selection == ids([1])
+  expect points(editor.ramp) == [(0.4, 3.0), (0.8, 2.0), (1, 1.0)]
+  editor.select(ids([0, 1]))
+  editor.key(:reverse)
+  expect points(editor.ramp) == [(0.4, 3.0), (0.8, 1.0), (1, 2.0)]
 }
 
 test "during a drag, only escape does anything" {

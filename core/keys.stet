@@ -5,6 +5,35 @@ pub type Key = left | right | home | end | tab | insert | delete | escape | sele
 
 // During a drag, escape cancels it, and the other keys do nothing.
 pub fn Editor.key(edit self, key: Key, modifiers: Modifiers = Modifiers {}) -> ignorable Response {
+  spec was = old @ramp.markers
+  spec group = old @selection
+  spec is_idle = old @gesture is none
+
+  claim if result is :ignored { identical(self, old self) }
+  claim if not is_idle and key is not :escape { identical(self, old self) }
+  claim if is_idle and key is :tab | :escape | :select_all { identical(@ramp, old @ramp) }
+  claim if is_idle and key is :left | :right | :home | :end and not modifiers.alt {
+    only_these_moved(@ramp.markers, was, group)
+  }
+
+  claim if is_idle and key is :reverse {
+    identical(@selection, group)
+      and if group.size >= 2 {
+        is_group_mirrored(@ramp.markers, was, group)
+      } else {
+        is_mirror_image(@ramp.markers, was, 0, was.size - 1, 1)
+      }
+  }
+
+  claim if is_idle and key is :insert and not group.is_empty() {
+    @ramp.has_gained_stop(old @ramp, (old self).place_to_insert())
+  }
+
+  claim if is_idle and key is :delete and not group.is_empty() {
+    others = was.filter(marker => not group.has(marker.id))
+    identical(@ramp.markers, if others.size >= 2 { others } else { was })
+  }
+
   if @is_dragging() {
     return if key is :escape { @cancel() } else { :handled }
   }
@@ -54,6 +83,19 @@ fn Editor.stop_after_selection(self, backward: Bool = false) -> StopId? {
 
 // The midpoint after the selection, or the one before it at the end of the ramp.
 fn Editor.place_to_insert(self) -> Position {
+  spec markers = @ramp.markers
+
+  claim if @ramp.group_ends(@selection) is some((_, last)) {
+    left = markers[if last + 1 < markers.size { last } else { last - 1 }].stop
+    right = markers[if last + 1 < markers.size { last + 1 } else { last }].stop
+    if left.position == right.position {
+      result == left.position
+    } else {
+      result
+        == Segment { start: left.position, end: right.position, midpoint: left.midpoint }.halfway()
+    }
+  }
+
   (_, last) = @ramp.group_ends(@selection) else panic("a selected stop is in the ramp")
   index = min(last, @ramp.markers.size - 2)
   left = @ramp.markers[index].stop

@@ -452,7 +452,7 @@ fn mirrored<T: Owned + Copy>(
   })
 }
 
-spec fn is_mirror_image<T: Owned + Copy>(
+pub spec fn is_mirror_image<T: Owned + Copy>(
   after: [Marker<T>],
   before: [Marker<T>],
   first: Int,

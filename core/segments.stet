@@ -17,6 +17,10 @@ pub fn Segment.weight(self, at: Position) -> F64 {
 
 // Where on the bar the midpoint is.
 pub fn Segment.halfway(self) -> Position {
+  spec error = (result - @start).units * 1_000_000_000 - (@end - @start).units * @midpoint.units
+
+  claim -500_000_000 <= error <= 500_000_000
+
   @start + ((@end - @start).mul(@midpoint, :half_even) else panic("it's within the segment"))
 }
 
