@@ -233,6 +233,21 @@ test "a group is stretched by its ends, and recovers from being squeezed flat" {
   expect points(editor.ramp) == [(0.4, 1.0), (0.5, 2.0), (0.8, 3.0), (0.8, 4.0)]
 }
 
+test "a group's end snaps onto another stop, and a midpoint to the center, unless alt is down" {
+  var editor = editor_of([(0.2, 1.0), (0.6, 2.0), (0.8, 3.0)])
+  editor.select(ids([0, 1]))
+  modifiers = each(alt, shift, Modifiers {})
+  editor.press(:bar, vec2(160.0, 64.0))
+  editor.drag(vec2(178.0, 64.0), modifiers)
+  expect points(editor.ramp)[1] == (if modifiers.alt { 0.78 } else { 0.8 }, 2.0)
+  editor.cancel()
+
+  editor.ramp.set_midpoint(ids([0]), 0.25)
+  editor.press(:bar, vec2(130.0, 82.0))
+  editor.drag(vec2(142.0, 82.0), modifiers)
+  expect editor.ramp.markers[0].stop.midpoint == if modifiers.alt { 0.55 } else { 0.5 }
+}
+
 fn on_canvas(shape: Shape) -> Editor<F64> {
   var editor = editor_of(three_stops)
   editor.place(:canvas, guide_of(shape))
