@@ -122,6 +122,15 @@ test "shift picks a group, which moves as one until a plain click" {
   expect editor.selection == ids([0])
 }
 
+test "a plain press on another stop drags just that one, and a shift click only deselects" {
+  var editor = editor_of(three_stops)
+  editor.select(ids([0, 2]))
+  expect editor.press(:bar, vec2(200.0, row), shift) == :handled and not editor.is_dragging()
+  editor.press(:bar, vec2(150.0, row))
+  editor.drag(vec2(170.0, row))
+  expect points(editor.ramp) == [(0, 0.0), (0.7, 10.0), (1, 40.0)]
+}
+
 test "a group is torn off as one" {
   var editor = editor_of(three_stops + [(0.8, 7.0)])
   for x in [100.0, 180.0] { click(edit editor, x, shift) }
@@ -136,6 +145,23 @@ test "on a conic bar, a stop waits at the seam before it jumps to the other end"
   guide = guide_of(:conic)
   editor.press(:bar, guide.point_at(0.5))
   path: List<(Position, Position)> = [(0.7, 0.7), (0.95, 0.95), (0.1, 1), (0.2, 0.2), (0.9, 0)]
+  for (pointer, expected) in path {
+    editor.drag(guide.point_at(pointer))
+    expect points(editor.ramp).has((expected, 10.0))
+  }
+}
+
+test "the wait at the seam is an eighth of a turn, in either direction" {
+  var editor = editor_of(three_stops, :conic)
+  guide = guide_of(:conic)
+  editor.press(:bar, guide.point_at(0.5))
+  path: List<(Position, Position)> = [
+    (0.9, 0.9),
+    (0.124, 1),
+    (0.126, 0.126),
+    (0.876, 0),
+    (0.874, 0.874),
+  ]
   for (pointer, expected) in path {
     editor.drag(guide.point_at(pointer))
     expect points(editor.ramp).has((expected, 10.0))
@@ -218,6 +244,30 @@ test "a midpoint is dragged between its stops, and snaps to the center" {
   expect editor.release() == :committed and points(editor.ramp) == three_stops
 }
 
+test "a midpoint comes back exactly, and snaps to exactly half, though its position is rounded" {
+  var editor = editor_of([(0, 1.0), (0.333333333, 2.0)])
+  editor.ramp.set_midpoint(ids([0]), 0.123456789)
+  start = editor.handles(:bar)[2].point
+  editor.press(:bar, start)
+  editor.drag(vec2(117.0, start.y))
+  expect editor.ramp.markers[0].stop.midpoint == 0.5
+  editor.drag(start)
+  expect editor.release() == :handled and editor.ramp.markers[0].stop.midpoint == 0.123456789
+}
+
+test "a midpoint that's already in the last 5% isn't pulled out, and goes no further in" {
+  var editor = editor_of([(0, 1.0), (1, 2.0)])
+  cases: List<(Midpoint, Key, F64)> = [(0.02, :left, 0.0), (0.98, :right, 300.0)]
+  (midpoint, key, x) = each(cases)
+  editor.ramp.set_midpoint(ids([0]), midpoint)
+  editor.key(:select_all)
+  before = editor.ramp.markers
+  editor.press(:bar, editor.handles(:bar)[2].point)
+  editor.drag(vec2(x, 82.0))
+  expect editor.release() == :handled and editor.key(key, alt) == :handled
+  expect editor.ramp.markers == before
+}
+
 test "a group is stretched by its ends, and recovers from being squeezed flat" {
   var editor = editor_of([(0.2, 1.0), (0.3, 2.0), (0.6, 3.0), (0.8, 4.0)])
   for x in [120.0, 130.0, 160.0] { click(edit editor, x, shift) }
@@ -275,6 +325,27 @@ test "an anchor can't be dropped on the other, and canceling puts it back" {
   expect editor.guide(:canvas) == Guide.new(shape, vec2(100.0, 100.0), vec2(100.0, 150.0))
   editor.cancel()
   expect editor.guide(:canvas) == guide_of(shape)
+}
+
+test "a drag carries on through a zoom, and waits while its surface is hidden" {
+  var editor = editor_of(three_stops)
+  editor.press(:bar, vec2(150.0, row))
+  editor.place(:bar, none)
+  expect editor.drag(vec2(170.0, row)) == :ignored and points(editor.ramp) == three_stops
+  editor.place(:bar, Guide.new(:line, vec2(0.0, 100.0), vec2(1000.0, 100.0)))
+  editor.drag(vec2(700.0, row))
+  expect editor.release() == :committed and points(editor.ramp)[1] == (0.7, 10.0)
+}
+
+test "an anchor's drag overrides a new guide, but doesn't show a hidden one again" {
+  var editor = on_canvas(:line)
+  editor.press(:canvas, vec2(200.0, 100.0))
+  editor.place(:canvas, guide_of(:conic))
+  editor.drag(vec2(250.0, 100.0))
+  expect editor.guide(:canvas) == Guide.new(:line, vec2(100.0, 100.0), vec2(250.0, 100.0))
+  editor.place(:canvas, none)
+  editor.cancel()
+  expect editor.guide(:canvas) is none
 }
 
 test "a stop that's dragged on the canvas moves on the bar too" {

@@ -27,6 +27,22 @@ test "each kind of handle has its own row" {
   expect handles[2].foot == vec2(150.0, 100.0)
 }
 
+test "one stop or a stack has no ends to stretch" {
+  ramp = ramp_of([(0, 1.0), (0.5, 2.0), (0.5, 3.0)])
+  handles = view_of(:line).handles(ramp, each(ids([0]), ids([1, 2])))
+  expect handles.all(handle => handle.part is not :stretch(_))
+}
+
+test "on a short guide, only the rows inside a circle close up" {
+  shape = each(Shape.all)
+  guide = Guide.new(shape, vec2(0.0, 0.0), vec2(40.0, 0.0))
+  view = View { guide, has_anchors: false, metrics: Metrics {} }
+  handles = view.handles(ramp_of([(0, 1.0), (0.5, 2.0)]), ids([0, 1]))
+  heights = handles.map(handle => distance(handle.point, handle.foot).round())
+  inner = if shape is :conic { 10.0 } else { 18.0 }
+  expect heights == [18.0, 18.0, inner, 2.0 * inner, 2.0 * inner]
+}
+
 fn target_at(x: F64, y: F64) -> Target {
   ramp = ramp_of([(0.1, 1.0), (0.5, 2.0), (0.5, 3.0), (0.9, 4.0)])
   view_of(:line).target(ramp, ids([]), vec2(x, y))
