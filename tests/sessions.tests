@@ -2,7 +2,8 @@
 // NOTES.md after each one.
 
 import gradient_stops {
-  Editor, Guide, Key, Marker, Modifiers, Point, Position, Ramp, Response, Shape, Stop, Surface,
+  Editor, Guide, Key, Marker, Modifiers, Point, Position, Ramp, Response, Shape, Stop, StopId,
+  Surface,
 }
 import random
 import vectors { vec2 }
@@ -14,6 +15,9 @@ type Event =
   | cancel
   | key(Key)
   | place(Surface, Guide?)
+  | set_value(F64)
+  | select(List<StopId>)
+  | set_ramp(Ramp<F64>)
 
 fn mix(a: F64, b: F64, weight: F64) -> F64 { a + (b - a) * weight }
 
@@ -40,17 +44,20 @@ fn jitter(edit rng: random.Rng, reach: F64) -> Point {
 }
 
 // Points are mostly on or near a handle or the bar, or few presses would hit anything.
-fn random_event(edit rng: random.Rng, editor: Editor<F64>) -> Event {
+fn random_event(edit rng: random.Rng, editor: Editor<F64>, history: [Ramp<F64>]) -> Event {
   surface = pick(edit rng, Surface.all)
   places =
     editor.handles(surface).flat_map(handle => [handle.point, handle.foot]) + [vec2(0.0, 0.0)]
   point = pick(edit rng, places) + jitter(edit rng, pick(edit rng, [0.0, 5.0, 25.0, 200.0]))
-  match rng.below(40) {
+  match rng.below(43) {
     0..=9 => :press(surface, point)
     10..=20 => :drag(point)
     21..=28 => :release
     29..=30 => :cancel
     31..=38 => :key(pick(edit rng, Key.all))
+    39 => :set_value(F64(rng.below(1000)))
+    40 => :select(List.filled_by(rng.below(6), _ => StopId(rng.below(10))))
+    41 => :set_ramp(pick(edit rng, history))
     else => :place(
       surface,
       Guide.new(pick(edit rng, Shape.all), point, jitter(edit rng, 200.0)) catch _ { none },
@@ -69,6 +76,18 @@ fn send(edit editor: Editor<F64>, event: Event, modifiers: Modifiers) -> Respons
       editor.place(surface, guide)
       :handled
     }
+    :set_value(value) => {
+      editor.set_value(value)
+      :handled
+    }
+    :select(ids) => {
+      editor.select(Set.of(ids))
+      :handled
+    }
+    :set_ramp(ramp) => {
+      editor.set_ramp(ramp)
+      :handled
+    }
   }
 }
 
@@ -79,17 +98,23 @@ fn find(ramp: Ramp<F64>, wanted: Marker<F64>) -> Stop<F64>? {
 test "no run of events breaks a rule" (seed: u32) {
   var rng = random.new(seed), editor = new_editor()
 
-  // What an app would have saved, if it saved after each `committed`.
+  // What an app would have saved, if it saved after each `committed` and each call of its own.
   var saved = editor.ramp
+  var history: List<Ramp<F64>> = [saved]
   for _ in 0..150 {
     before = editor
-    event = random_event(edit rng, editor)
+    event = random_event(edit rng, editor, history)
     response =
       send(edit editor, event, Modifiers { shift: rng.below(3) == 0, alt: rng.below(4) == 0 })
 
     expect editor.ramp.markers.size >= 2
     expect editor.ramp.stops().map(stop => stop.position).is_sorted()
     expect editor.selected().size == editor.selection.size
+
+    if event is :set_value(_) | :select(_) | :set_ramp(_) {
+      expect not editor.is_dragging()
+      saved = editor.ramp
+    }
 
     if response is :ignored {
       expect editor.ramp.markers == before.ramp.markers and editor.selection == before.selection
@@ -110,7 +135,13 @@ test "no run of events breaks a rule" (seed: u32) {
       }
     }
 
-    if response is :committed { saved = editor.ramp }
+    if response is :committed {
+      // A release may have moved the guide instead, but a key never leaves an empty undo step.
+      if event is :key(_) { expect editor.ramp.markers != saved.markers }
+      saved = editor.ramp
+      history.push(saved)
+    }
+
     if not editor.is_dragging() { expect editor.ramp.markers == saved.markers }
   }
 }
