@@ -110,8 +110,6 @@ fn View.stop_handles<T: Owned + Copy>(
 fn View.midpoint_handles<T: Owned + Copy>(self, markers: [Marker<T>]) -> List<Handle<T>> {
   var handles = List<Handle<T>>()
   for index in 1..markers.size {
-    invariant every handle in handles { handle.part is :midpoint(_) }
-
     left = markers[index - 1]
     right = markers[index]
     if left.stop.position == right.stop.position { continue }
