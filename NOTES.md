@@ -25,6 +25,7 @@
 - On a conic guide, a dragged stop waits at the seam for an eighth of a turn before it jumps to the other end. When the pointer comes back from tearing distance, the stop counts as arriving from where the drag began.
 - On a conic guide whose radius is less than four rows, the rows inside it are a quarter of the radius apart.
 - Dragging a circle's center moves the whole circle. An anchor can't be dropped on the other one. While an anchor is held, its drag overrides any guide that `place` gives the canvas.
+- A press grabs the nearest handle in reach. If several are at the same point, as with a `row_spacing` of 0, it grabs the first that `handles` lists.
 - A press that misses everything leaves the selection alone.
 - During a drag, a second press and every key but escape do nothing. `set_value`, `select` and `set_ramp` end the drag where it is, with no `:committed`.
 - A point that isn't finite is ignored.

@@ -76,6 +76,12 @@ test "every handle can be grabbed, even in a stack" (sketch: Sketch, shape: Shap
   }
 }
 
+test "of handles at the same point, a press grabs the first that's listed" {
+  view = View { ..view_of(:line, has_anchors: true), metrics: Metrics { row_spacing: 0.0 } }
+  ramp = ramp_of([(0, 1.0), (0, 2.0), (1, 3.0)])
+  expect view.target(ramp, ids([0, 2]), vec2(100.0, 100.0)) == :grab(:stop(0))
+}
+
 // Lengths run from a quarter of a pixel to thousands, and often come to a whole number of rows.
 test "every handle can be grabbed on a guide of any size and direction" (
   sketch: Sketch,
