@@ -246,13 +246,13 @@ test "a midpoint is dragged between its stops, and snaps to the center" {
 
 test "a midpoint comes back exactly, and snaps to exactly half, though its position is rounded" {
   var editor = editor_of([(0, 1.0), (0.333333333, 2.0)])
-  editor.ramp.set_midpoint(ids([0]), 0.123456789)
+  editor.ramp.set_midpoint(ids([0]), 0.123456788)
   start = editor.handles(:bar)[2].point
   editor.press(:bar, start)
   editor.drag(vec2(117.0, start.y))
   expect editor.ramp.markers[0].stop.midpoint == 0.5
   editor.drag(start)
-  expect editor.release() == :handled and editor.ramp.markers[0].stop.midpoint == 0.123456789
+  expect editor.release() == :handled and editor.ramp.markers[0].stop.midpoint == 0.123456788
 }
 
 test "a midpoint that's already in the last 5% isn't pulled out, and goes no further in" {
