@@ -178,26 +178,8 @@ fn View.handle_in_reach<T: Owned + Copy>(self, handles: [Handle<T>], point: Poin
     none => not is_any_in_reach(handles, point, @metrics.grab_radius)
   }
 
-  var nearest: Part? = none, reach: F64 = @metrics.grab_radius
-  for at, handle in reverse handles {
-    invariant reach <= @metrics.grab_radius
-    invariant every i in at..handles.size { not distance(handles[i].point, point) < reach }
-    invariant match nearest {
-      some(part) => any i in at..handles.size {
-        handles[i].part == part and identical(distance(handles[i].point, point), reach)
-      }
-      none => identical(reach, F64(@metrics.grab_radius))
-        and every i in at..handles.size { not distance(handles[i].point, point) <= reach }
-    }
-
-    gap = distance(handle.point, point)
-    if gap <= reach {
-      nearest = handle.part
-      reach = gap
-    }
-  }
-
-  nearest
+  in_reach = handles.filter(handle => distance(handle.point, point) <= @metrics.grab_radius)
+  in_reach.min_by(handle => distance(handle.point, point))?.part
 }
 
 pub spec fn is_any_in_reach<T: Owned + Copy>(
