@@ -191,6 +191,24 @@ test "a stop that's torn off a conic bar comes back at the end where it began" {
   expect points(editor.ramp) == three_stops
 }
 
+// A real pointer reports the points on its way too.
+fn glide(edit editor: Editor<F64>, from: Point, to: Point) {
+  for step in 1..20 { editor.drag(from.mix(to, F64(step) / 20.0)) }
+  editor.drag(to)
+}
+
+test "an end stop that's torn off a conic bar is restored by a slow drag back" {
+  var editor = editor_of(three_stops, :conic)
+  (start, away) =
+    each((vec2(218.0, 100.0), vec2(100.0, -100.0)), (vec2(236.0, 100.0), vec2(100.0, 300.0)))
+
+  editor.press(:bar, start)
+  glide(edit editor, start, away)
+  expect editor.is_tearing_off()
+  glide(edit editor, away, start)
+  expect points(editor.ramp) == three_stops and editor.release() == :handled
+}
+
 test "dragging any handle away and back restores the ramp" (
   sketch: Sketch,
   shape: Shape,
