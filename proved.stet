@@ -67,7 +67,7 @@ pub fn drag_and_drop<T: Owned + Copy>(
 }
 
 // Presses on a stop, takes the pointer along any path to a point that's away from the bar, brings
-// it back to where it pressed, and lets go.
+// it back along any other to where it pressed, and lets go.
 pub fn drag_away_and_back<T: Owned + Copy>(
   edit editor: Editor<T>,
   surface: Surface,
@@ -75,6 +75,8 @@ pub fn drag_away_and_back<T: Owned + Copy>(
   modifiers: Modifiers,
   path: [(Point, Modifiers)],
   away: Point,
+  way_back: [(Point, Modifiers)],
+  last_modifiers: Modifiers,
 ) -> Response {
   require not editor.is_dragging()
   require editor.target(surface, start) is :grab(:stop(id))
@@ -93,7 +95,13 @@ pub fn drag_away_and_back<T: Owned + Copy>(
   }
 
   editor.drag(away, modifiers)
-  editor.drag(start, modifiers)
+  for (point, held) in way_back {
+    invariant editor.is_same_drag(pressed)
+
+    editor.drag(point, held)
+  }
+
+  editor.drag(start, last_modifiers)
   editor.release()
 }
 

@@ -1,7 +1,7 @@
 import vectors { vec2 }
 import ./guides { Shape }
 import ./positions { Midpoint }
-import ./helpers { Sketch, guide_of, ids, points, ramp_of }
+import ./helpers { Sketch, Tenths, guide_of, ids, points, ramp_of, tenths }
 
 const three_stops: List<(Position, F64)> = [(0, 0.0), (0.5, 10.0), (1, 40.0)]
 const shift = Modifiers { shift: true }
@@ -214,6 +214,7 @@ test "dragging any handle away and back restores the ramp" (
   shape: Shape,
   pick: u8,
   detour: List<(i16, i16)>,
+  way_back: List<(Tenths, i8)>,
 ) {
   var editor = Editor<F64>.new(sketch.ramp())
   editor.place(:canvas, guide_of(shape))
@@ -222,8 +223,15 @@ test "dragging any handle away and back restores the ramp" (
   start = handles[Int(pick) % handles.size].point
   editor.press(:canvas, start)
   for (x, y) in detour { editor.drag(start + vec2(F64(x), F64(y))) }
-  editor.drag(vec2(900.0, 900.0))
-  editor.drag(start)
+  var pointer = vec2(900.0, 900.0)
+  editor.drag(pointer)
+  for (place, across) in way_back {
+    next = guide_of(shape).point_at(tenths(place), F64(across))
+    glide(edit editor, pointer, next)
+    pointer = next
+  }
+
+  glide(edit editor, pointer, start)
   expect editor.release() == :handled and editor.ramp.markers == sketch.ramp().markers
   expect editor.guide(:canvas) == guide_of(shape)
 }
