@@ -95,8 +95,9 @@ pub fn drag_away_and_back<T: Owned + Copy>(
   }
 
   editor.drag(away, modifiers)
+  spec pulled_away = editor
   for (point, held) in way_back {
-    invariant editor.is_same_drag(pressed)
+    invariant editor.is_same_drag(pulled_away)
 
     editor.drag(point, held)
   }

@@ -20,20 +20,21 @@ pub type Grip {
   pub readonly origin: Position,
   pub readonly pressed: Spot,
   previous: Position,
-  pub readonly was_away: Bool,
+  was_away: Bool,
+  pub readonly has_been_away: Bool,
 }
 
 // Where the pointer would put what it holds. `along` isn't kept within the bar.
 pub data Aim { along: F64, is_away: Bool }
 
 pub fn Grip.new(origin: Position, pressed: Spot) -> Grip {
-  Grip { origin, pressed, previous: origin, was_away: false }
+  Grip { origin, pressed, previous: origin, was_away: false, has_been_away: false }
 }
 
 pub fn Grip.follow(edit self, view: View, pointer: Spot) -> Aim {
   claim result.is_away == is_pulled_away(@pressed, pointer, view.metrics.tear_distance)
   claim @origin == old @origin and identical(@pressed, old @pressed)
-  claim @was_away == result.is_away
+  claim @has_been_away == (old @has_been_away or result.is_away)
   claim if (old self).is_back(view.guide, pointer) {
     result.along == F64(@origin) and not result.is_away
   }
@@ -48,20 +49,25 @@ pub fn Grip.follow(edit self, view: View, pointer: Spot) -> Aim {
 
   // What's held moves as far as the pointer has, so it doesn't jump if it was grabbed off center.
   var along = F64(@origin) + (pointer.along - @pressed.along)
+
+  // Dragging back has to restore it, whichever way around a circle the pointer came.
+  is_elsewhere = view.guide.pixels_ahead(@origin, along).abs() > view.metrics.grab_radius
+  if @has_been_away and not is_away and not is_elsewhere { @previous = @origin }
   if view.guide.shape is :conic { along = around_circle(along, @previous) }
 
   @previous = position_of(along)
   @was_away = is_away
+  if is_away { @has_been_away = true }
   Aim { along, is_away }
 }
 
 // The pointer is right where it pressed. On a conic bar, it could also have got there by going once
-// around, which takes a stop to the other end, so there it has to be coming back from away.
+// around, which takes a stop to the other end, so there it has to have been away.
 pub spec fn Grip.is_back(self, guide: Guide, pointer: Spot) -> Bool {
   identical(pointer, @pressed)
     and pointer.along.is_finite()
     and pointer.across.is_finite()
-    and (guide.shape is not :conic or @was_away)
+    and (guide.shape is not :conic or @has_been_away)
 }
 
 // The pointer is near while it's within the tearing distance of the bar, of the row that it pressed

@@ -376,7 +376,7 @@ spec fn Gesture.leads_to(
     :stop(_, grip) => {
       is_away = is_pulled_away(grip.pressed, pointer, metrics.tear_distance)
       is_new = @grabbed.ramp.markers.size > @before.ramp.markers.size
-      grip.was_away == is_away
+      (grip.has_been_away or not is_away)
         and if is_away and others.size >= 2 {
           selection.is_empty()
             and identical(ramp.markers, if is_new { @before.ramp.markers } else { others })
@@ -389,7 +389,8 @@ spec fn Gesture.leads_to(
   }
 }
 
-// What a drag was given by its press, which no move changes.
+// What a drag was given by its press, which no move changes, and what it has done that no move
+// undoes.
 pub spec fn Editor.is_same_drag(self, earlier: Editor<T>) -> Bool {
   now = @gesture else return earlier.gesture is none
   was = earlier.gesture else return false
@@ -403,6 +404,7 @@ pub spec fn Editor.is_same_drag(self, earlier: Editor<T>) -> Bool {
         and now_id == id
         and now_grip.origin == grip.origin
         and identical(now_grip.pressed, grip.pressed)
+        and (now_grip.has_been_away or not grip.has_been_away)
       :midpoint(_, _, _) => now.held is :midpoint(_, _, _)
       :stretch(_, _) => now.held is :stretch(_, _)
       :anchor(_, _) =>

@@ -209,6 +209,22 @@ test "an end stop that's torn off a conic bar is restored by a slow drag back" {
   expect points(editor.ramp) == three_stops and editor.release() == :handled
 }
 
+test "a stop that's taken once around goes to the other end, unless it has been away" {
+  var editor = editor_of(three_stops, :conic)
+  guide = guide_of(:conic)
+  has_been_away = each(false, true)
+  editor.press(:bar, guide.point_at(0, 18.0))
+  if has_been_away { editor.drag(guide.point_at(0, 70.0)) }
+
+  // The grab radius is 0.0127 of this bar.
+  path: List<(Position, Position)> = [(0.3, 0.3), (0.7, 0.7), (0.987, 0.987), (0.988, 0), (0, 0)]
+  for (pointer, if_away) in path {
+    editor.drag(guide.point_at(pointer, 18.0), alt)
+    if_near: Position = if pointer == 0 { 1 } else { pointer }
+    expect points(editor.ramp).has((if has_been_away { if_away } else { if_near }, 0.0))
+  }
+}
+
 test "dragging any handle away and back restores the ramp" (
   sketch: Sketch,
   shape: Shape,

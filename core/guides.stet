@@ -79,8 +79,13 @@ internal fn Guide.locate(self, point: Point) -> Spot? {
 
 // How many pixels along the bar a position is ahead of a fraction of it, by the shortest way.
 internal fn Guide.pixels_ahead(self, at: Position, along: F64) -> F64 {
+  claim if along == F64(at) { not result.abs() > 0.0 }
+
   gap = F64(at) - along
-  @length() * (if @shape is :conic { gap - gap.round() } else { gap })
+  shortest = if @shape is :conic { gap - gap.round() } else { gap }
+  prove if along == F64(at) { gap == 0.0 }
+  prove if gap == 0.0 { shortest == 0.0 }
+  @length() * shortest
 }
 
 fn Guide.reach(self) -> F64 { distance(@start, @end) }
