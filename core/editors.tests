@@ -180,6 +180,16 @@ test "a stop that can't be torn off slides all the way around, even far from the
   }
 }
 
+test "a stop that can't be torn off stays put when the pointer drifts back to the rim" {
+  var editor = editor_of([(0.1, 1.0), (0.5, 2.0)], :conic)
+  guide = guide_of(:conic)
+  editor.press(:bar, guide.point_at(0.1, 18.0))
+  path: List<Position> = [0.3, 0.7, 0.9]
+  for pointer in path { editor.drag(guide.point_at(pointer, 60.0)) }
+  editor.drag(guide.point_at(0.9, 56.0))
+  expect points(editor.ramp) == [(0.5, 2.0), (0.9, 1.0)]
+}
+
 test "a stop that's torn off a conic bar comes back at the end where it began" {
   var editor = editor_of(three_stops, :conic)
   guide = guide_of(:conic)
