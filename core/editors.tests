@@ -1,3 +1,4 @@
+import math { tau }
 import vectors { vec2 }
 import ./guides { Shape }
 import ./positions { Midpoint }
@@ -188,6 +189,34 @@ test "a stop that can't be torn off stays put when the pointer drifts back to th
   for pointer in path { editor.drag(guide.point_at(pointer, 60.0)) }
   editor.drag(guide.point_at(0.9, 56.0))
   expect points(editor.ramp) == [(0.5, 2.0), (0.9, 1.0)]
+}
+
+// Ninths of a turn from the press, so the pointer is never level with it, or on a tie between the
+// two ways around.
+type Ninths = Int where 1 <= it <= 8
+
+test "what isn't torn off follows the pointer's angle, however far it is from the rim" (
+  sketch: Sketch,
+  path: List<(Ninths, u8)>,
+) {
+  guide = guide_of(:conic)
+  var editor = Editor<F64>.new(sketch.ramp())
+  editor.place(:bar, guide)
+  editor.selection = sketch.selection()
+  for handle in editor.handles(:bar) {
+    var steady = copy editor, wobbly = copy editor
+    steady.press(:bar, handle.point)
+    wobbly.press(:bar, handle.point)
+    outward = (handle.foot - guide.start) * 0.01
+    for (ninths, radius) in path {
+      angle = F64(ninths) / 9.0 * tau
+      direction = outward.rotate(vec2(angle.cos(), angle.sin()))
+      steady.drag(guide.start + direction * 100.0, alt)
+      wobbly.drag(guide.start + direction * (F64(radius) + 1.0), alt)
+      if wobbly.is_tearing_off() { break }
+      expect wobbly.ramp.markers == steady.ramp.markers
+    }
+  }
 }
 
 test "a stop that's torn off a conic bar comes back at the end where it began" {
