@@ -20,7 +20,6 @@ pub type Grip {
   pub readonly origin: Position,
   pub readonly pressed: Spot,
   previous: Position,
-  was_away: Bool,
   pub readonly has_been_away: Bool,
 }
 
@@ -28,10 +27,10 @@ pub type Grip {
 pub data Aim { along: F64, is_away: Bool }
 
 pub fn Grip.new(origin: Position, pressed: Spot) -> Grip {
-  Grip { origin, pressed, previous: origin, was_away: false, has_been_away: false }
+  Grip { origin, pressed, previous: origin, has_been_away: false }
 }
 
-pub fn Grip.follow(edit self, view: View, pointer: Spot) -> Aim {
+pub fn Grip.follow(edit self, view: View, pointer: Spot, is_torn_off: Bool = false) -> Aim {
   claim result.is_away == is_pulled_away(@pressed, pointer, view.metrics.tear_distance)
   claim @origin == old @origin and identical(@pressed, old @pressed)
   claim @has_been_away == (old @has_been_away or result.is_away)
@@ -43,9 +42,9 @@ pub fn Grip.follow(edit self, view: View, pointer: Spot) -> Aim {
   is_away =
     not min(@pressed.across, 0.0) - tear <= pointer.across <= max(@pressed.across, 0.0) + tear
 
-  // A pointer that was away may have cut across a circle, which says nothing about the end that
-  // it's nearer to when it comes back.
-  if @was_away and not is_away { @previous = @origin }
+  // While a stop is torn off, the pointer may cut across a circle, which says nothing about the end
+  // that it's nearer to when it comes back.
+  if is_torn_off { @previous = @origin }
 
   // What's held moves as far as the pointer has, so it doesn't jump if it was grabbed off center.
   var along = F64(@origin) + (pointer.along - @pressed.along)
@@ -56,7 +55,6 @@ pub fn Grip.follow(edit self, view: View, pointer: Spot) -> Aim {
   if view.guide.shape is :conic { along = around_circle(along, @previous) }
 
   @previous = position_of(along)
-  @was_away = is_away
   if is_away { @has_been_away = true }
   Aim { along, is_away }
 }

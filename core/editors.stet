@@ -315,6 +315,7 @@ pub fn Editor.drag(
 
   view = @view(@gesture?.surface else return :ignored) else return :ignored
   spot = view.guide.locate(point) else return :ignored
+  was_torn_off = @is_tearing_off()
   edit gesture = @gesture else return :ignored
 
   // A hand that shakes during a click shouldn't move anything.
@@ -327,7 +328,7 @@ pub fn Editor.drag(
   group = gesture.grabbed.selection
   match edit gesture.held {
     :stop(_, grip) => {
-      aim = grip.follow(view, spot)
+      aim = grip.follow(view, spot, is_torn_off: was_torn_off)
       offset = grip.landing(view, aim, other_positions(gesture.grabbed), can_snap) - grip.origin
       @ramp = dragged(gesture.grabbed.ramp, group, offset, aim.is_away)
       is_torn_off = @ramp.markers.size < gesture.grabbed.ramp.markers.size
