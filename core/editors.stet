@@ -100,22 +100,24 @@ pub fn Editor.guide(self, surface: Surface) -> Guide? {
 
 // Replaces the ramp, as for an undo. Selected stops that it still has stay selected. Like the next
 // two, this ends any drag where it is, since the drag's next move would wipe out the change.
-pub fn Editor.set_ramp(edit self, take ramp: Ramp<T>) {
+pub fn Editor.set_ramp(edit self, take ramp: Ramp<T>) -> ignorable Response {
   claim identical(self, Editor { ..old self, ramp, selection: @selection, gesture: none })
   claim @has_selected(old @selection)
 
   @gesture = none
   @selection = ids_in(ramp, @selection)
   @ramp = ramp
+  :handled
 }
 
 // Selects just these stops, passing over any that the ramp doesn't have.
-pub fn Editor.select(edit self, ids: Set<StopId>) {
+pub fn Editor.select(edit self, ids: Set<StopId>) -> ignorable Response {
   claim identical(self, Editor { ..old self, selection: @selection, gesture: none })
   claim @has_selected(ids)
 
   @gesture = none
   @selection = ids_in(@ramp, ids)
+  :handled
 }
 
 spec fn Editor.has_selected(self, ids: Set<StopId>) -> Bool {
@@ -127,7 +129,7 @@ fn ids_in<T: Owned + Copy>(ramp: Ramp<T>, ids: Set<StopId>) -> Set<StopId> {
 }
 
 // Gives the selected stops a value, as from a color picker.
-pub fn Editor.set_value(edit self, value: T) {
+pub fn Editor.set_value(edit self, value: T) -> ignorable Response {
   claim identical(self, Editor { ..old self, ramp: @ramp, gesture: none })
   claim @ramp.markers.size == old @ramp.markers.size
   claim every i, was in old @ramp.markers {
@@ -137,6 +139,7 @@ pub fn Editor.set_value(edit self, value: T) {
 
   @gesture = none
   @ramp.set_value(@selection, value)
+  :handled
 }
 
 // The selected stops, from left to right.

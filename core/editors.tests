@@ -538,6 +538,14 @@ test "an undo or a new selection during a drag ends it, so the next move can't w
   expect editor.ramp.markers == expected.ramp.markers and editor.selection == expected.selection
 }
 
+test "a stop that's removed because the app selected during its drag is reported" {
+  var editor = editor_of(three_stops)
+  editor.press(:bar, vec2(150.0, row))
+  editor.drag(vec2(150.0, 300.0))
+  responses = [editor.select(ids([0])), editor.release()]
+  expect points(editor.ramp) == [(0, 0.0), (1, 40.0)] and responses == [:committed, :ignored]
+}
+
 test "an undo keeps only the selected stops that still exist" {
   var editor = editor_of(three_stops)
   saved = editor.ramp
