@@ -76,18 +76,9 @@ fn send(edit editor: Editor<F64>, event: Event, modifiers: Modifiers) -> Respons
       editor.place(surface, guide)
       :handled
     }
-    :set_value(value) => {
-      editor.set_value(value)
-      :handled
-    }
-    :select(ids) => {
-      editor.select(Set.of(ids))
-      :handled
-    }
-    :set_ramp(ramp) => {
-      editor.set_ramp(ramp)
-      :handled
-    }
+    :set_value(value) => editor.set_value(value)
+    :select(ids) => editor.select(Set.of(ids))
+    :set_ramp(ramp) => editor.set_ramp(ramp)
   }
 }
 
@@ -98,8 +89,9 @@ fn find(ramp: Ramp<F64>, wanted: Marker<F64>) -> Stop<F64>? {
 test "no run of events breaks a rule" (seed: u32) {
   var rng = random.new(seed), editor = new_editor()
 
-  // What an app would have saved, if it saved after each `committed` and each call of its own.
-  var saved = editor.ramp
+  // What an app would have saved, if it saved after each `committed`, and kept what it passed to
+  // `set_ramp` and `place`.
+  var saved = editor.ramp, saved_guide = editor.guide(:canvas), was_placed_in_drag = false
   var history: List<Ramp<F64>> = [saved]
   for _ in 0..150 {
     before = editor
@@ -111,9 +103,11 @@ test "no run of events breaks a rule" (seed: u32) {
     expect editor.ramp.stops().map(stop => stop.position).is_sorted()
     expect editor.selected().size == editor.selection.size
 
-    if event is :set_value(_) | :select(_) | :set_ramp(_) {
-      expect not editor.is_dragging()
-      saved = editor.ramp
+    if event is :set_value(_) | :select(_) | :set_ramp(_) { expect not editor.is_dragging() }
+    if event is :set_ramp(ramp) { saved = ramp }
+    if event is :place(:canvas, guide) {
+      saved_guide = guide
+      was_placed_in_drag = editor.is_dragging()
     }
 
     if response is :ignored {
@@ -122,7 +116,9 @@ test "no run of events breaks a rule" (seed: u32) {
 
     for marker in editor.ramp.markers {
       value = find(saved, marker)?.value else find(before.ramp, marker)?.value
-      if value is some(kept) {
+      if event is :set_value(given) and editor.selection.has(marker.id) {
+        expect marker.stop.value == given
+      } else if value is some(kept) {
         expect marker.stop.value == kept
       } else if not before.is_tearing_off() {
         expect marker.stop.value == saved.sample(marker.stop.position)
@@ -139,10 +135,17 @@ test "no run of events breaks a rule" (seed: u32) {
       // A release may have moved the guide instead, but a key never leaves an empty undo step.
       if event is :key(_) { expect editor.ramp.markers != saved.markers }
       saved = editor.ramp
+      saved_guide = editor.guide(:canvas)
+      was_placed_in_drag = false
       history.push(saved)
     }
 
-    if not editor.is_dragging() { expect editor.ramp.markers == saved.markers }
+    if not editor.is_dragging() {
+      expect editor.ramp.markers == saved.markers
+
+      // An anchor's drag overrides a guide that's placed during it, even if it's then canceled.
+      if not was_placed_in_drag { expect editor.guide(:canvas) == saved_guide }
+    }
   }
 }
 
