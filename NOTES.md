@@ -13,6 +13,7 @@
 5. Moving or stretching stops never loses one, changes its value or moves one that I didn't select.
 6. Pressing on a handle grabs it, and never adds a stop.
 7. Canceling a drag puts everything back as it was.
+8. If my app saves after each `:committed`, it never misses an edit.
 
 ## Other rules
 - Right on a hard edge, the ramp has the value of the stack's last stop, so a stop that's added there takes that value and goes last.
@@ -28,5 +29,5 @@
 - Dragging a circle's center moves the whole circle. An anchor can't be dropped on the other one. While an anchor is held, its drag overrides any guide that `place` gives the canvas.
 - A press grabs the nearest handle in reach. If several are at the same point, as with a `row_spacing` of 0, it grabs the first that `handles` lists.
 - A press that misses everything leaves the selection alone.
-- During a drag, a second press and every key but escape do nothing. `set_value`, `select` and `set_ramp` end the drag where it is, with no `:committed`.
+- During a drag, a second press and every key but escape do nothing. `set_value`, `select` and `set_ramp` end the drag where it is, and return `:committed` if that keeps a change that the drag made. `set_value` also does whenever a stop is selected, even if it had that value.
 - A point that isn't finite is ignored.

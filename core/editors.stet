@@ -99,25 +99,29 @@ pub fn Editor.guide(self, surface: Surface) -> Guide? {
 }
 
 // Replaces the ramp, as for an undo. Selected stops that it still has stay selected. Like the next
-// two, this ends any drag where it is, since the drag's next move would wipe out the change.
+// two, this ends any drag where it is, since the drag's next move would wipe out the change. It's
+// only `committed` if that drag had moved the guide, since the caller already has the ramp.
 pub fn Editor.set_ramp(edit self, take ramp: Ramp<T>) -> ignorable Response {
   claim identical(self, Editor { ..old self, ramp, selection: @selection, gesture: none })
   claim @has_selected(old @selection)
 
+  has_guide_moved = @has_drag_moved_guide()
   @gesture = none
   @selection = ids_in(ramp, @selection)
   @ramp = ramp
-  :handled
+  if has_guide_moved { :committed } else { :handled }
 }
 
-// Selects just these stops, passing over any that the ramp doesn't have.
+// Selects just these stops, passing over any that the ramp doesn't have. It's `committed` if it
+// ends a drag that had changed something.
 pub fn Editor.select(edit self, ids: Set<StopId>) -> ignorable Response {
   claim identical(self, Editor { ..old self, selection: @selection, gesture: none })
   claim @has_selected(ids)
 
+  response = @outcome_of_drag()
   @gesture = none
   @selection = ids_in(@ramp, ids)
-  :handled
+  response
 }
 
 spec fn Editor.has_selected(self, ids: Set<StopId>) -> Bool {
@@ -128,7 +132,8 @@ fn ids_in<T: Owned + Copy>(ramp: Ramp<T>, ids: Set<StopId>) -> Set<StopId> {
   Set.of(ramp.markers.map(marker => marker.id).filter(id => ids.has(id)))
 }
 
-// Gives the selected stops a value, as from a color picker.
+// Gives the selected stops a value, as from a color picker. Values can't be compared, so it's
+// `committed` whenever a stop is selected.
 pub fn Editor.set_value(edit self, value: T) -> ignorable Response {
   claim identical(self, Editor { ..old self, ramp: @ramp, gesture: none })
   claim @ramp.markers.size == old @ramp.markers.size
@@ -137,9 +142,10 @@ pub fn Editor.set_value(edit self, value: T) -> ignorable Response {
     identical(@ramp.markers[i], Marker { ..was, stop })
   }
 
+  response = @outcome_of_drag()
   @gesture = none
   @ramp.set_value(@selection, value)
-  :handled
+  if @selection.is_empty() { response } else { :committed }
 }
 
 // The selected stops, from left to right.
@@ -430,6 +436,7 @@ pub fn Editor.release(edit self) -> ignorable Response {
   claim (result is :ignored) == (old @gesture is none)
   claim if result is :ignored { identical(self, old self) }
 
+  response = @outcome_of_drag()
   gesture = @gesture.take() else return :ignored
 
   // A press keeps a group together in case it's dragged, so only now is it known to be a click.
@@ -437,12 +444,21 @@ pub fn Editor.release(edit self) -> ignorable Response {
     @selection = Set.of([id])
   }
 
-  has_guide_moved = gesture.held is :anchor(_, guide) and @canvas != guide
-  if has_guide_moved or not is_arranged_alike(@ramp, gesture.before.ramp) {
+  response
+}
+
+// What to tell the caller if any drag that's running ends where it is now.
+fn Editor.outcome_of_drag(self) -> Response {
+  gesture = @gesture else return :handled
+  if @has_drag_moved_guide() or not is_arranged_alike(@ramp, gesture.before.ramp) {
     :committed
   } else {
     :handled
   }
+}
+
+fn Editor.has_drag_moved_guide(self) -> Bool {
+  @gesture?.held is :anchor(_, guide) and @canvas != guide
 }
 
 // Events never change a stop's value, so there's no need for values that can be compared.

@@ -546,6 +546,28 @@ test "a stop that's removed because the app selected during its drag is reported
   expect points(editor.ramp) == [(0, 0.0), (1, 40.0)] and responses == [:committed, :ignored]
 }
 
+test "each of the app's calls reports a guide that was being dragged, and no empty edit" {
+  var editor = on_canvas(:line)
+  has_moved = each(false, true)
+  editor.press(:canvas, vec2(200.0, 100.0))
+  if has_moved { editor.drag(vec2(250.0, 100.0)) }
+  response = match each(0..3) {
+    0 => editor.select(ids([0]))
+    1 => editor.set_value(99.0)
+    else => editor.set_ramp(ramp_of([(0.1, 1.0), (0.3, 2.0)]))
+  }
+
+  expect response == if has_moved { :committed } else { :handled }
+}
+
+test "a new value is an edit, and a selection or an undo isn't" {
+  var editor = editor_of(three_stops)
+  earlier = editor.ramp
+  expect editor.select(ids([1])) == :handled and editor.set_value(99.0) == :committed
+  editor.press(:bar, vec2(125.0, row))
+  expect editor.set_ramp(earlier) == :handled
+}
+
 test "an undo keeps only the selected stops that still exist" {
   var editor = editor_of(three_stops)
   saved = editor.ramp
