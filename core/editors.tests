@@ -408,6 +408,16 @@ test "an anchor can't be dropped on the other, and canceling puts it back" {
   expect editor.guide(:canvas) == guide_of(shape)
 }
 
+test "an anchor can't be dropped on the other when the guide is between whole pixels" {
+  var editor = on_canvas(:radial)
+  editor.place(:canvas, Guide.new(:radial, vec2(100.2, 100.0), vec2(200.2, 100.0)))
+  editor.press(:canvas, vec2(200.0, 100.0))
+  editor.drag(vec2(150.0, 100.0))
+  editor.drag(vec2(100.0, 100.0))
+  editor.release()
+  expect (editor.guide(:canvas)?.length() else 0.0).round() == 50.0
+}
+
 test "a drag carries on through a zoom, and waits while its surface is hidden" {
   var editor = editor_of(three_stops)
   editor.press(:bar, vec2(150.0, row))
