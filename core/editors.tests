@@ -418,6 +418,36 @@ test "an anchor can't be dropped on the other when the guide is between whole pi
   expect (editor.guide(:canvas)?.length() else 0.0).round() == 50.0
 }
 
+test "an anchor follows the pointer unless that's within half a pixel of the other" (
+  shape: Shape,
+  x: i16,
+  y: i16,
+) {
+  start = vec2(F64(x), F64(y)) * 0.1
+  guide = Guide.new(shape, start, start + vec2(60.0, 80.0))
+  var editor = on_canvas(shape)
+  editor.place(:canvas, guide)
+  is_start_held = shape is :line and each(false, true)
+  (held, other) = if is_start_held { (guide.start, guide.end) } else { (guide.end, guide.start) }
+  gap = each(0.0, 1e-9, 0.49, 0.51)
+  editor.press(:canvas, held)
+  editor.drag(other + vec2(gap, 0.0))
+  moved = editor.guide(:canvas) else panic("it's still shown")
+  expect distance(moved.start, moved.end).is_near(if gap < 0.5 { 100.0 } else { gap }, 1e-6)
+}
+
+test "a guide that's already under half a pixel can be moved, or pulled out and put back" {
+  guide = Guide.new(:radial, vec2(100.2, 100.0), vec2(100.3, 100.0))
+  var editor = on_canvas(:radial)
+  editor.place(:canvas, guide)
+  start = each(guide.start, guide.end)
+  editor.press(:canvas, start)
+  editor.drag(start + vec2(F64(each(3..40)), 0.0))
+  expect editor.guide(:canvas) != guide
+  editor.drag(start)
+  expect editor.guide(:canvas) == guide
+}
+
 test "a drag carries on through a zoom, and waits while its surface is hidden" {
   var editor = editor_of(three_stops)
   editor.press(:bar, vec2(150.0, row))
