@@ -26,7 +26,7 @@
 - On a conic guide, a dragged stop waits at the seam for an eighth of a turn before it jumps to the other end. A stop that was torn off counts as arriving from where the drag began.
 - Once the pointer has been beyond the tearing distance of a conic guide, what it holds goes back to the end where it began whenever the pointer is near the rim and within a grab radius of the angle that it pressed at. So that drag can't take a stop once around, from 0 to 1.
 - On a conic guide whose radius is less than four rows, the rows inside it are a quarter of the radius apart.
-- Dragging a circle's center moves the whole circle. An anchor can't be dropped on the other one. While an anchor is held, its drag overrides any guide that `place` gives the canvas.
+- Dragging a circle's center moves the whole circle. An anchor can't be dropped within half a pixel of the other one, unless it began at least that close. While an anchor is held, its drag overrides any guide that `place` gives the canvas.
 - A press grabs the nearest handle in reach. If several are at the same point, as with a `row_spacing` of 0, it grabs the first that `handles` lists.
 - A press that misses everything leaves the selection alone.
 - During a drag, a second press and every key but escape do nothing. `set_value`, `select` and `set_ramp` end the drag where it is, and return `:committed` if that keeps a change that the drag made. `set_value` also does whenever a stop is selected, even if it had that value.

@@ -3,7 +3,7 @@
 // Each move starts again from the ramp as it was when it was grabbed. So nothing is lost along the
 // way, whatever the pointer crossed, squeezed or tore off, and going back restores it exactly.
 
-import ./guides { Guide, Point, Spot }
+import ./guides { Guide, Point, Spot, distance }
 import ./handles { Anchor, View }
 import ./positions {
   Midpoint, Offset, Position, nearest_position, stay_apart_as_floats, survives_as_float,
@@ -14,6 +14,9 @@ import ./segments { Segment }
 // How far past the seam of a conic bar the pointer can go, as a fraction of a turn, before what it
 // holds leaves that end and jumps to the other.
 const seam_hold = 0.125
+
+// Anchors that are any closer are on the same pixel.
+const min_anchor_gap = 0.5
 
 // Follows a pointer that has grabbed something at a position on the bar.
 pub type Grip {
@@ -130,11 +133,15 @@ pub fn limited_midpoint(wanted: Offset, current: Midpoint) -> Midpoint {
 
 pub fn center_of(segment: Segment) -> Position { Segment { ..segment, midpoint: 0.5 }.halfway() }
 
-// The guide when an anchor has been dragged, or none if it would have no length. A circle's center
-// carries its rim along.
+// The guide when an anchor has been dragged, or none if it would be on the other one, and closer
+// than it began. A circle's center carries its rim along.
 pub fn with_anchor_moved(grabbed: Guide, anchor: Anchor, shift: Point) -> Guide? {
+  is_carried = anchor is :start and grabbed.shape is not :line
   start = if anchor is :start { grabbed.start + shift } else { grabbed.start }
-  end = if anchor is :end or grabbed.shape is not :line { grabbed.end + shift } else { grabbed.end }
+  end = if anchor is :end or is_carried { grabbed.end + shift } else { grabbed.end }
+  least = min(min_anchor_gap, distance(grabbed.start, grabbed.end))
+  if not is_carried and distance(start, end) < least { return none }
+
   Guide.new(grabbed.shape, start, end) catch _ { none }
 }
 
