@@ -7,7 +7,7 @@ import ./drags {
 }
 import ./guides { Guide, Point, Spot, distance }
 import ./handles {
-  Anchor, Handle, Metrics, Part, Target, View, is_any_in_reach, is_nearest_in_reach,
+  Anchor, Handle, Metrics, Part, Target, View, is_any_in_reach, is_nearest_in_reach, stands_for,
 }
 import ./positions { Offset, Position }
 import ./ramps {
@@ -158,6 +158,11 @@ fn Editor.view(self, surface: Surface) -> View? {
 }
 
 pub fn Editor.handles(self, surface: Surface) -> List<Handle<T>> {
+  claim if @guide(surface) is not none {
+    result.size >= @ramp.markers.size
+      and every i, marker in @ramp.markers { stands_for(result[i], marker, @selection) }
+  }
+
   view = @view(surface) else return []
   view.handles(@ramp, @selection)
 }

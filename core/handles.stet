@@ -73,7 +73,7 @@ pub fn View.handles<T: Owned + Copy>(
   handles
 }
 
-spec fn stands_for<T: Owned + Copy>(
+pub spec fn stands_for<T: Owned + Copy>(
   handle: Handle<T>,
   marker: Marker<T>,
   selection: Set<StopId>,
