@@ -4,6 +4,12 @@
 - **What is "mirroring"?** It's taken to be the reversing that SPEC.md speaks of later, of the whole ramp or of a selected group. Nothing doubles a ramp into A-B-A.
 - **What is "a circle"?** It could be a bar that runs out along a radius or one that runs around the rim, so both are offered.
 - **What if a whole group is dragged away?** SPEC.md only speaks of one stop. A group goes as a whole if two others remain, and otherwise none of it goes.
+- **May the canvas be zoomed or scrolled while an anchor is held?** The drag keeps the old pixels, so the other anchor shifts in the artwork, and canceling restores the old pixels too. `place` can't tell a zoom from an app that passes the dragged guide back, so following a zoom would take a new call.
+- **Should a hard edge at 0 show before the start of a line?** The first stop of a stack at 0 paints nothing, while the last of a stack at 1 paints everything beyond the end. So a band that's clear at both ends is only clear after it, unlike in CSS. Painting by point, and not by position, would mend that.
+- **Should removing a stop mend the curve?** Adding a stop and then deleting it changes a blend whose midpoint was off center: with a midpoint of 0.2 and a stop added at 0.1, the value at 0.2 goes from 50% to 25%. The two midpoints could be merged instead.
+- **Should a torn-off stop come back under the pointer on a conic guide?** It arrives by the shorter way from where it began, so one from 0.3 that's brought back at 0.9 waits at 0. Putting it under the pointer would send it to the wrong end when the pointer overshoots the seam.
+- **Should stops that are almost stacked get their own rows?** Only an exact stack does, so the middle one of three within a pixel can be out of a mouse's reach, though not of tab's.
+- **Should `select` and `set_value` end a drag?** They do, even if they change nothing, and a stop that's being torn off is then removed. So an app whose list or picker echoes the editor's changes has to hold those calls back. They could instead be made part of the drag.
 
 ## What must always hold
 1. My gradient always has at least two stops, in order along the bar.
@@ -19,7 +25,7 @@
 - Right on a hard edge, the ramp has the value of the stack's last stop, so a stop that's added there takes that value and goes last.
 - Adding a stop resets the midpoints on either side, so the picture stays the same, up to rounding, if the blend is linear. Removing it later doesn't put the old midpoint back, but tearing it off in the same drag does.
 - A midpoint belongs to the stop on its left, and travels with it. The editor keeps it between 5% and 95%, unless it was already outside. It has no handle if its stops are less than two grab radii apart.
-- A stop that lands on another stacks on the side that it came from. Each stop in a stack has its own handle, one row further from the bar.
+- A stop that lands on another stacks on the side where it was before the key or the drag, even if the drag went past and came back. Each stop in a stack has its own handle, one row further from the bar.
 - Stops that can't be torn off keep sliding along the bar.
 - A group can be squeezed into a stack, but not turned inside out.
 - Reversing a group also mirrors any unselected stops that lie inside it.
@@ -28,6 +34,7 @@
 - On a conic guide whose radius is less than four rows, the rows inside it are a quarter of the radius apart.
 - Dragging a circle's center moves the whole circle. An anchor can't be dropped within half a pixel of the other one, unless it began at least that close. While an anchor is held, its drag overrides any guide that `place` gives the canvas.
 - A press grabs the nearest handle in reach. If several are at the same point, as with a `row_spacing` of 0, it grabs the first that `handles` lists.
+- `set_ramp` keeps the selection by id. Ids only mean something within one ramp and its copies, so with an unrelated ramp, other stops can end up selected.
 - A press that misses everything leaves the selection alone.
 - During a drag, a second press and every key but escape do nothing. `set_value`, `select` and `set_ramp` end the drag where it is, and return `:committed` if that keeps a change that the drag made. `set_value` also does whenever a stop is selected, even if it had that value.
 - A point that isn't finite is ignored.
