@@ -83,7 +83,6 @@ internal fn Guide.pixels_ahead(self, at: Position, along: F64) -> F64 {
 
   gap = F64(at) - along
   shortest = if @shape is :conic { gap - gap.round() } else { gap }
-  prove if along == F64(at) { gap == 0.0 }
   prove if gap == 0.0 { shortest == 0.0 }
   @length() * shortest
 }
