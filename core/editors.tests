@@ -275,10 +275,13 @@ test "dragging any handle away and back restores the ramp" (
   editor.place(:canvas, guide_of(shape))
   editor.selection = sketch.selection()
   handles = editor.handles(:canvas)
-  start = handles[Int(pick) % handles.size].point
+  handle = handles[Int(pick) % handles.size]
+  start = handle.point
   editor.press(:canvas, start)
   for (x, y) in detour { editor.drag(start + vec2(F64(x), F64(y))) }
-  var pointer = vec2(900.0, 900.0)
+
+  // It has to be away even from the last row of a deep stack.
+  var pointer = vec2(900.0, 900.0) + vec2(1.0, 1.0) * distance(handle.point, handle.foot)
   editor.drag(pointer)
   for (place, across) in way_back {
     next = guide_of(shape).point_at(tenths(place), F64(across))
