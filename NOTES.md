@@ -1,14 +1,9 @@
 # Notes
 
 ## Open questions
-- **What is "mirroring"?** It's taken to be the reversing that SPEC.md speaks of later, of the whole ramp or of a selected group. Nothing doubles a ramp into A-B-A.
-- **What is "a circle"?** It could be a bar that runs out along a radius or one that runs around the rim, so both are offered.
-- **What if a whole group is dragged away?** SPEC.md only speaks of one stop. A group goes as a whole if two others remain, and otherwise none of it goes.
 - **May the canvas be zoomed or scrolled while an anchor is held?** The drag keeps the old pixels, so the other anchor shifts in the artwork, and canceling restores the old pixels too. `place` can't tell a zoom from an app that passes the dragged guide back, so following a zoom would take a new call.
 - **Should a hard edge at 0 show before the start of a line?** The first stop of a stack at 0 paints nothing, while the last of a stack at 1 paints everything beyond the end. So a band that's clear at both ends is only clear after it, unlike in CSS. Painting by point, and not by position, would mend that.
-- **Should removing a stop mend the curve?** Adding a stop and then deleting it changes a blend whose midpoint was off center: with a midpoint of 0.2 and a stop added at 0.1, the value at 0.2 goes from 50% to 25%. The two midpoints could be merged instead.
 - **Should a torn-off stop come back under the pointer on a conic guide?** It arrives by the shorter way from where it began, so one from 0.3 that's brought back at 0.9 waits at 0. Putting it under the pointer would send it to the wrong end when the pointer overshoots the seam.
-- **Should stops that are almost stacked get their own rows?** Only an exact stack does, so the middle one of three within a pixel can be out of a mouse's reach, though not of tab's.
 - **Should `select` and `set_value` end a drag?** They do, even if they change nothing, and a stop that's being torn off is then removed. So an app whose list or picker echoes the editor's changes has to hold those calls back. They could instead be made part of the drag.
 
 ## What must always hold
@@ -22,10 +17,14 @@
 8. If my app saves after each `:committed`, it never misses an edit.
 
 ## Other rules
+- Mirroring is reversing, of the whole ramp or of a selected group. Nothing doubles a ramp into A-B-A.
+- A circle is both radial, with the bar along a radius, and conic, with the bar around the rim.
+- A group is torn off whole if two others remain, and otherwise not at all.
 - Right on a hard edge, the ramp has the value of the stack's last stop, so a stop that's added there takes that value and goes last.
-- Adding a stop resets the midpoints on either side, so the picture stays the same, up to rounding, if the blend is linear. Removing it later doesn't put the old midpoint back, but tearing it off in the same drag does.
+- Adding a stop resets the midpoints on either side, so the picture stays the same, up to rounding, if the blend is linear. Removing a stop leaves the other midpoints alone, so the old one only comes back if the new stop is torn off in the drag that added it.
 - A midpoint belongs to the stop on its left, and travels with it. The editor keeps it between 5% and 95%, unless it was already outside. It has no handle if its stops are less than two grab radii apart.
-- A stop that lands on another stacks on the side where it was before the key or the drag, even if the drag went past and came back. Each stop in a stack has its own handle, one row further from the bar.
+- A stop that lands on another stacks on the side where it was before the key or the drag, even if the drag went past and came back.
+- Each stop in a stack has its own handle, one row further from the bar. Only an exact stack gets rows of its own, so the middle one of three stops within a pixel can be out of a mouse's reach, though not of tab's.
 - Stops that can't be torn off keep sliding along the bar.
 - A group can be squeezed into a stack, but not turned inside out.
 - Reversing a group also mirrors any unselected stops that lie inside it.
