@@ -30,6 +30,7 @@ pub type Surface = editors.Surface
 pub type Key = editors.Key
 pub type Modifiers = editors.Modifiers
 pub type Response = editors.Response
+pub type BadViewChange = editors.BadViewChange
 
 pub type Handle<T: Owned + Copy> = handles.Handle<T>
 pub type Part = handles.Part

@@ -29,6 +29,14 @@ pub data Modifiers { shift: Bool = false, alt: Bool = false }
 // step.
 pub type Response = ignored | handled | committed
 
+pub data BadViewChange {}
+
+BadViewChange is Shown {
+  fn text(self) -> Text {
+    "a change of view needs a finite scale above 0 and a finite shift, and has to leave a valid guide"
+  }
+}
+
 pub type Editor<T: Owned + Copy> {
   pub readonly ramp: Ramp<T>,
   pub readonly selection: Set<StopId>,
@@ -89,6 +97,19 @@ pub fn Editor.place(edit self, surface: Surface, guide: Guide?) {
     :bar => @bar = guide
     :canvas => @canvas = guide
   }
+}
+
+// Says that the canvas was zoomed or scrolled: what was at pixel p is now at p * scale + shift.
+pub fn Editor.change_view(edit self, scale: F64, shift: Point) fails BadViewChange {
+  if not 0.0 < scale < F64.infinity() or not shift.x.is_finite() or not shift.y.is_finite() {
+    fail BadViewChange {}
+  }
+
+  if @canvas is some(guide) { @canvas = in_new_view(guide, scale, shift) }
+}
+
+fn in_new_view(guide: Guide, scale: F64, shift: Point) -> Guide fails BadViewChange {
+  guide.transformed(scale, shift) catch _ { fail BadViewChange {} }
 }
 
 pub fn Editor.guide(self, surface: Surface) -> Guide? {
