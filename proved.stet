@@ -106,6 +106,40 @@ pub fn drag_away_and_back<T: Owned + Copy>(
   editor.release()
 }
 
+pub type Step = move(Point, Modifiers) | change_view(F64, Point)
+
+// Presses, moves the pointer and changes the view in any order, and cancels. Returns an editor that
+// saw the same changes of view, and nothing of the pointer, or none if the press began no drag.
+pub fn drag_through_views_then_cancel<T: Owned + Copy>(
+  edit editor: Editor<T>,
+  surface: Surface,
+  start: Point,
+  modifiers: Modifiers,
+  steps: [Step],
+) -> Editor<T>? {
+  require not editor.is_dragging()
+  claim if result is some(untouched) { identical(editor, untouched) }
+
+  var untouched = editor
+  editor.press(surface, start, modifiers)
+  if not editor.is_dragging() { return none }
+
+  for step in steps {
+    invariant editor.is_dragging() and identical(editor.canceled(), untouched)
+
+    match step {
+      :move(point, held) => editor.drag(point, held)
+      :change_view(scale, shift) => {
+        editor.change_view(scale, shift) catch _ { continue }
+        untouched.change_view(scale, shift) catch _ { return untouched }
+      }
+    }
+  }
+
+  editor.cancel()
+  untouched
+}
+
 // Returns whether the press began a drag.
 pub fn drag_then_cancel<T: Owned + Copy>(
   edit editor: Editor<T>,

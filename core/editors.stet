@@ -521,3 +521,21 @@ pub spec fn Editor.would_cancel_to(self, ramp: Ramp<T>, selection: Set<StopId>) 
     and identical(gesture.before.ramp, ramp)
     and identical(gesture.before.selection, selection)
 }
+
+// The editor as canceling would leave it.
+pub spec fn Editor.canceled(self) -> Editor<T> {
+  gesture = @gesture else return self
+  canvas: Guide? = if gesture.held is :anchor(_, guide) and @canvas is not none {
+    guide
+  } else {
+    @canvas
+  }
+
+  Editor {
+    ..self,
+    ramp: gesture.before.ramp,
+    selection: gesture.before.selection,
+    canvas,
+    gesture: none,
+  }
+}

@@ -63,3 +63,74 @@ test "a circle's center carries its rim through a zoom, and a bad scale is refus
   editor.cancel()
   expect editor.guide(:canvas) == guide(:radial, (100.0, 100.0), (300.0, 100.0))
 }
+
+// The view, as an app keeps it: a point of the artwork is at point * scale + shift on the screen.
+data Camera { scale: F64 = 1.0, shift: Point = vec2(0.0, 0.0) }
+
+fn Camera.to_artwork(self, pixel: Point) -> Point { (pixel - @shift) * (1.0 / @scale) }
+
+type Zoom = Int where -3 <= it <= 3
+
+data Change { zoom: Zoom, x: i8, y: i8 }
+
+fn Change.scale(self) -> F64 { (1.1).powi(@zoom) }
+
+fn Change.shift(self) -> Point { vec2(F64(@x), F64(@y)) * 0.7 }
+
+fn look(edit editor: Editor<F64>, edit camera: Camera, change: Change) {
+  editor.change_view(change.scale(), change.shift())
+  camera = Camera {
+    scale: camera.scale * change.scale(),
+    shift: camera.shift * change.scale() + change.shift(),
+  }
+}
+
+fn lies_at(editor: Editor<F64>, camera: Camera, start: Point, end: Point) -> Bool {
+  shown = editor.guide(:canvas) else return false
+  (camera.to_artwork(shown.start) - start).length() < 1e-6
+    and (camera.to_artwork(shown.end) - end).length() < 1e-6
+}
+
+// How far off center an anchor is grabbed.
+type Slip = Int where -5 <= it <= 5
+
+test "only the pointer moves the gradient in the artwork, and canceling puts it back" (
+  shape: Shape,
+  slip: (Slip, Slip),
+  steps: List<(Change, (i8, i8)?)>,
+) {
+  original = guide(shape, (100.3, 100.0), (300.0, 140.7))
+  var editor = editor_with(original), camera = Camera {}
+  is_start_held = each(false, true)
+  offset = vec2(F64(slip.0), F64(slip.1))
+  editor.press(:canvas, offset + if is_start_held { original.start } else { original.end })
+
+  var start = original.start, end = original.end, has_moved = false
+  for (change, move) in steps {
+    look(edit editor, edit camera, change)
+    expect editor.is_dragging() and lies_at(editor, camera, start, end)
+
+    // These points are far from the press, so none is a shake.
+    (x, y) = move else continue
+    pointer = vec2(F64(x) + 600.0, F64(y))
+    editor.drag(pointer)
+    has_moved = true
+
+    // An anchor isn't dropped within half a pixel of the other.
+    held = camera.to_artwork(pointer - offset)
+    gap = (held - if is_start_held { end } else { start }).length() * camera.scale
+    if is_start_held and shape is not :line {
+      start = held
+      end = held + (original.end - original.start)
+    } else if gap >= 0.5 {
+      if is_start_held { start = held } else { end = held }
+    }
+
+    expect lies_at(editor, camera, start, end)
+  }
+
+  var released = copy editor
+  expect released.release() == if has_moved { :committed } else { :handled }
+  editor.cancel()
+  expect lies_at(editor, camera, original.start, original.end)
+}
