@@ -1,7 +1,7 @@
 # Notes
 
 ## Open questions
-- **May the canvas be zoomed or scrolled while an anchor is held?** The drag keeps the old pixels, so the other anchor shifts in the artwork, and canceling restores the old pixels too. `place` can't tell a zoom from an app that passes the dragged guide back, so following a zoom would take a new call.
+- **Does a shake count as a move once the view has changed?** If an anchor is pressed but not yet dragged, and the view carries it the drag threshold or more, the pointer's next move brings it back under the pointer, however small that move is, and that's an edit. A click during a scroll could instead stay a click until the pointer itself has gone that far.
 - **Should a hard edge at 0 show before the start of a line?** The first stop of a stack at 0 paints nothing, while the last of a stack at 1 paints everything beyond the end. So a band that's clear at both ends is only clear after it, unlike in CSS. Painting by point, and not by position, would mend that.
 - **Should a torn-off stop come back under the pointer on a conic guide?** It arrives by the shorter way from where it began, so one from 0.3 that's brought back at 0.9 waits at 0. Putting it under the pointer would send it to the wrong end when the pointer overshoots the seam.
 - **Should `select` and `set_value` end a drag?** They do, even if they change nothing, and a stop that's being torn off is then removed. So an app whose list or picker echoes the editor's changes has to hold those calls back. They could instead be made part of the drag.
@@ -15,6 +15,7 @@
 6. Pressing on a handle grabs it, and never adds a stop.
 7. Canceling a drag puts everything back as it was.
 8. If my app saves after each `:committed`, it never misses an edit.
+9. Zooming or scrolling never changes where my gradient lies in the artwork, and canceling afterwards puts it back where it lay before the press.
 
 ## Other rules
 - Mirroring is reversing, of the whole ramp or of a selected group. Nothing doubles a ramp into A-B-A.
@@ -32,6 +33,8 @@
 - Once the pointer has been beyond the tearing distance of a conic guide, what it holds goes back to the end where it began whenever the pointer is near the rim and within a grab radius of the angle that it pressed at. So that drag can't take a stop once around, from 0 to 1.
 - On a conic guide whose radius is less than four rows, the rows inside it are a quarter of the radius apart.
 - Dragging a circle's center moves the whole circle. An anchor can't be dropped within half a pixel of the other one, unless it began at least that close. While an anchor is held, its drag overrides any guide that `place` gives the canvas.
+- After `change_view`, the next move puts a held anchor under the pointer again, as many pixels off as when it was grabbed. Any other drag goes on as it does after `place`. An anchor within a millionth of a pixel of where it began counts as not moved, so that a zoom's rounding isn't an edit.
+- `change_view` is refused if either the canvas's guide or the one that canceling would restore would be no valid guide. A hidden canvas stays hidden.
 - A press grabs the nearest handle in reach. If several are at the same point, as with a `row_spacing` of 0, it grabs the first that `handles` lists.
 - `set_ramp` keeps the selection by id. Ids only mean something within one ramp and its copies, so with an unrelated ramp, other stops can end up selected.
 - A press that misses everything leaves the selection alone.

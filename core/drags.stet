@@ -18,6 +18,9 @@ const seam_hold = 0.125
 // Anchors that are any closer are on the same pixel.
 const min_anchor_gap = 0.5
 
+// A shift of fewer pixels than this is only what rounding left of a change of view.
+const rounding_error = 1e-6
+
 // Follows a pointer that has grabbed something at a position on the bar.
 pub type Grip {
   pub readonly origin: Position,
@@ -132,6 +135,17 @@ pub fn limited_midpoint(wanted: Offset, current: Midpoint) -> Midpoint {
 }
 
 pub fn center_of(segment: Segment) -> Position { Segment { ..segment, midpoint: 0.5 }.halfway() }
+
+pub fn point_of(guide: Guide, anchor: Anchor) -> Point {
+  if anchor is :start { guide.start } else { guide.end }
+}
+
+// How far an anchor has to go to keep up with the pointer. That's as far as the pointer has
+// traveled, less however far the view has carried the anchor from the pixel where it was grabbed.
+pub fn anchor_shift(grabbed: Guide, anchor: Anchor, grabbed_at: Point, travel: Point) -> Point {
+  shift = travel - (point_of(grabbed, anchor) - grabbed_at)
+  if shift.length() < rounding_error { Point.zero() } else { shift }
+}
 
 // The guide when an anchor has been dragged, or none if it would be on the other one, and closer
 // than it began. A circle's center carries its rim along.

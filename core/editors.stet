@@ -3,7 +3,8 @@
 part keys
 
 import ./drags {
-  Grip, center_of, dragged, is_pulled_away, limited_midpoint, midpoint_at, with_anchor_moved,
+  Grip, anchor_shift, center_of, dragged, is_pulled_away, limited_midpoint, midpoint_at, point_of,
+  with_anchor_moved,
 }
 import ./guides { Guide, Point, Spot, distance }
 import ./handles {
@@ -47,6 +48,9 @@ pub type Editor<T: Owned + Copy> {
 }
   claim are_in_ramp(@selection, @ramp)
   claim if @gesture is some(gesture) { gesture.fits(@ramp, @selection) }
+  claim if @gesture is some(gesture) and gesture.held is :anchor(_, _, _) {
+    gesture.surface is :canvas
+  }
 
 // What happens between a press and its release.
 type Gesture<T: Owned + Copy> {
@@ -80,7 +84,9 @@ type Held =
   | stop(StopId, Grip)
   | midpoint(StopId, Segment, Grip)
   | stretch(GroupEnd, Grip)
-  | anchor(Anchor, Guide)
+  // The guide is the one from before the press, and follows the view. The point is the pixel where
+  // the anchor was then, and doesn't.
+  | anchor(Anchor, Guide, Point)
 
 // It isn't shown anywhere until `place` is called.
 pub fn Editor.new(take ramp: Ramp<T>, metrics: Metrics = Metrics {}) -> Editor<T> {
@@ -90,8 +96,8 @@ pub fn Editor.new(take ramp: Ramp<T>, metrics: Metrics = Metrics {}) -> Editor<T
   Editor { ramp, selection: Set(), metrics }
 }
 
-// Shows the ramp along a guide, or with none hides it. Call it again when the layout or zoom
-// changes.
+// Shows the ramp along a guide, or with none hides it. Call it again when the layout changes.
+// When the canvas is zoomed or scrolled, call `change_view`.
 pub fn Editor.place(edit self, surface: Surface, guide: Guide?) {
   match surface {
     :bar => @bar = guide
@@ -99,17 +105,52 @@ pub fn Editor.place(edit self, surface: Surface, guide: Guide?) {
   }
 }
 
-// Says that the canvas was zoomed or scrolled: what was at pixel p is now at p * scale + shift.
+// Says that the canvas was zoomed or scrolled: what was at pixel p is now at p * scale + shift. It
+// isn't an edit, and any drag carries on.
 pub fn Editor.change_view(edit self, scale: F64, shift: Point) fails BadViewChange {
+  claim if fails { identical(self, old self) }
+  claim if not scale.is_finite()
+      or scale <= 0.0
+      or not shift.x.is_finite()
+      or not shift.y.is_finite() {
+    fails
+  }
+
+  claim identical(self, Editor { ..old self, canvas: @canvas, gesture: @gesture })
+  claim if succeeds {
+    has_followed(@canvas, old @canvas, scale, shift)
+      and has_followed(@canceled().canvas, (old self).canceled().canvas, scale, shift)
+  }
+
+  claim identical(@canceled(), Editor { ..(old self).canceled(), canvas: @canceled().canvas })
+  claim @is_dragging() == (old self).is_dragging()
+  claim if (old self).outcome_of_drag() is :handled { @outcome_of_drag() is :handled }
+
   if not 0.0 < scale < F64.infinity() or not shift.x.is_finite() or not shift.y.is_finite() {
     fail BadViewChange {}
   }
 
-  if @canvas is some(guide) { @canvas = in_new_view(guide, scale, shift) }
+  // Either guide may be refused, so the canvas's isn't stored until both are known.
+  canvas: Guide? = if @canvas is some(guide) { in_new_view(guide, scale, shift) } else { none }
+  if edit @gesture is some(gesture) and gesture.held is :anchor(anchor, guide, grabbed_at) {
+    gesture.held = :anchor(anchor, in_new_view(guide, scale, shift), grabbed_at)
+  }
+
+  @canvas = canvas
+}
+
+spec fn has_followed(after: Guide?, before: Guide?, scale: F64, shift: Point) -> Bool {
+  was = before else return after is none
+  after is some(now)
+    and now.shape == was.shape
+    and identical(now.start, was.start * scale + shift)
+    and identical(now.end, was.end * scale + shift)
 }
 
 fn in_new_view(guide: Guide, scale: F64, shift: Point) -> Guide fails BadViewChange {
-  guide.transformed(scale, shift) catch _ { fail BadViewChange {} }
+  Guide.new(guide.shape, guide.start * scale + shift, guide.end * scale + shift) catch _ {
+    fail BadViewChange {}
+  }
 }
 
 pub fn Editor.guide(self, surface: Surface) -> Guide? {
@@ -191,6 +232,7 @@ pub fn Editor.handles(self, surface: Surface) -> List<Handle<T>> {
 // What a press there would do, as for choosing a cursor or previewing a new stop.
 pub fn Editor.target(self, surface: Surface, point: Point) -> Target {
   claim if result is :grab(:stop(id)) { @ramp.has_stop(id) }
+  claim if result is :grab(:anchor(_)) { surface is :canvas }
   claim if is_any_in_reach(@handles(surface), point, @metrics.grab_radius) {
     result is :grab(part)
       and is_nearest_in_reach(part, @handles(surface), point, @metrics.grab_radius)
@@ -291,7 +333,7 @@ pub spec fn Editor.is_holding(self, part: Part) -> Bool {
     :stop(id, _) => part == :stop(id) and @selection.has(id)
     :midpoint(id, _, _) => part == :midpoint(id)
     :stretch(end, _) => part == :stretch(end)
-    :anchor(anchor, _) => part == :anchor(anchor)
+    :anchor(anchor, _, _) => part == :anchor(anchor)
   }
 }
 
@@ -308,7 +350,10 @@ fn Editor.hold(self, part: Part, spot: Spot) -> Held {
       (first, last) = @ramp.group_ends(@selection) else panic("only a group has these handles")
       :stretch(end, Grip.new(markers[if end is :first { first } else { last }].stop.position, spot))
     }
-    :anchor(anchor) => :anchor(anchor, @canvas else panic("only the canvas has anchors"))
+    :anchor(anchor) => {
+      guide = @canvas else panic("only the canvas has anchors")
+      :anchor(anchor, guide, point_of(guide, anchor))
+    }
   }
 }
 
@@ -331,6 +376,7 @@ pub fn Editor.drag(
   }
 
   claim @is_same_drag(old self)
+  claim identical(@canceled(), (old self).canceled())
   claim if (old self).spot_of_move(point) is some(spot) {
     @gesture is some(gesture)
       and gesture.has_moved
@@ -354,9 +400,7 @@ pub fn Editor.drag(
   edit gesture = @gesture else return :ignored
 
   // A hand that shakes during a click shouldn't move anything.
-  if not gesture.has_moved and distance(gesture.pressed_at, point) < @metrics.drag_threshold {
-    return :handled
-  }
+  if not gesture.has_moved and gesture.is_within(@metrics.drag_threshold, point) { return :handled }
 
   gesture.has_moved = true
   can_snap = not modifiers.alt
@@ -382,18 +426,31 @@ pub fn Editor.drag(
       @ramp = gesture.grabbed.ramp
       @ramp.stretch(group, end, grip.landing(view, aim, other_positions(gesture.grabbed), can_snap))
     }
-    :anchor(anchor, guide) => {
-      @canvas = with_anchor_moved(guide, anchor, point - gesture.pressed_at) else view.guide
+    :anchor(anchor, guide, grabbed_at) => {
+      shift = anchor_shift(guide, anchor, grabbed_at, point - gesture.pressed_at)
+      @canvas = with_anchor_moved(guide, anchor, shift) else view.guide
     }
   }
 
   :handled
 }
 
+// Whether the pointer is this close to its press. If the view has taken a held anchor away from
+// under it, even a pointer that keeps still has somewhere to bring that anchor.
+fn Gesture.is_within(self, limit: F64, point: Point) -> Bool {
+  if not distance(@pressed_at, point) < limit { return false }
+  :anchor(anchor, guide, grabbed_at) = @held else return true
+  distance(grabbed_at, point_of(guide, anchor)) < limit
+}
+
 // It's none for a move that doesn't count.
 spec fn Editor.spot_of_move(self, point: Point) -> Spot? {
   gesture = try @gesture
-  is_shake = not gesture.has_moved and distance(gesture.pressed_at, point) < @metrics.drag_threshold
+  is_anchor_left_behind = gesture.held is :anchor(anchor, guide, grabbed_at)
+    and not distance(grabbed_at, point_of(guide, anchor)) < @metrics.drag_threshold
+  is_shake = not gesture.has_moved
+    and distance(gesture.pressed_at, point) < @metrics.drag_threshold
+    and not is_anchor_left_behind
   if is_shake { none } else { @guide(gesture.surface)?.locate(point) }
 }
 
@@ -421,7 +478,7 @@ spec fn Gesture.leads_to(
         }
     }
     :stretch(_, _) => is_kept
-    :midpoint(_, _, _) | :anchor(_, _) => true
+    :midpoint(_, _, _) | :anchor(_, _, _) => true
   }
 }
 
@@ -432,7 +489,7 @@ pub spec fn Editor.is_same_drag(self, earlier: Editor<T>) -> Bool {
   was = earlier.gesture else return false
   identical(@metrics, earlier.metrics)
     and identical(@bar, earlier.bar)
-    and (was.held is :anchor(_, _) or identical(@canvas, earlier.canvas))
+    and (was.held is :anchor(_, _, _) or identical(@canvas, earlier.canvas))
     and identical(now, Gesture { ..was, held: now.held, has_moved: now.has_moved })
     and (now.has_moved or identical(self, earlier))
     and match was.held {
@@ -443,7 +500,7 @@ pub spec fn Editor.is_same_drag(self, earlier: Editor<T>) -> Bool {
         and (now_grip.has_been_away or not grip.has_been_away)
       :midpoint(_, _, _) => now.held is :midpoint(_, _, _)
       :stretch(_, _) => now.held is :stretch(_, _)
-      :anchor(_, _) =>
+      :anchor(_, _, _) =>
         identical(now.held, was.held) and (earlier.canvas is none or @canvas is not none)
     }
 }
@@ -484,7 +541,7 @@ fn Editor.outcome_of_drag(self) -> Response {
 }
 
 fn Editor.has_drag_moved_guide(self) -> Bool {
-  @gesture?.held is :anchor(_, guide) and @canvas != guide
+  @gesture?.held is :anchor(_, guide, _) and @canvas != guide
 }
 
 // Events never change a stop's value, so there's no need for values that can be compared.
@@ -493,7 +550,8 @@ fn is_arranged_alike<T: Owned + Copy>(a: Ramp<T>, b: Ramp<T>) -> Bool {
     == b.markers.map(marker => (marker.id, marker.stop.position, marker.stop.midpoint))
 }
 
-// Puts everything back as it was before the press. Call it if the pointer is lost.
+// Puts everything back as it was before the press, in the view as it is now. Call it if the pointer
+// is lost.
 pub fn Editor.cancel(edit self) -> ignorable Response {
   claim if old @gesture is some(was) {
     identical(@ramp, was.before.ramp) and identical(@selection, was.before.selection)
@@ -504,7 +562,7 @@ pub fn Editor.cancel(edit self) -> ignorable Response {
   gesture = @gesture.take() else return :ignored
   @ramp = gesture.before.ramp
   @selection = gesture.before.selection
-  if gesture.held is :anchor(_, guide) and @canvas is not none { @canvas = guide }
+  if gesture.held is :anchor(_, guide, _) and @canvas is not none { @canvas = guide }
   :handled
 }
 
@@ -525,7 +583,7 @@ pub spec fn Editor.would_cancel_to(self, ramp: Ramp<T>, selection: Set<StopId>) 
 // The editor as canceling would leave it.
 pub spec fn Editor.canceled(self) -> Editor<T> {
   gesture = @gesture else return self
-  canvas: Guide? = if gesture.held is :anchor(_, guide) and @canvas is not none {
+  canvas: Guide? = if gesture.held is :anchor(_, guide, _) and @canvas is not none {
     guide
   } else {
     @canvas

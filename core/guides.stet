@@ -29,11 +29,6 @@ pub fn Guide.new(shape: Shape, start: Point, end: Point) -> Guide fails BadGuide
   guide
 }
 
-// The guide when what was at pixel p is at p * scale + shift.
-internal fn Guide.transformed(self, scale: F64, shift: Point) -> Guide fails BadGuide {
-  Guide.new(@shape, @start * scale + shift, @end * scale + shift)
-}
-
 // The length of the bar.
 pub fn Guide.length(self) -> F64 {
   match @shape {

@@ -58,7 +58,7 @@ pub fn View.handles<T: Owned + Copy>(
     if i < ramp.markers.size {
       stands_for(handle, ramp.markers[i], selection)
     } else {
-      handle.part is not :stop(_)
+      handle.part is not :stop(_) and (@has_anchors or handle.part is not :anchor(_))
     }
   }
 
@@ -163,6 +163,7 @@ pub fn View.target<T: Owned + Copy>(
   point: Point,
 ) -> Target {
   claim if result is :grab(:stop(id)) { ramp.has_stop(id) }
+  claim if result is :grab(:anchor(_)) { @has_anchors }
 
   if @handle_in_reach(@handles(ramp, selection), point) is some(part) { return :grab(part) }
 

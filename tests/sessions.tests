@@ -15,6 +15,7 @@ type Event =
   | cancel
   | key(Key)
   | place(Surface, Guide?)
+  | change_view(F64, Point)
   | set_value(F64)
   | select(List<StopId>)
   | set_ramp(Ramp<F64>)
@@ -49,7 +50,7 @@ fn random_event(edit rng: random.Rng, editor: Editor<F64>, history: [Ramp<F64>])
   places =
     editor.handles(surface).flat_map(handle => [handle.point, handle.foot]) + [vec2(0.0, 0.0)]
   point = pick(edit rng, places) + jitter(edit rng, pick(edit rng, [0.0, 5.0, 25.0, 200.0]))
-  match rng.below(43) {
+  match rng.below(45) {
     0..=9 => :press(surface, point)
     10..=20 => :drag(point)
     21..=28 => :release
@@ -58,6 +59,7 @@ fn random_event(edit rng: random.Rng, editor: Editor<F64>, history: [Ramp<F64>])
     39 => :set_value(F64(rng.below(1000)))
     40 => :select(List.filled_by(rng.below(6), _ => StopId(rng.below(10))))
     41 => :set_ramp(pick(edit rng, history))
+    42..=43 => :change_view(0.5 + rng.float(), jitter(edit rng, 50.0))
     else => :place(
       surface,
       Guide.new(pick(edit rng, Shape.all), point, jitter(edit rng, 200.0)) catch _ { none },
@@ -76,6 +78,10 @@ fn send(edit editor: Editor<F64>, event: Event, modifiers: Modifiers) -> Respons
       editor.place(surface, guide)
       :handled
     }
+    :change_view(scale, shift) => {
+      editor.change_view(scale, shift)
+      :handled
+    }
     :set_value(value) => editor.set_value(value)
     :select(ids) => editor.select(Set.of(ids))
     :set_ramp(ramp) => editor.set_ramp(ramp)
@@ -90,7 +96,7 @@ test "no run of events breaks a rule" (seed: u32) {
   var rng = random.new(seed), editor = new_editor()
 
   // What an app would have saved, if it saved after each `committed`, and kept what it passed to
-  // `set_ramp` and `place`.
+  // `set_ramp`, `place` and `change_view`.
   var saved = editor.ramp, saved_guide = editor.guide(:canvas), was_placed_in_drag = false
   var history: List<Ramp<F64>> = [saved]
   for _ in 0..150 {
@@ -108,6 +114,10 @@ test "no run of events breaks a rule" (seed: u32) {
     if event is :place(:canvas, guide) {
       saved_guide = guide
       was_placed_in_drag = editor.is_dragging()
+    }
+
+    if event is :change_view(scale, shift) and saved_guide is some(guide) {
+      saved_guide = Guide.new(guide.shape, guide.start * scale + shift, guide.end * scale + shift)
     }
 
     if response is :ignored {
@@ -149,17 +159,24 @@ test "no run of events breaks a rule" (seed: u32) {
   }
 }
 
-test "wild points and guides never cause a panic" (
+test "wild points, guides and views never cause a panic" (
   shape: Shape,
   start: Point,
   end: Point,
-  points: List<Point>,
+  steps: List<(Point, (F64, Point)?)>,
 ) {
   var editor = new_editor()
   editor.place(:canvas, Guide.new(shape, start, end) catch _ { none })
   for handle in editor.handles(:canvas) {
     editor.press(:canvas, handle.point)
-    for point in points { editor.drag(point) }
+    for (point, view) in steps {
+      if view is some((scale, shift)) {
+        editor.change_view(scale, shift) catch _ {}
+      }
+
+      editor.drag(point)
+    }
+
     editor.cancel()
   }
 

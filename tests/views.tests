@@ -1,6 +1,6 @@
 // Zooming and scrolling the canvas, with and without a drag.
 
-import gradient_stops { BadViewChange, Editor, Guide, Point, Ramp, Shape, Stop }
+import gradient_stops { BadViewChange, Editor, Guide, Point, Ramp, Response, Shape, Stop, Surface }
 import vectors { vec2 }
 
 fn mix(a: F64, b: F64, weight: F64) -> F64 { a + (b - a) * weight }
@@ -133,4 +133,82 @@ test "only the pointer moves the gradient in the artwork, and canceling puts it 
   expect released.release() == if has_moved { :committed } else { :handled }
   editor.cancel()
   expect lies_at(editor, camera, original.start, original.end)
+}
+
+test "a change of view that leaves no valid guide is refused, and changes nothing" {
+  var editor = editor_with_line()
+  if each(false, true) { editor.press(:canvas, vec2(300.0, 100.0)) }
+  (scale, x) = each((F64.infinity(), 0.0), (1.0, F64.nan()), (1e307, 0.0), (1.0, 1e30))
+  expect editor.change_view(scale, vec2(x, 0.0)) fails BadViewChange {}
+  editor.cancel()
+  expect editor.guide(:canvas) == editor_with_line().guide(:canvas)
+}
+
+test "a change of view is refused if just the dragged guide, or just the one to restore, is lost" {
+  var editor = editor_with_line()
+  editor.press(:canvas, vec2(300.0, 100.0))
+  editor.drag(vec2(each(101.0, 1e6), 100.0))
+  dragged = editor.guide(:canvas)
+
+  // So far out, a guide of a pixel has no length, and further still, nor has one of 200.
+  far = if dragged?.length() == 1.0 { 1e17 } else { 1e20 }
+  expect editor.change_view(1.0, vec2(far, 0.0)) fails BadViewChange {}
+  expect editor.guide(:canvas) == dragged
+  editor.cancel()
+  expect editor.guide(:canvas) == editor_with_line().guide(:canvas)
+}
+
+test "a hidden canvas stays hidden, and the guide of its held anchor still follows" {
+  var editor = editor_with_line()
+  editor.press(:canvas, vec2(300.0, 100.0))
+  editor.place(:canvas, none)
+  expect editor.change_view(0.0, vec2(0.0, 0.0)) fails BadViewChange {}
+  editor.change_view(1.0, vec2(-50.0, 0.0))
+  expect editor.guide(:canvas) is none
+  editor.place(:canvas, guide(:line, (0.0, 0.0), (9.0, 9.0)))
+  editor.cancel()
+  expect editor.guide(:canvas) == guide(:line, (50.0, 100.0), (250.0, 100.0))
+}
+
+test "a shake moves an anchor only if the view has taken it from under the pointer" {
+  var editor = editor_with_line()
+  editor.press(:canvas, vec2(300.0, 100.0))
+  (scroll, end, response) = each((2.0, 302.0, Response.handled), (3.0, 301.0, Response.committed))
+  editor.change_view(1.0, vec2(scroll, 0.0))
+  editor.drag(vec2(301.0, 100.0))
+  expect editor.guide(:canvas) == guide(:line, (100.0 + scroll, 100.0), (end, 100.0))
+  expect editor.release() == response
+}
+
+test "zooming in and out again doesn't make an edit of a drag that comes back" (change: Change) {
+  var editor = editor_with_line()
+  editor.press(:canvas, vec2(302.0, 101.0))
+  editor.drag(vec2(350.0, 100.0))
+  editor.change_view(change.scale(), change.shift())
+  editor.change_view(1.0 / change.scale(), change.shift() * (-1.0 / change.scale()))
+  editor.drag(vec2(302.0, 101.0))
+  expect editor.release() == :handled
+}
+
+test "any other drag goes on as it does after place" (
+  shape: Shape,
+  surface: Surface,
+  steps: List<(Change, i8, i8)>,
+) {
+  var editor = editor_with(guide(shape, (100.0, 100.0), (300.0, 100.0)))
+  editor.select(Set.of(editor.ramp.markers[..2].map(marker => marker.id)))
+  for handle in editor.handles(surface).filter(handle => handle.part is not :anchor(_)) {
+    var viewed = copy editor, placed = copy editor
+    viewed.press(surface, handle.point)
+    placed.press(surface, handle.point)
+    for (change, x, y) in steps {
+      viewed.change_view(change.scale(), change.shift())
+      placed.place(:canvas, viewed.guide(:canvas))
+      pointer = handle.point + vec2(F64(x), F64(y))
+      expect viewed.drag(pointer) == placed.drag(pointer)
+      expect viewed.ramp.markers == placed.ramp.markers
+    }
+
+    expect viewed.guide(:bar) == editor.guide(:bar) and viewed.release() == placed.release()
+  }
 }
