@@ -1,5 +1,6 @@
 // A gradient as plain data: its stops, and the value that they give at each position.
 
+import ./guides { Guide, Point }
 import ./positions { Midpoint, Offset, Position }
 import ./segments { Segment }
 
@@ -104,6 +105,11 @@ pub fn Ramp.sample(self, at: Position) -> T {
 
   right = @markers[next].stop
   @blend(left.value, right.value, between(left, right).weight(at))
+}
+
+// The value that paints a point of the artwork, or none if the point can't be measured.
+pub fn Ramp.value_at(self, guide: Guide, point: Point) -> T? {
+  @sample(try guide.position_at(point))
 }
 
 // Evenly spaced samples that include both ends, as for a lookup table. A single one is from the
