@@ -2,7 +2,6 @@
 
 ## Open questions
 - **Does a shake count as a move once the view has changed?** If an anchor is pressed but not yet dragged, and the view carries it the drag threshold or more, the pointer's next move brings it back under the pointer, however small that move is, and that's an edit. A click during a scroll could instead stay a click until the pointer itself has gone that far.
-- **Should a hard edge at 0 show before the start of a line?** The first stop of a stack at 0 paints nothing, while the last of a stack at 1 paints everything beyond the end. So a band that's clear at both ends is only clear after it, unlike in CSS. Painting by point, and not by position, would mend that.
 - **Should a torn-off stop come back under the pointer on a conic guide?** It arrives by the shorter way from where it began, so one from 0.3 that's brought back at 0.9 waits at 0. Putting it under the pointer would send it to the wrong end when the pointer overshoots the seam.
 - **Should `select` and `set_value` end a drag?** They do, even if they change nothing, and a stop that's being torn off is then removed. So an app whose list or picker echoes the editor's changes has to hold those calls back. They could instead be made part of the drag.
 

@@ -49,13 +49,22 @@ pub fn Guide.point_at(self, at: Position, across: F64 = 0.0) -> Point {
   }
 }
 
-// The position whose value paints a point of the artwork, or none if the point isn't finite.
+// The position on the bar that a point of the artwork stands for, or none if the point can't be
+// measured. To paint the point, use `Ramp.value_at`.
 pub fn Guide.position_at(self, point: Point) -> Position? {
   spot = try @locate(point)
   nearest_position(match @shape {
     :line | :conic => spot.along
     :radial => distance(@start, point) / @reach()
   })
+}
+
+// Only a line has anything before its start.
+internal fn Guide.is_before_start(self, point: Point) -> Bool {
+  if @shape is not :line or not @direction().dot(point - @start) < 0.0 { return false }
+
+  // A slanted line's direction is rounded, which can tip a point that's level with the start.
+  (@end - @start).dot(point - @start) != 0.0
 }
 
 // A point in the bar's own terms. `along` is a fraction of its length, which is outside 0 to 1

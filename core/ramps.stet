@@ -107,9 +107,11 @@ pub fn Ramp.sample(self, at: Position) -> T {
   @blend(left.value, right.value, between(left, right).weight(at))
 }
 
-// The value that paints a point of the artwork, or none if the point can't be measured.
+// The value that paints a point of the artwork, or none if the point can't be measured. Before a
+// line's start it's the very first stop's, so that a hard edge at 0 shows.
 pub fn Ramp.value_at(self, guide: Guide, point: Point) -> T? {
-  @sample(try guide.position_at(point))
+  at = try guide.position_at(point)
+  if guide.is_before_start(point) { @markers[0].stop.value } else { @sample(at) }
 }
 
 // Evenly spaced samples that include both ends, as for a lookup table. A single one is from the

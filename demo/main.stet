@@ -35,8 +35,8 @@ fn draw(editor: Editor<F64>, surface: Surface, rows: Size, is_painted: fn(Point)
       point = cell(column, row)
       if handles.first_where(handle => is_in_cell(handle.point, point)) is some(handle) {
         line.add(symbol(handle))
-      } else if is_painted(point) and guide.position_at(point) is some(position) {
-        line.add(shades[(editor.ramp.sample(position) * 4.0).round().to_int_clamped(0, 4)])
+      } else if is_painted(point) and editor.ramp.value_at(guide, point) is some(value) {
+        line.add(shades[(value * 4.0).round().to_int_clamped(0, 4)])
       } else {
         line.add(" ")
       }

@@ -55,7 +55,7 @@ test "a point has the first stop's value before a line's start, and otherwise it
   }
 }
 
-test "the first stop shows however near the start a point is, or far, and on any size of line" {
+test "the first stop shows just before the start and far before it, on a tiny line and a huge one" {
   line = Guide.new(:line, vec2(0.0, 0.0), vec2(1.0, 1.0) * each(1e-100, 200.0, 1e200))
   expect band().value_at(line, vec2(-2.0, 1.0) * each(1e-12, 1.0, 1e200)) == 0.0
 }
