@@ -581,6 +581,32 @@ test "an undo or a new selection during a drag ends it, so the next move can't w
   expect editor.ramp.markers == expected.ramp.markers and editor.selection == expected.selection
 }
 
+fn on_long_bar() -> Editor<F64> {
+  var editor = editor_of([(0, 0.0), (0.5, 50.0), (1, 100.0)])
+  editor.place(:bar, Guide.new(:line, vec2(0.0, 50.0), vec2(400.0, 50.0)))
+  editor
+}
+
+test "a list that echoes the selection leaves the drag running, even while it's torn off" {
+  var editor = on_long_bar()
+  editor.press(:bar, vec2(200.0, 68.0))
+  expect editor.select(ids([1])) == :handled and editor.is_dragging()
+  editor.drag(vec2(200.0, 200.0))
+  expect editor.select(ids([])) == :handled and editor.set_value(7.0) == :handled
+  expect editor.is_tearing_off()
+  editor.drag(vec2(200.0, 68.0))
+  expect editor.release() == :handled and editor.selection == ids([1])
+  expect editor.ramp.markers == on_long_bar().ramp.markers
+}
+
+test "selecting another stop ends the drag where it is" {
+  var editor = on_long_bar()
+  editor.press(:bar, vec2(200.0, 68.0))
+  editor.drag(vec2(300.0, 68.0))
+  expect editor.select(ids([0])) == :committed and not editor.is_dragging()
+  expect points(editor.ramp)[1] == (0.75, 50.0)
+}
+
 test "a stop that's removed because the app selected during its drag is reported" {
   var editor = editor_of(three_stops)
   editor.press(:bar, vec2(150.0, row))
