@@ -67,7 +67,8 @@ pub fn drag_and_drop<T: Owned + Copy>(
 }
 
 // Presses on a stop, takes the pointer along any path to a point that's away from the bar, brings
-// it back along any other to where it pressed, and lets go.
+// it back along any other to where it pressed, and lets go. The app may echo the selection
+// after every event.
 pub fn drag_away_and_back<T: Owned + Copy>(
   edit editor: Editor<T>,
   surface: Surface,
@@ -77,6 +78,7 @@ pub fn drag_away_and_back<T: Owned + Copy>(
   away: Point,
   way_back: [(Point, Modifiers)],
   last_modifiers: Modifiers,
+  is_echoed: Bool,
 ) -> Response {
   require not editor.is_dragging()
   require editor.target(surface, start) is :grab(:stop(id))
@@ -87,23 +89,36 @@ pub fn drag_away_and_back<T: Owned + Copy>(
   }
 
   editor.press(surface, start, modifiers)
+  if is_echoed { echo(edit editor) }
   spec pressed = editor
   for (point, held) in path {
     invariant editor.is_same_drag(pressed)
 
     editor.drag(point, held)
+    if is_echoed { echo(edit editor) }
   }
 
   editor.drag(away, modifiers)
+  if is_echoed { echo(edit editor) }
   spec pulled_away = editor
   for (point, held) in way_back {
     invariant editor.is_same_drag(pulled_away)
 
     editor.drag(point, held)
+    if is_echoed { echo(edit editor) }
   }
 
   editor.drag(start, last_modifiers)
-  editor.release()
+  if is_echoed { echo(edit editor) }
+  response = editor.release()
+  if is_echoed { echo(edit editor) }
+  response
+}
+
+fn echo<T: Owned + Copy>(edit editor: Editor<T>) {
+  claim identical(editor, old editor)
+
+  editor.select(editor.selection)
 }
 
 pub type Step = move(Point, Modifiers) | change_view(F64, Point)

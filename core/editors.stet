@@ -177,7 +177,12 @@ pub fn Editor.set_ramp(edit self, take ramp: Ramp<T>) -> ignorable Response {
 // Selects just these stops, passing over any that the ramp doesn't have. It's `committed` if it
 // ends a drag that had changed something.
 pub fn Editor.select(edit self, ids: Set<StopId>) -> ignorable Response {
-  claim identical(self, Editor { ..old self, selection: @selection, gesture: none })
+  claim if (old self).has_selected(ids) {
+    identical(self, old self) and result is :handled
+  } else {
+    identical(self, Editor { ..old self, selection: @selection, gesture: none })
+  }
+
   claim @has_selected(ids)
 
   response = @outcome_of_drag()
@@ -197,7 +202,12 @@ fn ids_in<T: Owned + Copy>(ramp: Ramp<T>, ids: Set<StopId>) -> Set<StopId> {
 // Gives the selected stops a value, as from a color picker. Values can't be compared, so it's
 // `committed` whenever a stop is selected.
 pub fn Editor.set_value(edit self, value: T) -> ignorable Response {
-  claim identical(self, Editor { ..old self, ramp: @ramp, gesture: none })
+  claim if (old @selection).is_empty() {
+    identical(self, old self) and result is :handled
+  } else {
+    identical(self, Editor { ..old self, ramp: @ramp, gesture: none })
+  }
+
   claim @ramp.markers.size == old @ramp.markers.size
   claim every i, was in old @ramp.markers {
     stop = if @selection.has(was.id) { Stop { ..was.stop, value } } else { was.stop }

@@ -109,7 +109,17 @@ test "no run of events breaks a rule" (seed: u32) {
     expect editor.ramp.stops().map(stop => stop.position).is_sorted()
     expect editor.selected().size == editor.selection.size
 
-    if event is :set_value(_) | :select(_) | :set_ramp(_) { expect not editor.is_dragging() }
+    if event is :set_value(_) | :select(_) | :set_ramp(_) {
+      is_idle = if event is :select(_) {
+        editor.selection == before.selection
+      } else {
+        event is :set_value(_) and before.selection.is_empty()
+      }
+
+      expect editor.is_dragging() == (is_idle and before.is_dragging())
+      if is_idle { expect response == :handled }
+    }
+
     if event is :set_ramp(ramp) { saved = ramp }
     if event is :place(:canvas, guide) {
       saved_guide = guide
@@ -156,6 +166,26 @@ test "no run of events breaks a rule" (seed: u32) {
       // An anchor's drag overrides a guide that's placed during it, even if it's then canceled.
       if not was_placed_in_drag { expect editor.guide(:canvas) == saved_guide }
     }
+  }
+}
+
+test "an app that echoes the selection after every event gets what a quiet one does" (seed: u32) {
+  var rng = random.new(seed), quiet = new_editor(), echoing = new_editor()
+  for _ in 0..150 {
+    event = random_event(edit rng, quiet, [quiet.ramp])
+    modifiers = Modifiers { shift: rng.below(3) == 0 }
+    expect send(edit echoing, event, modifiers) == send(edit quiet, event, modifiers)
+
+    // A list has its own order, and may still show a stop that's torn off.
+    shown = echoing.selected().map(marker => marker.id).reversed()
+    gone = List
+      .filled_by(10, id => StopId(id))
+      .filter(id => not echoing.ramp.markers.any(marker => marker.id == id))
+    expect echoing.select(Set.of(shown + gone)) == :handled
+    if shown.is_empty() { expect echoing.set_value(7.0) == :handled }
+
+    expect echoing.ramp.markers == quiet.ramp.markers and echoing.selection == quiet.selection
+    expect echoing.is_dragging() == quiet.is_dragging()
   }
 }
 
