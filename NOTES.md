@@ -3,12 +3,11 @@
 ## Open questions
 - **Does a shake count as a move once the view has changed?** If an anchor is pressed but not yet dragged, and the view carries it the drag threshold or more, the pointer's next move brings it back under the pointer, however small that move is, and that's an edit. A click during a scroll could instead stay a click until the pointer itself has gone that far.
 - **Should a torn-off stop come back under the pointer on a conic guide?** It arrives by the shorter way from where it began, so one from 0.3 that's brought back at 0.9 waits at 0. Putting it under the pointer would send it to the wrong end when the pointer overshoots the seam.
-- **Should `select` and `set_value` end a drag?** They do, even if they change nothing, and a stop that's being torn off is then removed. So an app whose list or picker echoes the editor's changes has to hold those calls back. They could instead be made part of the drag.
 
 ## What must always hold
 1. My gradient always has at least two stops, in order along the bar.
 2. A new stop takes the value that the ramp already had there, and disturbs no other stop.
-3. Dragging a stop away removes it only if two others remain, and dragging it back restores it.
+3. Dragging a stop away removes it only if two others remain, and dragging it back to where I pressed restores it, by any path, even if my app echoes the selection after every event.
 4. Reversing twice gives exactly the original stops, including the order of stacked ones.
 5. Moving or stretching stops never loses one, changes its value or moves one that I didn't select.
 6. Pressing on a handle grabs it, and never adds a stop.
@@ -38,4 +37,5 @@
 - `set_ramp` keeps the selection by id. Ids only mean something within one ramp and its copies, so with an unrelated ramp, other stops can end up selected.
 - A press that misses everything leaves the selection alone.
 - During a drag, a second press and every key but escape do nothing. `set_value`, `select` and `set_ramp` end the drag where it is, and return `:committed` if that keeps a change that the drag made. `set_value` also does whenever a stop is selected, even if it had that value.
+- A `select` that would leave the selection as it is, and a `set_value` with nothing selected, change nothing, leave any drag running and return `:handled`. While stops are torn off, nothing is selected and the ramp doesn't have them, so selecting just those is such a call too.
 - A point that isn't finite is ignored.

@@ -160,9 +160,9 @@ pub fn Editor.guide(self, surface: Surface) -> Guide? {
   }
 }
 
-// Replaces the ramp, as for an undo. Selected stops that it still has stay selected. Like the next
-// two, this ends any drag where it is, since the drag's next move would wipe out the change. It's
-// only `committed` if that drag had moved the guide, since the caller already has the ramp.
+// Replaces the ramp, as for an undo. Selected stops that it still has stay selected. Like a change
+// by the next two, this ends any drag where it is, since the drag's next move would wipe it out.
+// It's only `committed` if that drag had moved the guide, since the caller already has the ramp.
 pub fn Editor.set_ramp(edit self, take ramp: Ramp<T>) -> ignorable Response {
   claim identical(self, Editor { ..old self, ramp, selection: @selection, gesture: none })
   claim @has_selected(old @selection)
@@ -175,7 +175,7 @@ pub fn Editor.set_ramp(edit self, take ramp: Ramp<T>) -> ignorable Response {
 }
 
 // Selects just these stops, passing over any that the ramp doesn't have. It's `committed` if it
-// ends a drag that had changed something.
+// ends a drag that had changed something. If they're the selection already, it does nothing.
 pub fn Editor.select(edit self, ids: Set<StopId>) -> ignorable Response {
   claim if (old self).has_selected(ids) {
     identical(self, old self) and result is :handled
@@ -184,6 +184,10 @@ pub fn Editor.select(edit self, ids: Set<StopId>) -> ignorable Response {
   }
 
   claim @has_selected(ids)
+
+  if @ramp.markers.all(marker => @selection.has(marker.id) == ids.has(marker.id)) {
+    return :handled
+  }
 
   response = @outcome_of_drag()
   @gesture = none
@@ -200,7 +204,7 @@ fn ids_in<T: Owned + Copy>(ramp: Ramp<T>, ids: Set<StopId>) -> Set<StopId> {
 }
 
 // Gives the selected stops a value, as from a color picker. Values can't be compared, so it's
-// `committed` whenever a stop is selected.
+// `committed` whenever a stop is selected. With none, it does nothing.
 pub fn Editor.set_value(edit self, value: T) -> ignorable Response {
   claim if (old @selection).is_empty() {
     identical(self, old self) and result is :handled
@@ -214,10 +218,11 @@ pub fn Editor.set_value(edit self, value: T) -> ignorable Response {
     identical(@ramp.markers[i], Marker { ..was, stop })
   }
 
-  response = @outcome_of_drag()
+  if @selection.is_empty() { return :handled }
+
   @gesture = none
   @ramp.set_value(@selection, value)
-  if @selection.is_empty() { response } else { :committed }
+  :committed
 }
 
 // The selected stops, from left to right.

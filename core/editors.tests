@@ -622,7 +622,11 @@ test "each of the app's calls reports a guide that was being dragged, and no emp
   if has_moved { editor.drag(vec2(250.0, 100.0)) }
   response = match each(0..3) {
     0 => editor.select(ids([0]))
-    1 => editor.set_value(99.0)
+    1 => {
+      // With nothing selected, it leaves the drag for the release to report.
+      expect editor.set_value(99.0) == :handled
+      editor.release()
+    }
     else => editor.set_ramp(ramp_of([(0.1, 1.0), (0.3, 2.0)]))
   }
 
