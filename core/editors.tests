@@ -230,6 +230,42 @@ test "a stop that's torn off a conic bar comes back at the end where it began" {
   expect points(editor.ramp) == three_stops
 }
 
+const four_stops: List<(Position, F64)> = [(0, 1.0), (0.3, 2.0), (0.6, 3.0), (1, 4.0)]
+
+fn position_of(editor: Editor<F64>, id: Int) -> Position? {
+  editor.ramp.markers.first_where(marker => marker.id == StopId(id))?.stop.position
+}
+
+// The point at a fraction of a turn on the conic bar, and this far from its center.
+fn polar(turns: F64, radius: F64) -> Point {
+  vec2(100.0, 100.0) + vec2((turns * tau).cos(), (turns * tau).sin()) * radius
+}
+
+test "a torn-off stop comes back to a conic bar where the pointer is, by either way around" {
+  cases: List<(Int, F64, Position)> = [(1, 0.9, 0.9), (1, 0.995, 0), (2, 0.05, 0.05), (2, 0.005, 1)]
+  (id, back, expected) = each(cases)
+  var editor = editor_of(four_stops, :conic)
+  origin = F64(four_stops[id].0)
+  editor.press(:bar, polar(origin, 118.0))
+  sweep = (back - origin).floor_mod(1.0) - each(0.0, 1.0)
+  for step in 0..=20 { editor.drag(polar(origin + sweep * F64(step) / 20.0, 200.0)) }
+  expect editor.is_tearing_off()
+  editor.drag(polar(back, 118.0))
+  expect position_of(editor, id) == expected
+}
+
+test "a stop that comes back elsewhere is restored by sliding on to the press" {
+  var editor = editor_of(four_stops, :conic)
+  start = editor.handles(:bar)[0].point
+  editor.press(:bar, start)
+  editor.drag(polar(0.0, 200.0))
+  editor.drag(polar(0.9, 118.0))
+  expect position_of(editor, 0) == 0.9
+  for step in 91..100 { editor.drag(polar(F64(step) / 100.0, 118.0)) }
+  editor.drag(start)
+  expect editor.release() == :handled and editor.ramp.markers == ramp_of(four_stops).markers
+}
+
 // A real pointer reports the points on its way too.
 fn glide(edit editor: Editor<F64>, from: Point, to: Point) {
   for step in 1..20 { editor.drag(from.mix(to, F64(step) / 20.0)) }
