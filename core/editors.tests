@@ -219,14 +219,14 @@ test "what isn't torn off follows the pointer's angle, however far it is from th
   }
 }
 
-test "a stop that's torn off a conic bar comes back at the end where it began" {
+test "a stop that's torn off a conic bar comes back to the seam at the end where it began" {
   var editor = editor_of(three_stops, :conic)
   guide = guide_of(:conic)
   editor.press(:bar, guide.point_at(0, 18.0))
   path: List<Position> = [0.3, 0.7, 0.95]
   for pointer in path { editor.drag(guide.point_at(pointer, 70.0)) }
   expect editor.is_tearing_off()
-  editor.drag(guide.point_at(0.95, 18.0))
+  editor.drag(guide.point_at(0.988, 18.0))
   expect points(editor.ramp) == three_stops
 }
 
@@ -264,6 +264,46 @@ test "a stop that comes back elsewhere is restored by sliding on to the press" {
   for step in 91..100 { editor.drag(polar(F64(step) / 100.0, 118.0)) }
   editor.drag(start)
   expect editor.release() == :handled and editor.ramp.markers == ramp_of(four_stops).markers
+}
+
+test "a torn-off stop comes back within a grab radius of its aim, and right on it off the seam" (
+  place: Tenths,
+  detour: List<(u8, Bool)>,
+) {
+  guide = guide_of(:conic)
+  origin = F64(tenths(place))
+  var torn = editor_of([(tenths(place), 1.0), (0.25, 2.0), (0.75, 3.0)], :conic)
+
+  // It's grabbed off center, so it's aimed that far from the pointer.
+  slip = each(0.0, 0.008)
+  torn.press(:bar, polar(origin + slip, 118.0))
+  torn.drag(polar(origin, 200.0))
+  for (angle, is_inside) in detour {
+    torn.drag(polar(F64(angle) / 256.0, if is_inside { 30.0 } else { 200.0 }))
+  }
+
+  // The grab radius is 0.0127 of this bar.
+  for step in 1..200 by 2 {
+    aim = F64(step) / 200.0
+    var editor = copy torn
+    editor.drag(polar(aim + slip, 118.0), alt)
+    at = position_of(editor, 0) else panic("it's back")
+    expect distance(guide.point_at(at), polar(aim, 100.0)) <= 8.0
+
+    is_across_seam = (aim < 0.0127 or aim > 0.9873) and (aim - origin).abs() > 0.5
+    expect F64(at).is_near(if is_across_seam { origin.round() } else { aim }, 1e-8)
+  }
+}
+
+test "a stop that has come back slides on as usual, and waits at the seam" {
+  var editor = editor_of(four_stops, :conic)
+  editor.press(:bar, polar(0.3, 118.0))
+  editor.drag(polar(0.3, 200.0))
+  path: List<(F64, Position)> = [(0.987, 0.987), (0.99, 0.99), (0.1, 1), (0.2, 0.2)]
+  for (pointer, expected) in path {
+    editor.drag(polar(pointer, 118.0), alt)
+    expect position_of(editor, 1) == expected
+  }
 }
 
 // A real pointer reports the points on its way too.
