@@ -2,7 +2,6 @@
 
 ## Open questions
 - **Does a shake count as a move once the view has changed?** If an anchor is pressed but not yet dragged, and the view carries it the drag threshold or more, the pointer's next move brings it back under the pointer, however small that move is, and that's an edit. A click during a scroll could instead stay a click until the pointer itself has gone that far.
-- **Should a torn-off stop come back under the pointer on a conic guide?** It arrives by the shorter way from where it began, so one from 0.3 that's brought back at 0.9 waits at 0. Putting it under the pointer would send it to the wrong end when the pointer overshoots the seam.
 
 ## What must always hold
 1. My gradient always has at least two stops, in order along the bar.
@@ -27,7 +26,8 @@
 - Stops that can't be torn off keep sliding along the bar.
 - A group can be squeezed into a stack, but not turned inside out.
 - Reversing a group also mirrors any unselected stops that lie inside it.
-- On a conic guide, a dragged stop waits at the seam for an eighth of a turn before it jumps to the other end. A stop that was torn off counts as arriving from where the drag began.
+- On a conic guide, a dragged stop waits at the seam for an eighth of a turn before it jumps to the other end.
+- A torn-off stop comes back to a conic guide where the pointer aims it, whichever way around the pointer came, and slides on from there. Within a grab radius of the seam, it counts as arriving by the shorter way from where the drag began. A group comes as near to its aim as it can with all its stops between 0 and 1.
 - Once the pointer has been beyond the tearing distance of a conic guide, what it holds goes back to the end where it began whenever the pointer is near the rim and within a grab radius of the angle that it pressed at. So that drag can't take a stop once around, from 0 to 1.
 - On a conic guide whose radius is less than four rows, the rows inside it are a quarter of the radius apart.
 - Dragging a circle's center moves the whole circle. An anchor can't be dropped within half a pixel of the other one, unless it began at least that close. While an anchor is held, its drag overrides any guide that `place` gives the canvas.

@@ -48,12 +48,15 @@ pub fn Grip.follow(edit self, view: View, pointer: Spot, is_torn_off: Bool = fal
   is_away =
     not min(@pressed.across, 0.0) - tear <= pointer.across <= max(@pressed.across, 0.0) + tear
 
-  // While a stop is torn off, the pointer may cut across a circle, which says nothing about the end
-  // that it's nearer to when it comes back.
-  if is_torn_off { @previous = @origin }
-
   // What's held moves as far as the pointer has, so it doesn't jump if it was grabbed off center.
   var along = F64(@origin) + (pointer.along - @pressed.along)
+
+  // While a stop is torn off, the pointer may cut across a circle, so its path says nothing. The
+  // stop comes back where it's aimed, and at the seam it arrives from where it began.
+  if is_torn_off and view.guide.shape is :conic {
+    is_at_seam = view.guide.pixels_ahead(0, along).abs() <= view.metrics.grab_radius
+    @previous = if is_at_seam { @origin } else { position_of(along.floor_mod(1.0)) }
+  }
 
   // Dragging back has to restore it, whichever way around a circle the pointer came.
   is_elsewhere = view.guide.pixels_ahead(@origin, along).abs() > view.metrics.grab_radius
