@@ -533,6 +533,7 @@ pub fn Editor.release(edit self) -> ignorable Response {
   claim identical(self, Editor { ..old self, selection: @selection, gesture: none })
   claim (result is :ignored) == (old @gesture is none)
   claim if result is :ignored { identical(self, old self) }
+  claim (result is :committed) == ((old self).outcome_of_drag() is :committed)
 
   response = @outcome_of_drag()
   gesture = @gesture.take() else return :ignored
