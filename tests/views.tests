@@ -65,7 +65,13 @@ test "a circle's center carries its rim through a zoom, and a bad scale is refus
 }
 
 // The view, as an app keeps it: a point of the artwork is at point * scale + shift on the screen.
-data Camera { scale: F64 = 1.0, shift: Point = vec2(0.0, 0.0) }
+data Camera { scale: F64 = 1.0, shift: Point = vec2(0.0, 0.0), least_scale: F64 = 1.0 }
+
+// A guide is kept in pixels, so what they round away is larger in the artwork the further out the
+// view has been. Far enough out, its two ends can round to one point.
+fn Camera.tolerance(self) -> F64 { max(1e-6, 1e-9 / @least_scale) }
+
+fn Camera.can_lose_guide(self) -> Bool { @least_scale < 1e-12 }
 
 fn Camera.to_artwork(self, pixel: Point) -> Point { (pixel - @shift) * (1.0 / @scale) }
 
@@ -78,17 +84,20 @@ fn Change.scale(self) -> F64 { (1.1).powi(@zoom) }
 fn Change.shift(self) -> Point { vec2(F64(@x), F64(@y)) * 0.7 }
 
 fn look(edit editor: Editor<F64>, edit camera: Camera, change: Change) {
-  editor.change_view(change.scale(), change.shift())
-  camera = Camera {
-    scale: camera.scale * change.scale(),
-    shift: camera.shift * change.scale() + change.shift(),
+  editor.change_view(change.scale(), change.shift()) catch _ {
+    expect camera.can_lose_guide()
+    return
   }
+
+  scale = camera.scale * change.scale()
+  shift = camera.shift * change.scale() + change.shift()
+  camera = Camera { scale, shift, least_scale: min(camera.least_scale, scale) }
 }
 
 fn lies_at(editor: Editor<F64>, camera: Camera, start: Point, end: Point) -> Bool {
   shown = editor.guide(:canvas) else return false
-  (camera.to_artwork(shown.start) - start).length() < 1e-6
-    and (camera.to_artwork(shown.end) - end).length() < 1e-6
+  (camera.to_artwork(shown.start) - start).length() < camera.tolerance()
+    and (camera.to_artwork(shown.end) - end).length() < camera.tolerance()
 }
 
 // How far off center an anchor is grabbed.
@@ -113,7 +122,9 @@ test "only the pointer moves the gradient in the artwork, and canceling puts it 
     // These points are far from the press, so none is a shake.
     (x, y) = move else continue
     pointer = vec2(F64(x) + 600.0, F64(y))
+    shown = editor.guide(:canvas)
     editor.drag(pointer)
+    if camera.can_lose_guide() and editor.guide(:canvas) == shown { continue }
     has_moved = true
 
     // An anchor isn't dropped within half a pixel of the other.
@@ -198,11 +209,11 @@ test "any other drag goes on as it does after place" (
   var editor = editor_with(guide(shape, (100.0, 100.0), (300.0, 100.0)))
   editor.select(Set.of(editor.ramp.markers[..2].map(marker => marker.id)))
   for handle in editor.handles(surface).filter(handle => handle.part is not :anchor(_)) {
-    var viewed = copy editor, placed = copy editor
+    var viewed = copy editor, placed = copy editor, camera = Camera {}
     viewed.press(surface, handle.point)
     placed.press(surface, handle.point)
     for (change, x, y) in steps {
-      viewed.change_view(change.scale(), change.shift())
+      look(edit viewed, edit camera, change)
       placed.place(:canvas, viewed.guide(:canvas))
       pointer = handle.point + vec2(F64(x), F64(y))
       expect viewed.drag(pointer) == placed.drag(pointer)
@@ -211,4 +222,16 @@ test "any other drag goes on as it does after place" (
 
     expect viewed.guide(:bar) == editor.guide(:bar) and viewed.release() == placed.release()
   }
+}
+
+test "zooming out is refused once the guide would have no length, and canceling still works" {
+  var editor = editor_with_line(), camera = Camera {}
+  editor.press(:canvas, vec2(300.0, 100.0))
+  for _ in 0..200 {
+    look(edit editor, edit camera, Change { zoom: -3, x: 123, y: 0 })
+    expect lies_at(editor, camera, vec2(100.0, 100.0), vec2(300.0, 100.0))
+  }
+
+  expect editor.change_view(0.1, vec2(400.0, 0.0)) fails BadViewChange {}
+  expect editor.cancel() == :handled and editor.guide(:canvas) is not none
 }
