@@ -111,7 +111,7 @@ pub fn Ramp.sample(self, at: Position) -> T {
 // line's start it's the very first stop's, so that a hard edge at 0 shows.
 pub fn Ramp.value_at(self, guide: Guide, point: Point) -> T? {
   at = try guide.position_at(point)
-  if guide.is_before_start(point) { @markers[0].stop.value } else { @sample(at) }
+  if at == 0 and guide.is_before_start(point) { @markers[0].stop.value } else { @sample(at) }
 }
 
 // Evenly spaced samples that include both ends, as for a lookup table. A single one is from the
