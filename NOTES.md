@@ -1,7 +1,8 @@
 # Notes
 
 ## Open questions
-- **Does a shake count as a move once the view has changed?** If an anchor is pressed but not yet dragged, and the view carries it the drag threshold or more, the pointer's next move brings it back under the pointer, however small that move is, and that's an edit. A click during a scroll could instead stay a click until the pointer itself has gone that far.
+- **Is an anchor's drag a step if the app replaces or hides the guide before it ends?** If the pointer doesn't move the anchor again, the canvas keeps what the app gave it, and the release is `:committed`, as it always was. That makes no step, since placing a guide is never one, and undoing it would take the app's guide away. It could instead be a step back to the guide from before the press.
+- **Does a run open again when the anchor's step after it is forgotten?** If I set a value, drag an anchor, the app places another guide and I set a value again, that's two steps, since the drag ended the run. The second value could instead join the first, which is the latest step that's left.
 
 ## What must always hold
 1. My gradient always has at least two stops, in order along the bar.
@@ -13,6 +14,9 @@
 7. Canceling a drag puts everything back as it was.
 8. If my app saves after each `:committed`, it never misses an edit.
 9. Zooming or scrolling never changes where my gradient lies in the artwork, and canceling afterwards puts it back where it lay before the press.
+10. Undo gives me exactly the stops that I had before the step, and undoing any number of steps and then redoing as many gives exactly those that I have now.
+11. However I zoom or scroll in between, undo and redo put my gradient where it lay in the artwork.
+12. A canceled drag leaves the history as it was, including what I could redo.
 
 ## Other rules
 - Mirroring is reversing, of the whole ramp or of a selected group. Nothing doubles a ramp into A-B-A.
@@ -32,6 +36,7 @@
 - On a conic guide whose radius is less than four rows, the rows inside it are a quarter of the radius apart.
 - Dragging a circle's center moves the whole circle. An anchor can't be dropped within half a pixel of the other one, unless it began at least that close. While an anchor is held, its drag overrides any guide that `place` gives the canvas.
 - After `change_view`, the next move puts a held anchor under the pointer again, as many pixels off as when it was grabbed. Any other drag goes on as it does after `place`. An anchor within a millionth of a pixel of where it began counts as not moved, so that a zoom's rounding isn't an edit.
+- If an anchor is pressed but not yet dragged, and the view carries it the drag threshold or more, the pointer's next move brings it back under the pointer, however small that move is, and that's an edit.
 - `change_view` is refused if either the canvas's guide or the one that canceling would restore would be no valid guide. A hidden canvas stays hidden.
 - A press grabs the nearest handle in reach. If several are at the same point, as with a `row_spacing` of 0, it grabs the first that `handles` lists.
 - `set_ramp` keeps the selection by id. Ids only mean something within one ramp and its copies, so with an unrelated ramp, other stops can end up selected.
@@ -39,3 +44,12 @@
 - During a drag, a second press and every key but escape do nothing. `set_value`, `select` and `set_ramp` end the drag where it is, and return `:committed` if that keeps a change that the drag made. `set_value` also does whenever a stop is selected, even if it had that value.
 - A `select` that would leave the selection as it is, and a `set_value` with nothing selected, change nothing, leave any drag running and return `:handled`. While stops are torn off, nothing is selected and the ramp doesn't have them, so selecting just those is such a call too.
 - A point that isn't finite is ignored.
+- Each new committed edit is one step of the history, and drops all that could be redone. A whole drag is one, with any stop that its press added, whichever call ends it. Selecting, placing a guide, changing the view, and a drag that's canceled or changes nothing are never steps.
+- `set_ramp` is always a step, whatever it returns. If it or `set_value` ends a drag that had changed something, that's two steps, the drag first.
+- Setting a value joins the latest step if that also set a value, on the same selection. A nudge by the left or right key, with any modifiers, likewise joins a nudge, and that stays a step even if the nudges cancel out. A nudge that changes nothing is no edit.
+- Nothing joins a step after an undo or a redo, or once the app has closed the run. An undo or a redo that does nothing leaves the run open.
+- Undo brings back the stops and the selection from just before the step, which for a drag is before its press. Redo brings back those from just after it, so if `select` ended a drag, it's the drag's own selection. Ids, values, midpoints and the order of stacked stops are all exact.
+- Undo and redo are `:committed`, or `:ignored` if there's no step to take and no drag is running. Modifiers make no difference to them.
+- Undoing or redoing an anchor's drag puts the guide where it lay in the artwork, as seen in the view of now. No other step touches a guide.
+- The anchors' steps are forgotten in both directions, and the others stay, if the app hides the canvas or gives it any guide but the one that it shows at that moment, even during a drag. The same happens if a change of view would leave a guide in the history invalid, so the history never makes one be refused.
+- The history keeps 100 steps, or the number that the editor was made with, and drops the oldest first. Clearing it changes nothing else, and a drag that's running still makes its step. A full history doesn't slow a drag's moves.
