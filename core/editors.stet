@@ -10,6 +10,7 @@ import ./guides { Guide, Point, Spot, distance }
 import ./handles {
   Anchor, Handle, Metrics, Part, Target, View, is_any_in_reach, is_nearest_in_reach, stands_for,
 }
+import ./histories { Direction, History, Step }
 import ./positions { Offset, Position }
 import ./ramps {
   GroupEnd, Marker, Ramp, Stop, StopId, between, is_group_mirrored, is_mirror_image,
@@ -26,8 +27,7 @@ pub type Surface = bar | canvas
 pub data Modifiers { shift: Bool = false, alt: Bool = false }
 
 // An event that's `ignored` changed nothing, and is the caller's to use. After any other, draw
-// again. `committed` says that an edit is complete, which is the time to save it or record an undo
-// step.
+// again. `committed` says that an edit is complete, which is the time to save it.
 pub type Response = ignored | handled | committed
 
 pub data BadViewChange {}
@@ -45,6 +45,7 @@ pub type Editor<T: Owned + Copy> {
   bar: Guide? = none,
   canvas: Guide? = none,
   gesture: Gesture<T>? = none,
+  history: History<T>,
 }
   claim are_in_ramp(@selection, @ramp)
   claim if @gesture is some(gesture) { gesture.fits(@ramp, @selection) }
@@ -93,7 +94,7 @@ pub fn Editor.new(take ramp: Ramp<T>, metrics: Metrics = Metrics {}) -> Editor<T
   claim identical(result.ramp, ramp) and identical(result.metrics, metrics)
   claim result.selection.is_empty() and result.gesture is none
 
-  Editor { ramp, selection: Set(), metrics }
+  Editor { ramp, selection: Set(), metrics, history: History<T>.new() }
 }
 
 // Shows the ramp along a guide, or with none hides it. Call it again when the layout changes.
@@ -160,17 +161,27 @@ pub fn Editor.guide(self, surface: Surface) -> Guide? {
   }
 }
 
-// Replaces the ramp, as for an undo. Selected stops that it still has stay selected. Like a change
-// by the next two, this ends any drag where it is, since the drag's next move would wipe it out.
-// It's only `committed` if that drag had moved the guide, since the caller already has the ramp.
+// Replaces the ramp, as with a preset. Selected stops that it still has stay selected. Like a
+// change by the next two, this ends any drag where it is, since the drag's next move would wipe it
+// out. It's only `committed` if that drag had moved the guide, since the caller already has the
+// ramp.
 pub fn Editor.set_ramp(edit self, take ramp: Ramp<T>) -> ignorable Response {
-  claim identical(self, Editor { ..old self, ramp, selection: @selection, gesture: none })
+  claim identical(self, Editor {
+    ..old self,
+    ramp,
+    selection: @selection,
+    gesture: none,
+    history: @history,
+  })
+
   claim @has_selected(old @selection)
 
   has_guide_moved = @has_drag_moved_guide()
-  @gesture = none
+  @end_drag()
+  before = @snapshot()
   @selection = ids_in(ramp, @selection)
   @ramp = ramp
+  @record(before)
   if has_guide_moved { :committed } else { :handled }
 }
 
@@ -180,7 +191,7 @@ pub fn Editor.select(edit self, ids: Set<StopId>) -> ignorable Response {
   claim if (old self).has_selected(ids) {
     identical(self, old self) and result is :handled
   } else {
-    identical(self, Editor { ..old self, selection: @selection, gesture: none })
+    identical(self, Editor { ..old self, selection: @selection, gesture: none, history: @history })
   }
 
   claim @has_selected(ids)
@@ -189,8 +200,7 @@ pub fn Editor.select(edit self, ids: Set<StopId>) -> ignorable Response {
     return :handled
   }
 
-  response = @outcome_of_drag()
-  @gesture = none
+  response = @end_drag()
   @selection = ids_in(@ramp, ids)
   response
 }
@@ -209,7 +219,7 @@ pub fn Editor.set_value(edit self, value: T) -> ignorable Response {
   claim if (old @selection).is_empty() {
     identical(self, old self) and result is :handled
   } else {
-    identical(self, Editor { ..old self, ramp: @ramp, gesture: none })
+    identical(self, Editor { ..old self, ramp: @ramp, gesture: none, history: @history })
   }
 
   claim @ramp.markers.size == old @ramp.markers.size
@@ -220,7 +230,8 @@ pub fn Editor.set_value(edit self, value: T) -> ignorable Response {
 
   if @selection.is_empty() { return :handled }
 
-  @gesture = none
+  @end_drag()
+  @record(@snapshot())
   @ramp.set_value(@selection, value)
   :committed
 }
@@ -530,21 +541,44 @@ fn other_positions<T: Owned + Copy>(snapshot: Snapshot<T>) -> List<Position> {
 
 // Ends the drag where `drag` last left it.
 pub fn Editor.release(edit self) -> ignorable Response {
-  claim identical(self, Editor { ..old self, selection: @selection, gesture: none })
+  claim identical(self, Editor {
+    ..old self,
+    selection: @selection,
+    gesture: none,
+    history: @history,
+  })
+
   claim (result is :ignored) == (old @gesture is none)
   claim if result is :ignored { identical(self, old self) }
   claim (result is :committed) == ((old self).outcome_of_drag() is :committed)
 
-  response = @outcome_of_drag()
-  gesture = @gesture.take() else return :ignored
+  gesture = @gesture else return :ignored
 
   // A press keeps a group together in case it's dragged, so only now is it known to be a click.
   if not gesture.has_moved and not gesture.modifiers.shift and gesture.held is :stop(id, _) {
     @selection = Set.of([id])
   }
 
+  @end_drag()
+}
+
+// Ends any drag where it is, which makes a step if it has changed something.
+fn Editor.end_drag(edit self) -> ignorable Response {
+  response = @outcome_of_drag()
+  gesture = @gesture.take() else return response
+  if response is :committed { @record(gesture.before) }
   response
 }
+
+// Makes a step of an edit that leaves the selection as it is now.
+fn Editor.record(edit self, take before: Snapshot<T>) {
+  Snapshot { ramp, selection } = take before
+  @history.record(Step { ramp, selected_before: selection, selected_after: @selection })
+}
+
+pub fn Editor.steps_to_undo(self) -> Size { @history.past.size }
+
+pub fn Editor.steps_to_redo(self) -> Size { @history.future.size }
 
 // What to tell the caller if any drag that's running ends where it is now.
 fn Editor.outcome_of_drag(self) -> Response {

@@ -1,7 +1,19 @@
 part of editors
 
-// The last two are for whichever shortcuts or buttons the app gives them.
-pub type Key = left | right | home | end | tab | insert | delete | escape | select_all | reverse
+// The last four are for whichever shortcuts or buttons the app gives them.
+pub type Key =
+  | left
+  | right
+  | home
+  | end
+  | tab
+  | insert
+  | delete
+  | escape
+  | select_all
+  | reverse
+  | undo
+  | redo
 
 // During a drag, escape cancels it, and the other keys do nothing.
 pub fn Editor.key(edit self, key: Key, modifiers: Modifiers = Modifiers {}) -> ignorable Response {
@@ -38,9 +50,11 @@ pub fn Editor.key(edit self, key: Key, modifiers: Modifiers = Modifiers {}) -> i
     return if key is :escape { @cancel() } else { :handled }
   }
 
-  if @selection.is_empty() and key is not :tab | :select_all | :reverse { return :ignored }
+  if @selection.is_empty() and key is not :tab | :select_all | :reverse | :undo | :redo {
+    return :ignored
+  }
 
-  before = @ramp
+  before = @snapshot()
   step: Offset = if modifiers.shift { 0.1 } else { 0.01 }
   match key {
     :left | :right => {
@@ -62,9 +76,21 @@ pub fn Editor.key(edit self, key: Key, modifiers: Modifiers = Modifiers {}) -> i
     :escape => @selection.clear()
     :select_all => @selection = Set.of(@ramp.markers.map(marker => marker.id))
     :reverse => if @selection.size >= 2 { @ramp.reverse_group(@selection) } else { @ramp.reverse() }
+    :undo => return @travel(:undo)
+    :redo => return @travel(:redo)
   }
 
-  if is_arranged_alike(@ramp, before) { :handled } else { :committed }
+  if is_arranged_alike(@ramp, before.ramp) { return :handled }
+  @record(before)
+  :committed
+}
+
+fn Editor.travel(edit self, direction: Direction) -> Response {
+  proved require not @is_dragging()
+
+  selection = @history.travel(direction, edit @ramp) else return :ignored
+  @selection = ids_in(@ramp, selection)
+  :committed
 }
 
 // The last stop has no blend after it, so its midpoint is left alone.

@@ -98,9 +98,10 @@ test "no run of events breaks a rule" (seed: u32) {
   // What an app would have saved, if it saved after each `committed`, and kept what it passed to
   // `set_ramp`, `place` and `change_view`.
   var saved = editor.ramp, saved_guide = editor.guide(:canvas), was_placed_in_drag = false
-  var history: List<Ramp<F64>> = [saved]
+  var history: List<Ramp<F64>> = [saved], seen = List<List<Marker<F64>>>()
   for _ in 0..150 {
     before = editor
+    seen.push(before.ramp.markers)
     event = random_event(edit rng, editor, history)
     response =
       send(edit editor, event, Modifiers { shift: rng.below(3) == 0, alt: rng.below(4) == 0 })
@@ -136,7 +137,10 @@ test "no run of events breaks a rule" (seed: u32) {
 
     for marker in editor.ramp.markers {
       value = find(saved, marker)?.value else find(before.ramp, marker)?.value
-      if event is :set_value(given) and editor.selection.has(marker.id) {
+      if event is :key(:undo | :redo) and response is :committed {
+        // It goes back to a ramp that the app has seen, whatever its values were.
+        expect seen.has(editor.ramp.markers)
+      } else if event is :set_value(given) and editor.selection.has(marker.id) {
         expect marker.stop.value == given
       } else if value is some(kept) {
         expect marker.stop.value == kept
@@ -152,8 +156,12 @@ test "no run of events breaks a rule" (seed: u32) {
     }
 
     if response is :committed {
-      // A release may have moved the guide instead, but a key never leaves an empty undo step.
-      if event is :key(_) { expect editor.ramp.markers != saved.markers }
+      // A release may have moved the guide instead, and so may an undo or a redo, but any other
+      // key changes the stops.
+      if event is :key(key) and key is not :undo | :redo {
+        expect editor.ramp.markers != saved.markers
+      }
+
       saved = editor.ramp
       saved_guide = editor.guide(:canvas)
       was_placed_in_drag = false

@@ -1,0 +1,131 @@
+// Undo and redo, by example.
+
+import gradient_stops { Editor, Guide, Key, Modifiers, Point, Position, Ramp, Stop, StopId }
+import vectors { vec2 }
+
+const abc: List<(Position, F64)> = [(0, 0.0), (0.5, 50.0), (1, 100.0)]
+const cba: List<(Position, F64)> = [(0, 100.0), (0.5, 50.0), (1, 0.0)]
+
+fn mix(a: F64, b: F64, weight: F64) -> F64 { a + (b - a) * weight }
+
+fn ramp_of(stops: [(Position, F64)]) -> Ramp<F64> {
+  Ramp<F64>.new(stops.map(((position, value)) => Stop { position, value }), mix)
+}
+
+fn line(start: (F64, F64), end: (F64, F64)) -> Guide {
+  Guide.new(:line, vec2(start.0, start.1), vec2(end.0, end.1))
+}
+
+fn editor_of(stops: [(Position, F64)]) -> Editor<F64> {
+  var editor = Editor<F64>.new(ramp_of(stops))
+  editor.place(:bar, line((0.0, 50.0), (400.0, 50.0)))
+  editor
+}
+
+fn ids(numbers: [Int]) -> Set<StopId> { Set.of(numbers.map(number => StopId(number))) }
+
+fn points(editor: Editor<F64>) -> List<(Position, F64)> {
+  editor.ramp.stops().map(stop => (stop.position, stop.value))
+}
+
+fn shows(editor: Editor<F64>, stops: [(Position, F64)], selected: [Int]) -> Bool {
+  points(editor) == stops and editor.selection == ids(selected)
+}
+
+// How many there are to undo, and to redo.
+fn steps(editor: Editor<F64>) -> (Int, Int) { (editor.steps_to_undo(), editor.steps_to_redo()) }
+
+test "a stop that's added, dragged and deleted comes back selected, with its id" {
+  var editor = editor_of(abc)
+  editor.press(:bar, vec2(100.0, 50.0))
+  editor.drag(vec2(300.0, 50.0))
+  editor.release()
+  dragged = editor.ramp.markers
+  expect shows(editor, [(0, 0.0), (0.5, 50.0), (0.75, 25.0), (1, 100.0)], [3])
+  editor.key(:delete)
+  expect steps(editor) == (2, 0)
+
+  expect editor.key(:undo) == :committed
+  expect editor.ramp.markers == dragged and editor.selection == ids([3])
+  expect editor.key(:undo) == :committed and shows(editor, abc, [])
+  expect editor.key(:undo) == :ignored
+
+  expect editor.key(:redo) == :committed
+  expect editor.ramp.markers == dragged and editor.selection == ids([3])
+  expect editor.key(:redo) == :committed and shows(editor, abc, [])
+  expect editor.key(:redo) == :ignored
+}
+
+test "a click, a drag that comes back and a canceled one leave what can be redone" {
+  var editor = editor_of(abc)
+  editor.key(:reverse)
+  editor.key(:undo)
+  editor.press(:bar, vec2(200.0, 68.0))
+  editor.release()
+  editor.press(:bar, vec2(200.0, 68.0))
+  editor.drag(vec2(200.0, 200.0))
+  editor.drag(vec2(200.0, 68.0))
+  editor.release()
+  editor.press(:bar, vec2(200.0, 68.0))
+  editor.drag(vec2(300.0, 68.0))
+  expect editor.key(:redo) == :handled and editor.is_dragging()
+  expect shows(editor, [(0, 0.0), (0.75, 50.0), (1, 100.0)], [1])
+  editor.cancel()
+  expect steps(editor) == (0, 1)
+
+  editor.key(:redo)
+  expect shows(editor, cba, [])
+  editor.key(:undo)
+  editor.select(ids([1]))
+  editor.key(:right)
+  expect steps(editor) == (1, 0)
+}
+
+test "a value that ends a drag is a second step, and a preset is a step too" {
+  var editor = editor_of(abc)
+  editor.press(:bar, vec2(200.0, 68.0))
+  editor.drag(vec2(300.0, 68.0))
+  editor.set_value(7.0)
+  expect steps(editor) == (2, 0)
+  editor.key(:undo)
+  expect shows(editor, [(0, 0.0), (0.75, 50.0), (1, 100.0)], [1])
+  editor.key(:undo)
+  expect shows(editor, abc, [])
+
+  expect editor.set_ramp(ramp_of([(0, 1.0), (1, 2.0)])) == :handled and steps(editor) == (1, 0)
+  editor.key(:undo)
+  expect shows(editor, abc, [])
+}
+
+test "a preset that ends a drag comes after it, and is a step even if it's the same ramp" {
+  var editor = editor_of(abc)
+  editor.press(:bar, vec2(200.0, 68.0))
+  editor.drag(vec2(200.0, 200.0))
+  expect editor.set_ramp(editor.ramp) == :handled and steps(editor) == (2, 0)
+  editor.key(:undo)
+  expect shows(editor, [(0, 0.0), (1, 100.0)], [])
+  editor.key(:undo)
+  expect shows(editor, abc, [])
+}
+
+test "a drag that a selection ends is undone to before its press, and redone with its own" {
+  var editor = editor_of(abc)
+  editor.select(ids([2]))
+  editor.press(:bar, vec2(200.0, 68.0))
+  editor.drag(vec2(300.0, 68.0))
+  expect editor.select(ids([0])) == :committed and steps(editor) == (1, 0)
+  editor.key(:undo)
+  expect shows(editor, abc, [2])
+  editor.key(:redo)
+  expect shows(editor, [(0, 0.0), (0.75, 50.0), (1, 100.0)], [1])
+}
+
+test "undoing a new stop restores the midpoint that it split" {
+  var ramp = ramp_of(abc), editor = editor_of(abc)
+  ramp.set_midpoint(ids([0]), 0.2)
+  editor.set_ramp(ramp)
+  editor.press(:bar, vec2(100.0, 50.0))
+  expect editor.release() == :committed and editor.ramp.markers[0] != ramp.markers[0]
+  editor.key(:undo)
+  expect editor.ramp.markers == ramp.markers
+}
