@@ -10,7 +10,7 @@ import ./guides { Guide, Point, Spot, distance }
 import ./handles {
   Anchor, Handle, Metrics, Part, Target, View, is_any_in_reach, is_nearest_in_reach, stands_for,
 }
-import ./histories { Direction, History, Step }
+import ./histories { Direction, History, Run, Step }
 import ./positions { Offset, Position }
 import ./ramps {
   GroupEnd, Marker, Ramp, Stop, StopId, between, is_group_mirrored, is_mirror_image,
@@ -231,7 +231,7 @@ pub fn Editor.set_value(edit self, value: T) -> ignorable Response {
   if @selection.is_empty() { return :handled }
 
   @end_drag()
-  @record(@snapshot())
+  if not @history.is_joined_by(:value, @selection) { @record(@snapshot(), :value) }
   @ramp.set_value(@selection, value)
   :committed
 }
@@ -571,14 +571,17 @@ fn Editor.end_drag(edit self) -> ignorable Response {
 }
 
 // Makes a step of an edit that leaves the selection as it is now.
-fn Editor.record(edit self, take before: Snapshot<T>) {
+fn Editor.record(edit self, take before: Snapshot<T>, run: Run? = none) {
   Snapshot { ramp, selection } = take before
-  @history.record(Step { ramp, selected_before: selection, selected_after: @selection })
+  @history.record(Step { ramp, selected_before: selection, selected_after: @selection }, run)
 }
 
 pub fn Editor.steps_to_undo(self) -> Size { @history.past.size }
 
 pub fn Editor.steps_to_redo(self) -> Size { @history.future.size }
+
+// Makes the next value or nudge a step of its own. Call it when the picker or the key is let go.
+pub fn Editor.close_run(edit self) { @history.close_run() }
 
 // What to tell the caller if any drag that's running ends where it is now.
 fn Editor.outcome_of_drag(self) -> Response {

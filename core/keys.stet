@@ -81,7 +81,13 @@ pub fn Editor.key(edit self, key: Key, modifiers: Modifiers = Modifiers {}) -> i
   }
 
   if is_arranged_alike(@ramp, before.ramp) { return :handled }
-  @record(before)
+
+  if key is not :left | :right {
+    @record(before)
+  } else if not @history.is_joined_by(:nudge, @selection) {
+    @record(before, :nudge)
+  }
+
   :committed
 }
 

@@ -129,3 +129,75 @@ test "undoing a new stop restores the midpoint that it split" {
   editor.key(:undo)
   expect editor.ramp.markers == ramp.markers
 }
+
+test "nudges that cancel out stay one step, which restores the order of a stack" {
+  stacked: List<(Position, F64)> = [(0, 0.0), (0.5, 10.0), (0.5, 90.0), (1, 100.0)]
+  var editor = editor_of(stacked)
+  editor.select(ids([1]))
+  editor.key(:right)
+  editor.key(:left)
+  expect points(editor) == [(0, 0.0), (0.5, 90.0), (0.5, 10.0), (1, 100.0)]
+  expect steps(editor) == (1, 0)
+  editor.key(:undo)
+  expect shows(editor, stacked, [1])
+  editor.key(:redo)
+  editor.key(:right)
+  expect steps(editor) == (2, 0)
+}
+
+test "a sweep of the picker is one step, until the run is closed or the selection differs" {
+  var editor = editor_of(abc)
+  editor.select(ids([1]))
+  for value in [60.0, 70.0, 80.0] {
+    editor.set_value(value)
+    editor.select(ids([1]))
+  }
+
+  expect steps(editor) == (1, 0)
+  editor.close_run()
+  editor.set_value(90.0)
+  expect steps(editor) == (2, 0)
+  editor.select(ids([0]))
+  editor.set_value(5.0)
+  expect steps(editor) == (3, 0)
+
+  editor.key(:undo)
+  expect shows(editor, [(0, 0.0), (0.5, 90.0), (1, 100.0)], [0])
+  editor.key(:undo)
+  expect shows(editor, [(0, 0.0), (0.5, 80.0), (1, 100.0)], [1])
+  editor.key(:undo)
+  expect shows(editor, abc, [1])
+}
+
+test "nudges join with any modifiers, but values and the other keys don't join them" {
+  var editor = editor_of(abc)
+  editor.select(ids([1]))
+  editor.key(:right)
+  editor.key(:right, Modifiers { shift: true })
+  editor.key(:left, Modifiers { alt: true })
+  expect steps(editor) == (1, 0)
+  if each(false, true) { editor.set_value(7.0) } else { editor.key(:home) }
+  editor.key(:right)
+  expect steps(editor) == (3, 0)
+}
+
+test "what makes no step leaves a run open" {
+  var editor = editor_of(abc)
+  editor.select(ids([2]))
+  editor.set_value(1.0)
+  expect editor.key(:redo) == :ignored and editor.key(:right) == :handled
+  editor.press(:bar, vec2(100.0, 50.0))
+  expect editor.key(:undo) == :handled
+  editor.cancel()
+  editor.select(ids([0]))
+  editor.press(:bar, vec2(400.0, 68.0))
+  editor.set_value(2.0)
+  expect steps(editor) == (1, 0)
+}
+
+test "closing a run leaves a drag running" {
+  var editor = editor_of(abc)
+  editor.press(:bar, vec2(100.0, 50.0))
+  editor.close_run()
+  expect editor.release() == :committed and steps(editor) == (1, 0)
+}
