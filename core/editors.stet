@@ -63,6 +63,9 @@ type Gesture<T: Owned + Copy> {
   before: Snapshot<T>,
   grabbed: Snapshot<T>,
   has_moved: Bool = false,
+  // Where the pointer last put an anchor's guide. It follows the view, and the canvas only differs
+  // from it if the app has placed another since.
+  dragged_guide: Guide? = none,
 }
 
 // Nothing changes until the pointer has moved, and only a stop's drag changes the selection.
@@ -102,7 +105,10 @@ pub fn Editor.new(take ramp: Ramp<T>, metrics: Metrics = Metrics {}) -> Editor<T
 pub fn Editor.place(edit self, surface: Surface, guide: Guide?) {
   match surface {
     :bar => @bar = guide
-    :canvas => @canvas = guide
+    :canvas => {
+      if guide != @canvas { @history.forget_guides() }
+      @canvas = guide
+    }
   }
 }
 
@@ -117,13 +123,24 @@ pub fn Editor.change_view(edit self, scale: F64, shift: Point) fails BadViewChan
     fails
   }
 
-  claim identical(self, Editor { ..old self, canvas: @canvas, gesture: @gesture })
+  claim identical(self, Editor {
+    ..old self,
+    canvas: @canvas,
+    gesture: @gesture,
+    history: @history,
+  })
+
   claim if succeeds {
     has_followed(@canvas, old @canvas, scale, shift)
       and has_followed(@canceled().canvas, (old self).canceled().canvas, scale, shift)
   }
 
-  claim identical(@canceled(), Editor { ..(old self).canceled(), canvas: @canceled().canvas })
+  claim identical(@canceled(), Editor {
+    ..(old self).canceled(),
+    canvas: @canceled().canvas,
+    history: @history,
+  })
+
   claim @is_dragging() == (old self).is_dragging()
   claim if (old self).outcome_of_drag() is :handled { @outcome_of_drag() is :handled }
 
@@ -135,9 +152,11 @@ pub fn Editor.change_view(edit self, scale: F64, shift: Point) fails BadViewChan
   canvas: Guide? = if @canvas is some(guide) { in_new_view(guide, scale, shift) } else { none }
   if edit @gesture is some(gesture) and gesture.held is :anchor(anchor, guide, grabbed_at) {
     gesture.held = :anchor(anchor, in_new_view(guide, scale, shift), grabbed_at)
+    gesture.dragged_guide = gesture.dragged_guide?.in_new_view(scale, shift)
   }
 
   @canvas = canvas
+  @history.change_view(scale, shift)
 }
 
 spec fn has_followed(after: Guide?, before: Guide?, scale: F64, shift: Point) -> Bool {
@@ -149,9 +168,7 @@ spec fn has_followed(after: Guide?, before: Guide?, scale: F64, shift: Point) ->
 }
 
 fn in_new_view(guide: Guide, scale: F64, shift: Point) -> Guide fails BadViewChange {
-  Guide.new(guide.shape, guide.start * scale + shift, guide.end * scale + shift) catch _ {
-    fail BadViewChange {}
-  }
+  guide.in_new_view(scale, shift) else fail BadViewChange {}
 }
 
 pub fn Editor.guide(self, surface: Surface) -> Guide? {
@@ -454,7 +471,10 @@ pub fn Editor.drag(
     }
     :anchor(anchor, guide, grabbed_at) => {
       shift = anchor_shift(guide, anchor, grabbed_at, point - gesture.pressed_at)
-      @canvas = with_anchor_moved(guide, anchor, shift) else view.guide
+      if with_anchor_moved(guide, anchor, shift) is some(moved) {
+        @canvas = moved
+        gesture.dragged_guide = moved
+      }
     }
   }
 
@@ -516,7 +536,12 @@ pub spec fn Editor.is_same_drag(self, earlier: Editor<T>) -> Bool {
   identical(@metrics, earlier.metrics)
     and identical(@bar, earlier.bar)
     and (was.held is :anchor(_, _, _) or identical(@canvas, earlier.canvas))
-    and identical(now, Gesture { ..was, held: now.held, has_moved: now.has_moved })
+    and identical(now, Gesture {
+      ..was,
+      held: now.held,
+      has_moved: now.has_moved,
+      dragged_guide: now.dragged_guide,
+    })
     and (now.has_moved or identical(self, earlier))
     and match was.held {
       :stop(id, grip) => now.held is :stop(now_id, now_grip)
@@ -566,14 +591,24 @@ pub fn Editor.release(edit self) -> ignorable Response {
 fn Editor.end_drag(edit self) -> ignorable Response {
   response = @outcome_of_drag()
   gesture = @gesture.take() else return response
-  if response is :committed { @record(gesture.before) }
-  response
+  if response is not :committed { return response }
+
+  if gesture.held is :anchor(_, guide, _) {
+    // If the app has replaced or hidden the guide, nothing of the drag is left to undo.
+    if @canvas is not none and @canvas == gesture.dragged_guide {
+      @record(gesture.before, guide: guide)
+    }
+  } else {
+    @record(gesture.before)
+  }
+
+  :committed
 }
 
 // Makes a step of an edit that leaves the selection as it is now.
-fn Editor.record(edit self, take before: Snapshot<T>, run: Run? = none) {
+fn Editor.record(edit self, take before: Snapshot<T>, run: Run? = none, guide: Guide? = none) {
   Snapshot { ramp, selection } = take before
-  @history.record(Step { ramp, selected_before: selection, selected_after: @selection }, run)
+  @history.record(Step { ramp, guide, selected_before: selection, selected_after: @selection }, run)
 }
 
 pub fn Editor.steps_to_undo(self) -> Size { @history.past.size }

@@ -29,6 +29,11 @@ pub fn Guide.new(shape: Shape, start: Point, end: Point) -> Guide fails BadGuide
   guide
 }
 
+// The guide when what was at pixel p is at p * scale + shift, or none if that's no valid guide.
+internal fn Guide.in_new_view(self, scale: F64, shift: Point) -> Guide? {
+  Guide.new(@shape, @start * scale + shift, @end * scale + shift) catch _ { none }
+}
+
 // The length of the bar.
 pub fn Guide.length(self) -> F64 {
   match @shape {

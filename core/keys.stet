@@ -94,7 +94,7 @@ pub fn Editor.key(edit self, key: Key, modifiers: Modifiers = Modifiers {}) -> i
 fn Editor.travel(edit self, direction: Direction) -> Response {
   proved require not @is_dragging()
 
-  selection = @history.travel(direction, edit @ramp) else return :ignored
+  selection = @history.travel(direction, edit @ramp, edit @canvas) else return :ignored
   @selection = ids_in(@ramp, selection)
   :committed
 }

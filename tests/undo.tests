@@ -201,3 +201,147 @@ test "closing a run leaves a drag running" {
   editor.close_run()
   expect editor.release() == :committed and steps(editor) == (1, 0)
 }
+
+fn line_to(x: F64) -> Guide { line((100.0, 100.0), (x, 100.0)) }
+
+fn editor_with_line() -> Editor<F64> {
+  var editor = editor_of(abc)
+  editor.place(:canvas, line_to(300.0))
+  editor
+}
+
+// Presses on the line's end and takes it to x, without letting go.
+fn pull_end(edit editor: Editor<F64>, x: F64) {
+  editor.press(:canvas, editor.guide(:canvas)?.end else panic("the canvas is shown"))
+  editor.drag(vec2(x, 100.0))
+}
+
+fn drag_end(edit editor: Editor<F64>, x: F64) {
+  pull_end(edit editor, x)
+  expect editor.release() == :committed
+}
+
+test "an anchor's drag is undone and redone in the view of now" {
+  var editor = editor_with_line()
+  drag_end(edit editor, 350.0)
+  editor.change_view(64.0, vec2(-6400.0, -6400.0))
+  expect editor.guide(:canvas) == line((0.0, 0.0), (16000.0, 0.0))
+  expect editor.key(:undo) == :committed
+  expect editor.guide(:canvas) == line((0.0, 0.0), (12800.0, 0.0))
+  editor.change_view(1.0 / 64.0, vec2(100.0, 100.0))
+  expect editor.key(:redo) == :committed and editor.guide(:canvas) == line_to(350.0)
+}
+
+test "a different guide forgets the anchors' steps, and the same one doesn't" {
+  var editor = editor_with_line()
+  editor.key(:reverse)
+  drag_end(edit editor, 350.0)
+  editor.key(:reverse)
+  expect steps(editor) == (3, 0)
+  editor.place(:canvas, line_to(350.0))
+  editor.place(:bar, none)
+  expect steps(editor) == (3, 0)
+  other = line((0.0, 0.0), (50.0, 0.0))
+  editor.place(:canvas, other)
+  expect steps(editor) == (2, 0)
+
+  editor.key(:undo)
+  expect points(editor) == cba
+  editor.key(:undo)
+  expect points(editor) == abc and editor.guide(:canvas) == other
+}
+
+test "hiding the canvas, or a view that loses a kept guide, forgets them in both directions" {
+  var editor = editor_with_line()
+  (first, last) = each((101.0, 400.0), (400.0, 101.0))
+  drag_end(edit editor, first)
+  drag_end(edit editor, 350.0)
+  editor.key(:reverse)
+  drag_end(edit editor, last)
+  editor.key(:undo)
+  editor.key(:undo)
+  expect steps(editor) == (2, 2)
+
+  // So far out, a guide of a pixel has no length.
+  if each(false, true) {
+    editor.place(:canvas, none)
+  } else {
+    editor.change_view(1.0, vec2(1e17, 0.0))
+  }
+
+  shown = editor.guide(:canvas)
+  expect steps(editor) == (0, 1)
+  editor.key(:redo)
+  expect points(editor) == cba and editor.guide(:canvas) == shown
+}
+
+test "a change of view that's refused leaves the history alone" {
+  var editor = editor_with_line()
+  drag_end(edit editor, 101.0)
+  expect editor.change_view(1.0, vec2(1e17, 0.0)) fails _
+  editor.key(:undo)
+  expect editor.guide(:canvas) == line_to(300.0)
+}
+
+test "an anchor's drag is a step whichever call ends it, even after a scroll" {
+  var editor = editor_with_line()
+  editor.select(ids([1]))
+  pull_end(edit editor, 350.0)
+  editor.change_view(1.0, vec2(0.0, 10.0))
+  later_steps = match each(0..3) {
+    0 => {
+      editor.select(ids([0]))
+      0
+    }
+    1 => {
+      editor.set_value(7.0)
+      1
+    }
+    else => {
+      editor.set_ramp(ramp_of(cba))
+      1
+    }
+  }
+
+  for _ in 0..later_steps { editor.key(:undo) }
+  expect steps(editor).0 == 1 and editor.guide(:canvas) == line((100.0, 110.0), (350.0, 110.0))
+  editor.key(:undo)
+  expect shows(editor, abc, [1]) and editor.guide(:canvas) == line((100.0, 110.0), (300.0, 110.0))
+}
+
+test "an anchor's drag makes no step if the app has the last word on the guide" {
+  var editor = editor_with_line()
+  editor.key(:reverse)
+  editor.key(:undo)
+  pull_end(edit editor, each(300.0, 350.0))
+  choices: List<Guide?> = [none, line_to(200.0)]
+  placed = each(choices)
+  editor.place(:canvas, placed)
+  expect editor.release() == :committed and steps(editor) == (0, 1)
+  expect editor.guide(:canvas) == placed
+}
+
+test "an anchor's drag still makes its step if a guide that's placed during it doesn't last" {
+  var editor = editor_with_line()
+  pull_end(edit editor, 350.0)
+  editor.place(:canvas, line_to(200.0))
+  if each(false, true) {
+    editor.drag(vec2(350.0, 100.0))
+  } else {
+    editor.place(:canvas, line_to(350.0))
+  }
+
+  editor.release()
+  expect editor.key(:undo) == :committed and editor.guide(:canvas) == line_to(300.0)
+}
+
+test "an anchor's drag ends a run, even if it's then forgotten" {
+  var editor = editor_with_line()
+  editor.select(ids([1]))
+  editor.set_value(1.0)
+  is_dragged = each(false, true)
+  if is_dragged { drag_end(edit editor, 350.0) }
+  editor.place(:canvas, none)
+  editor.set_value(2.0)
+  expect editor.steps_to_undo() == if is_dragged { 2 } else { 1 }
+}
