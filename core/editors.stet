@@ -92,12 +92,16 @@ type Held =
   // the anchor was then, and doesn't.
   | anchor(Anchor, Guide, Point)
 
-// It isn't shown anywhere until `place` is called.
-pub fn Editor.new(take ramp: Ramp<T>, metrics: Metrics = Metrics {}) -> Editor<T> {
+// It isn't shown anywhere until `place` is called. Its history keeps at most `max_steps`.
+pub fn Editor.new(
+  take ramp: Ramp<T>,
+  metrics: Metrics = Metrics {},
+  max_steps: Size = 100,
+) -> Editor<T> {
   claim identical(result.ramp, ramp) and identical(result.metrics, metrics)
   claim result.selection.is_empty() and result.gesture is none
 
-  Editor { ramp, selection: Set(), metrics, history: History<T>.new() }
+  Editor { ramp, selection: Set(), metrics, history: History<T>.new(max_steps) }
 }
 
 // Shows the ramp along a guide, or with none hides it. Call it again when the layout changes.
@@ -617,6 +621,9 @@ pub fn Editor.steps_to_redo(self) -> Size { @history.future.size }
 
 // Makes the next value or nudge a step of its own. Call it when the picker or the key is let go.
 pub fn Editor.close_run(edit self) { @history.close_run() }
+
+// Forgets every step, in both directions. A drag that's running still makes its own.
+pub fn Editor.clear_history(edit self) { @history = History<T>.new(@history.limit) }
 
 // What to tell the caller if any drag that's running ends where it is now.
 fn Editor.outcome_of_drag(self) -> Response {

@@ -20,17 +20,19 @@ pub data Step<T: Owned + Copy> {
 
 // The next step to take in each direction is at the back.
 pub type History<T: Owned + Copy> {
+  pub readonly limit: Size,
   pub readonly past: Deque<Step<T>>,
   pub readonly future: Deque<Step<T>>,
   // The kind of edit that can still join the latest step.
   pub readonly run: Run? = none,
 }
 
-pub fn History.new() -> History<T> { History { past: Deque(), future: Deque() } }
+pub fn History.new(limit: Size) -> History<T> { History { limit, past: Deque(), future: Deque() } }
 
 pub fn History.record(edit self, take step: Step<T>, run: Run? = none) {
   @future.clear()
   @past.push_back(step)
+  if @past.size > @limit { @past.pop_front() }
   @run = run
 }
 

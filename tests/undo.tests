@@ -345,3 +345,36 @@ test "an anchor's drag ends a run, even if it's then forgotten" {
   editor.set_value(2.0)
   expect editor.steps_to_undo() == if is_dragged { 2 } else { 1 }
 }
+
+test "the oldest step is dropped first, and clearing leaves the stops" {
+  var editor = Editor<F64>.new(ramp_of(abc), max_steps: 2)
+  for _ in 0..3 { editor.key(:reverse) }
+  expect editor.key(:undo) == :committed and editor.key(:undo) == :committed
+  expect points(editor) == cba and editor.key(:undo) == :ignored
+  editor.clear_history()
+  expect points(editor) == cba and editor.key(:redo) == :ignored
+}
+
+test "an editor that keeps no steps still edits" {
+  var editor = Editor<F64>.new(ramp_of(abc), max_steps: 0)
+  expect editor.key(:reverse) == :committed and editor.key(:undo) == :ignored
+  editor.select(ids([1]))
+  for value in [1.0, 2.0] { expect editor.set_value(value) == :committed }
+  expect steps(editor) == (0, 0) and points(editor)[1] == (0.5, 2.0)
+}
+
+test "it keeps 100 steps by default" {
+  var editor = editor_of(abc)
+  for _ in 0..101 { editor.key(:reverse) }
+  expect steps(editor) == (100, 0)
+}
+
+test "a drag that's running when the history is cleared still makes its step" {
+  var editor = editor_of(abc)
+  editor.key(:reverse)
+  editor.press(:bar, vec2(100.0, 50.0))
+  editor.clear_history()
+  expect steps(editor) == (0, 0) and editor.release() == :committed and steps(editor) == (1, 0)
+  editor.key(:undo)
+  expect shows(editor, cba, [])
+}
