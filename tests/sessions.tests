@@ -22,7 +22,7 @@ type Event =
 
 fn mix(a: F64, b: F64, weight: F64) -> F64 { a + (b - a) * weight }
 
-fn new_editor() -> Editor<F64> {
+fn new_editor(max_steps: Size = 100) -> Editor<F64> {
   stops: List<Stop<F64>> = [
     Stop { position: 0, value: 1.0, midpoint: 0.3 },
     Stop { position: 0.5, value: 20.0 },
@@ -30,7 +30,7 @@ fn new_editor() -> Editor<F64> {
     Stop { position: 1, value: 4000.0 },
   ]
 
-  var editor = Editor<F64>.new(Ramp<F64>.new(stops, mix))
+  var editor = Editor<F64>.new(Ramp<F64>.new(stops, mix), max_steps: max_steps)
   editor.place(:bar, Guide.new(:line, vec2(0.0, 0.0), vec2(300.0, 0.0)))
   editor.place(:canvas, Guide.new(:conic, vec2(0.0, 0.0), vec2(60.0, 80.0)))
   editor
@@ -219,4 +219,155 @@ test "wild points, guides and views never cause a panic" (
   }
 
   expect editor.ramp.markers == new_editor().ramp.markers
+}
+
+// What an app can see of an editor. The guide is in the artwork, and not in pixels.
+data Scene { markers: List<Marker<F64>>, selection: Set<StopId>, guide: (Shape, Point, Point)? }
+
+type Kind = value | nudge | anchor | other
+
+data Entry { kind: Kind, before: Scene, after: Scene }
+
+// The history in the plainest way: one list of whole scenes, of which the first few are done.
+data Model {
+  max_steps: Size,
+  entries: List<Entry> = [],
+  done: Int = 0,
+  is_run_open: Bool = false,
+  // A point of the artwork is at point * scale + shift on the screen.
+  scale: F64 = 1.0,
+  shift: Point = vec2(0.0, 0.0),
+}
+
+fn Model.scene(self, editor: Editor<F64>) -> Scene {
+  guide = editor.guide(:canvas).map(shown => {
+    (shown.shape, (shown.start - @shift) * (1.0 / @scale), (shown.end - @shift) * (1.0 / @scale))
+  })
+
+  Scene { markers: editor.ramp.markers, selection: editor.selection, guide }
+}
+
+fn Model.add(edit self, kind: Kind, before: Scene, after: Scene) {
+  if @is_run_open and kind is :value | :nudge and edit @entries.last() is some(latest) {
+    if latest.kind == kind and latest.after.selection == before.selection {
+      latest.after = after
+      return
+    }
+  }
+
+  all = @entries[..@done] + [Entry { kind, before, after }]
+  @entries = all.last_items(@max_steps)
+  @done = @entries.size
+  @is_run_open = kind is not :anchor
+}
+
+fn Model.forget_anchors(edit self) {
+  @done = @entries[..@done].count(entry => entry.kind is not :anchor)
+  @entries.retain(entry => entry.kind is not :anchor)
+}
+
+// The scene that an undo or a redo should lead to, or none if there's no step to take.
+fn Model.travel(edit self, key: Key, now: Scene) -> Scene? {
+  entry = try @entries.get(if key is :undo { @done - 1 } else { @done })
+  @done += if key is :undo { -1 } else { 1 }
+  @is_run_open = false
+  scene = if key is :undo { entry.before } else { entry.after }
+  if entry.kind is :anchor { scene } else { Scene { ..scene, guide: now.guide } }
+}
+
+fn is_same_scene(a: Scene, b: Scene) -> Bool {
+  if a.markers != b.markers or a.selection != b.selection { return false }
+  (shape, start, end) = a.guide else return b.guide is none
+  b.guide is some((other_shape, other_start, other_end))
+    and shape == other_shape
+    and (start - other_start).length() < 1e-6
+    and (end - other_end).length() < 1e-6
+}
+
+// This favors what the history is about, which the other runs would seldom reach.
+fn history_event(edit rng: random.Rng, editor: Editor<F64>) -> Event {
+  guide = editor.guide(:canvas) else return :place(:canvas, new_editor().guide(:canvas))
+  match rng.below(30) {
+    0..=3 => :key(:undo)
+    4..=6 => :key(:redo)
+    7..=8 => :key(pick<Key>(edit rng, [:left, :right]))
+    9..=10 => :set_value(F64(rng.below(1000)))
+    11..=12 => :press(:canvas, pick(edit rng, [guide.start, guide.end]))
+    13 => :place(:canvas, if rng.below(4) == 0 { none } else { guide })
+    14 => :change_view(0.5 + rng.float(), jitter(edit rng, 50.0))
+    else => random_event(edit rng, editor, [editor.ramp, new_editor().ramp])
+  }
+}
+
+test "undo and redo agree with a list of whole scenes" (seed: u32) {
+  var rng = random.new(seed)
+  max_steps = pick<Size>(edit rng, [0, 1, 3, 100, 100])
+  var editor = new_editor(max_steps), model = Model { max_steps }
+
+  // Of the drag that's running: the scene before its press, and where it has put a guide.
+  var unpressed = model.scene(editor), is_anchor_held = false, dragged: Guide? = none
+  for _ in 0..300 {
+    if rng.below(20) == 0 {
+      editor.close_run()
+      model.is_run_open = false
+    }
+
+    if rng.below(100) == 0 {
+      editor.clear_history()
+      model = Model { ..model, entries: [], done: 0 }
+    }
+
+    event = history_event(edit rng, editor)
+    before = model.scene(editor)
+    was_dragging = editor.is_dragging()
+    shown = editor.guide(:canvas)
+    if event is :press(surface, point) and not was_dragging {
+      unpressed = before
+      is_anchor_held = editor.target(surface, point) is :grab(:anchor(_))
+      dragged = none
+    }
+
+    var released = copy editor
+    is_drag_an_edit = released.release() is :committed
+    response =
+      send(edit editor, event, Modifiers { shift: rng.below(3) == 0, alt: rng.below(4) == 0 })
+    after = model.scene(editor)
+
+    if was_dragging and not editor.is_dragging() and event is not :cancel | :key(:escape) {
+      if is_anchor_held {
+        if is_drag_an_edit and shown is not none and shown == dragged {
+          model.add(:anchor, unpressed, before)
+        }
+      } else if before.markers != unpressed.markers {
+        model.add(:other, unpressed, before)
+      }
+    }
+
+    match event {
+      :key(_) if was_dragging => {}
+      :key(key) if key is :undo | :redo => {
+        expected = model.travel(key, before)
+        expect response == if expected is none { :ignored } else { :committed }
+        expect is_same_scene(after, expected else before)
+      }
+      :key(key) => if after.markers != before.markers {
+        model.add(if key is :left | :right { :nudge } else { :other }, before, after)
+      }
+      :set_value(_) => if not before.selection.is_empty() { model.add(:value, before, after) }
+      :set_ramp(_) => model.add(:other, before, after)
+      :place(surface, guide) => if surface is :canvas and guide != shown { model.forget_anchors() }
+      :change_view(scale, shift) => {
+        model.scale *= scale
+        model.shift = model.shift * scale + shift
+        if dragged is some(guide) {
+          dragged = Guide.new(guide.shape, guide.start * scale + shift, guide.end * scale + shift)
+        }
+      }
+      :drag(_) => if editor.guide(:canvas) != shown { dragged = editor.guide(:canvas) }
+      :press(_, _) | :release | :cancel | :select(_) => {}
+    }
+
+    expect editor.steps_to_undo() == model.done
+    expect editor.steps_to_redo() == model.entries.size - model.done
+  }
 }
