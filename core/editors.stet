@@ -145,6 +145,10 @@ pub fn Editor.change_view(edit self, scale: F64, shift: Point) fails BadViewChan
     history: @history,
   })
 
+  claim if succeeds {
+    identical(@history, (old @history).in_new_view(scale, shift))
+  }
+
   claim @is_dragging() == (old self).is_dragging()
   claim if (old self).outcome_of_drag() is :handled { @outcome_of_drag() is :handled }
 
@@ -160,7 +164,7 @@ pub fn Editor.change_view(edit self, scale: F64, shift: Point) fails BadViewChan
   }
 
   @canvas = canvas
-  @history.change_view(scale, shift)
+  @history = @history.in_new_view(scale, shift)
 }
 
 spec fn has_followed(after: Guide?, before: Guide?, scale: F64, shift: Point) -> Bool {
@@ -584,11 +588,11 @@ pub fn Editor.release(edit self) -> ignorable Response {
   gesture = @gesture else return :ignored
 
   // A press keeps a group together in case it's dragged, so only now is it known to be a click.
-  if not gesture.has_moved and not gesture.modifiers.shift and gesture.held is :stop(id, _) {
-    @selection = Set.of([id])
-  }
-
-  @end_drag()
+  is_click = not gesture.has_moved and not gesture.modifiers.shift
+  clicked: StopId? = if is_click and gesture.held is :stop(id, _) { id } else { none }
+  response = @end_drag()
+  if clicked is some(id) { @selection = Set.of([id]) }
+  response
 }
 
 // Ends any drag where it is, which makes a step if it has changed something.

@@ -66,10 +66,12 @@ pub fn History.forget_guides(edit self) {
   @future.retain(step => step.guide is none)
 }
 
-pub fn History.change_view(edit self, scale: F64, shift: Point) {
+pub fn History.in_new_view(take self, scale: F64, shift: Point) -> History<T> {
   if not follow_view(edit @past, scale, shift) or not follow_view(edit @future, scale, shift) {
     @forget_guides()
   }
+
+  self
 }
 
 // Returns false, and gives up, at a guide that would no longer be valid.
