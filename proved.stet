@@ -1,7 +1,7 @@
 // Rules about several calls, each as a function that makes them. This file is only here for its
 // proofs, and the package's users can't import it.
 
-import ./core/editors { Editor, Modifiers, Response, Surface }
+import ./core/editors { Editor, Key, Modifiers, Response, Surface }
 import ./core/guides { Point }
 import ./core/ramps { Ramp, StopId, only_these_moved }
 
@@ -179,5 +179,78 @@ pub fn drag_then_cancel<T: Owned + Copy>(
   }
 
   editor.cancel()
+  true
+}
+
+// Undoes as many as `count` steps, and then redoes as many as it undid.
+// allow(deep-input): it's only proved, and never run.
+pub fn undo_then_redo<T: Owned + Copy>(edit editor: Editor<T>, count: Size) {
+  claim terminates
+  claim identical(editor.ramp, old editor.ramp)
+  claim editor.has_same_timeline(old editor)
+
+  if count == 0 or editor.key(:undo) is not :committed { return }
+  undo_then_redo(edit editor, count - 1)
+  editor.key(:redo)
+}
+
+// This and the next three make an edit that joins no run, and undo it. Those that return a Bool say
+// whether there was an edit.
+pub fn key_then_undo<T: Owned + Copy>(
+  edit editor: Editor<T>,
+  key: Key,
+  modifiers: Modifiers,
+) -> Bool {
+  proved require editor.keeps_steps() and key is not :undo | :redo
+  claim if result { editor.looks_like(old editor) }
+
+  editor.close_run()
+  if editor.key(key, modifiers) is not :committed { return false }
+  editor.key(:undo)
+  true
+}
+
+pub fn set_value_then_undo<T: Owned + Copy>(edit editor: Editor<T>, value: T) -> Bool {
+  proved require editor.keeps_steps()
+  claim if result { editor.looks_like(old editor) }
+
+  editor.close_run()
+  if editor.set_value(value) is not :committed { return false }
+  editor.key(:undo)
+  true
+}
+
+pub fn set_ramp_then_undo<T: Owned + Copy>(edit editor: Editor<T>, ramp: Ramp<T>) {
+  proved require editor.keeps_steps()
+  claim editor.looks_like(old editor)
+
+  editor.set_ramp(ramp)
+  editor.key(:undo)
+}
+
+pub fn drag_then_undo<T: Owned + Copy>(
+  edit editor: Editor<T>,
+  surface: Surface,
+  start: Point,
+  modifiers: Modifiers,
+  path: [(Point, Modifiers)],
+) -> Bool {
+  proved require editor.keeps_steps() and not editor.is_dragging()
+  claim if result { editor.looks_like(old editor) }
+
+  editor.press(surface, start, modifiers)
+  if not editor.is_dragging() { return false }
+
+  for (point, held) in path {
+    invariant editor.is_dragging() and identical(editor.canceled(), old editor)
+    invariant editor.has_own_guide()
+
+    editor.drag(point, held)
+  }
+
+  // No guide holds a NaN, but the prover can't tell.
+  if editor.guide(:canvas) != editor.guide(:canvas) { panic("a guide equals itself") }
+  if editor.release() is not :committed { return false }
+  editor.key(:undo)
   true
 }

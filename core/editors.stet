@@ -6,7 +6,7 @@ import ./drags {
   Grip, anchor_shift, center_of, dragged, is_pulled_away, limited_midpoint, midpoint_at, point_of,
   with_anchor_moved,
 }
-import ./guides { Guide, Point, Spot, distance }
+import ./guides { Guide, Point, Spot, can_follow, distance, follow_alike, has_followed }
 import ./handles {
   Anchor, Handle, Metrics, Part, Target, View, is_any_in_reach, is_nearest_in_reach, stands_for,
 }
@@ -52,6 +52,8 @@ pub type Editor<T: Owned + Copy> {
   claim if @gesture is some(gesture) and gesture.held is :anchor(_, _, _) {
     gesture.surface is :canvas
   }
+  // So an undo or a redo never shows a hidden canvas.
+  claim if @canvas is none { not @history.has_guides() }
 
 // What happens between a press and its release.
 type Gesture<T: Owned + Copy> {
@@ -127,6 +129,15 @@ pub fn Editor.change_view(edit self, scale: F64, shift: Point) fails BadViewChan
     fails
   }
 
+  // The history has no say in whether it's refused.
+  claim if 0.0 < scale < F64.infinity()
+      and shift.x.is_finite()
+      and shift.y.is_finite()
+      and can_follow(old @canvas, scale, shift)
+      and (old @gesture?.held is not :anchor(_, guide, _) or can_follow(guide, scale, shift)) {
+    succeeds
+  }
+
   claim identical(self, Editor {
     ..old self,
     canvas: @canvas,
@@ -156,6 +167,10 @@ pub fn Editor.change_view(edit self, scale: F64, shift: Point) fails BadViewChan
     fail BadViewChange {}
   }
 
+  if @gesture?.held is :anchor(_, held, _) and @canvas is some(shown) {
+    proof follow_alike(shown, held, scale, shift)
+  }
+
   // Either guide may be refused, so the canvas's isn't stored until both are known.
   canvas: Guide? = if @canvas is some(guide) { in_new_view(guide, scale, shift) } else { none }
   if edit @gesture is some(gesture) and gesture.held is :anchor(anchor, guide, grabbed_at) {
@@ -165,14 +180,6 @@ pub fn Editor.change_view(edit self, scale: F64, shift: Point) fails BadViewChan
 
   @canvas = canvas
   @history = @history.in_new_view(scale, shift)
-}
-
-spec fn has_followed(after: Guide?, before: Guide?, scale: F64, shift: Point) -> Bool {
-  was = before else return after is none
-  after is some(now)
-    and now.shape == was.shape
-    and identical(now.start, was.start * scale + shift)
-    and identical(now.end, was.end * scale + shift)
 }
 
 fn in_new_view(guide: Guide, scale: F64, shift: Point) -> Guide fails BadViewChange {
@@ -230,7 +237,7 @@ pub fn Editor.select(edit self, ids: Set<StopId>) -> ignorable Response {
   response
 }
 
-spec fn Editor.has_selected(self, ids: Set<StopId>) -> Bool {
+pub spec fn Editor.has_selected(self, ids: Set<StopId>) -> Bool {
   every marker in @ramp.markers { @selection.has(marker.id) == ids.has(marker.id) }
 }
 
@@ -428,6 +435,7 @@ pub fn Editor.drag(
 
   claim @is_same_drag(old self)
   claim identical(@canceled(), (old self).canceled())
+  claim if (old self).has_own_guide() { @has_own_guide() }
   claim if (old self).spot_of_move(point) is some(spot) {
     @gesture is some(gesture)
       and gesture.has_moved
@@ -585,6 +593,17 @@ pub fn Editor.release(edit self) -> ignorable Response {
   claim if result is :ignored { identical(self, old self) }
   claim (result is :committed) == ((old self).outcome_of_drag() is :committed)
 
+  // Only a NaN would make the canvas differ from itself. `Guide.new` refuses one, but by way of
+  // `hypot`, which the prover can't follow.
+  claim if result is :committed
+      and (old self).has_own_guide()
+      and @keeps_steps()
+      and @canvas == @canvas {
+    @would_undo_to((old self).canceled())
+  }
+
+  claim if result is not :committed { identical(@history, old @history) }
+
   gesture = @gesture else return :ignored
 
   // A press keeps a group together in case it's dragged, so only now is it known to be a click.
@@ -615,6 +634,8 @@ fn Editor.end_drag(edit self) -> ignorable Response {
 
 // Makes a step of an edit that leaves the selection as it is now.
 fn Editor.record(edit self, take before: Snapshot<T>, run: Run? = none, guide: Guide? = none) {
+  proved require guide is none or @canvas is not none
+
   Snapshot { ramp, selection } = take before
   @history.record(Step { ramp, guide, selected_before: selection, selected_after: @selection }, run)
 }
@@ -695,4 +716,39 @@ pub spec fn Editor.canceled(self) -> Editor<T> {
     canvas,
     gesture: none,
   }
+}
+
+pub spec fn Editor.keeps_steps(self) -> Bool { @history.limit > 0 }
+
+// They show the same canvas, and have the same steps to take in each direction.
+pub spec fn Editor.has_same_timeline(self, other: Editor<T>) -> Bool {
+  identical(@canvas, other.canvas)
+    and identical(@history.past.items(), other.history.past.items())
+    and identical(@history.future.items(), other.history.future.items())
+    and @is_dragging() == other.is_dragging()
+}
+
+spec fn Editor.would_undo_to(self, earlier: Editor<T>) -> Bool {
+  @history.past.items().last() is some(step)
+    and identical(step.ramp, earlier.ramp)
+    and identical(step.selected_before, earlier.selection)
+    and identical(if step.guide is none { @canvas } else { step.guide }, earlier.canvas)
+}
+
+// They have exactly the same stops, selection and guides.
+pub spec fn Editor.looks_like(self, other: Editor<T>) -> Bool {
+  identical(@ramp, other.ramp)
+    and @has_selected(other.selection)
+    and identical(@bar, other.bar)
+    and identical(@canvas, other.canvas)
+}
+
+// If an anchor is held, its drag has left the ramp alone, and the canvas has the guide that the
+// drag has given it, and not one from the app.
+pub spec fn Editor.has_own_guide(self) -> Bool {
+  gesture = @gesture else return true
+  :anchor(_, guide, _) = gesture.held else return true
+  identical(@ramp, gesture.before.ramp)
+    and @canvas is not none
+    and identical(@canvas, gesture.dragged_guide else guide)
 }

@@ -34,6 +34,37 @@ internal fn Guide.in_new_view(self, scale: F64, shift: Point) -> Guide? {
   Guide.new(@shape, @start * scale + shift, @end * scale + shift) catch _ { none }
 }
 
+pub spec fn can_follow(guide: Guide?, scale: F64, shift: Point) -> Bool {
+  was = guide else return true
+  was.in_new_view(scale, shift) is not none
+}
+
+pub spec fn has_followed(after: Guide?, before: Guide?, scale: F64, shift: Point) -> Bool {
+  was = before else return after is none
+  after is some(now)
+    and now.shape == was.shape
+    and identical(now.start, was.start * scale + shift)
+    and identical(now.end, was.end * scale + shift)
+}
+
+// Equal guides can still differ in the sign of a zero.
+pub proof fn follow_alike(a: Guide, b: Guide, scale: F64, shift: Point) {
+  require 0.0 < scale < F64.infinity() and shift.x.is_finite() and shift.y.is_finite()
+  claim if a == b and can_follow(a, scale, shift) and can_follow(b, scale, shift) {
+    a.in_new_view(scale, shift) == b.in_new_view(scale, shift)
+  }
+
+  scale_alike(a.start.x, b.start.x, scale, shift.x)
+  scale_alike(a.start.y, b.start.y, scale, shift.y)
+  scale_alike(a.end.x, b.end.x, scale, shift.x)
+  scale_alike(a.end.y, b.end.y, scale, shift.y)
+}
+
+proof fn scale_alike(a: F64, b: F64, scale: F64, shift: F64) {
+  require 0.0 < scale < F64.infinity() and shift.is_finite()
+  claim if a == b { a * scale + shift == b * scale + shift }
+}
+
 // The length of the bar.
 pub fn Guide.length(self) -> F64 {
   match @shape {

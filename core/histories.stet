@@ -1,6 +1,6 @@
 // The steps that can be undone and redone.
 
-import ./guides { Guide, Point }
+import ./guides { Guide, Point, can_follow, has_followed }
 import ./ramps { Ramp, StopId }
 
 pub type Direction = undo | redo
@@ -26,10 +26,16 @@ pub type History<T: Owned + Copy> {
   // The kind of edit that can still join the latest step.
   pub readonly run: Run? = none,
 }
+  claim @past.size + @future.size <= @limit
 
 pub fn History.new(limit: Size) -> History<T> { History { limit, past: Deque(), future: Deque() } }
 
 pub fn History.record(edit self, take step: Step<T>, run: Run? = none) {
+  spec all = (old @past).items() + [old step]
+
+  claim identical(@past.items(), all[max(0, all.size - @limit)..])
+  claim @future.is_empty() and @run == run and @limit == old @limit
+
   @future.clear()
   @past.push_back(step)
   if @past.size > @limit { @past.pop_front() }
@@ -67,6 +73,17 @@ pub fn History.forget_guides(edit self) {
 }
 
 pub fn History.in_new_view(take self, scale: F64, shift: Point) -> History<T> {
+  spec past = (old @past).items()
+  spec future = (old @future).items()
+
+  claim result.limit == old @limit and result.run == old @run
+  claim if can_all_follow(past, scale, shift) and can_all_follow(future, scale, shift) {
+    have_all_followed(result.past.items(), past, scale, shift)
+      and have_all_followed(result.future.items(), future, scale, shift)
+  } else {
+    not result.has_guides()
+  }
+
   if not follow_view(edit @past, scale, shift) or not follow_view(edit @future, scale, shift) {
     @forget_guides()
   }
@@ -74,13 +91,51 @@ pub fn History.in_new_view(take self, scale: F64, shift: Point) -> History<T> {
   self
 }
 
+spec fn can_all_follow<T: Owned + Copy>(steps: [Step<T>], scale: F64, shift: Point) -> Bool {
+  every step in steps { can_follow(step.guide, scale, shift) }
+}
+
+spec fn have_all_followed<T: Owned + Copy>(
+  after: [Step<T>],
+  before: [Step<T>],
+  scale: F64,
+  shift: Point,
+) -> Bool {
+  after.size == before.size and every i, step in after {
+    identical(step, Step { ..before[i], guide: step.guide })
+      and has_followed(step.guide, before[i].guide, scale, shift)
+  }
+}
+
 // Returns false, and gives up, at a guide that would no longer be valid.
 fn follow_view<T: Owned + Copy>(edit steps: Deque<Step<T>>, scale: F64, shift: Point) -> Bool {
+  spec before = old steps.items()
+
+  claim steps.size == before.size
+  claim result == can_all_follow(before, scale, shift)
+  claim if result { have_all_followed(steps.items(), before, scale, shift) }
+
   for index in 0..steps.size {
+    invariant steps.size == before.size
+    invariant every i, step in steps.items() {
+      if i < index {
+        identical(step, Step { ..before[i], guide: step.guide })
+          and has_followed(step.guide, before[i].guide, scale, shift)
+      } else {
+        identical(step, before[i])
+      }
+    }
+
+    invariant every i in 0..index { can_follow(before[i].guide, scale, shift) }
+
     if edit steps[index].guide is some(guide) {
       guide = guide.in_new_view(scale, shift) else return false
     }
   }
 
   true
+}
+
+pub spec fn History.has_guides(self) -> Bool {
+  (@past.items() + @future.items()).any(step => step.guide is not none)
 }

@@ -46,6 +46,19 @@ pub fn Editor.key(edit self, key: Key, modifiers: Modifiers = Modifiers {}) -> i
     identical(@ramp.markers, if others.size >= 2 { others } else { was })
   }
 
+  claim if is_idle and key is :undo | :redo {
+    steps = if key is :undo { old @history.past.items() } else { old @history.future.items() }
+    if steps.last() is some(step) {
+      result is :committed
+        and identical(@ramp, step.ramp)
+        and @has_selected(if key is :undo { step.selected_before } else { step.selected_after })
+        and identical(@canvas, if step.guide is none { old @canvas } else { step.guide })
+        and identical(@bar, old @bar)
+    } else {
+      result is :ignored
+    }
+  }
+
   if @is_dragging() {
     return if key is :escape { @cancel() } else { :handled }
   }
