@@ -644,7 +644,7 @@ test "a value that's set during a drag isn't lost" {
   expect editor.selected().map(marker => marker.stop) == [Stop<F64> { position: 0.7, value: 99.0 }]
 }
 
-test "an undo or a new selection during a drag ends it, so the next move can't wipe it out" {
+test "a new ramp or a new selection during a drag ends it, so the next move can't wipe it out" {
   var editor = editor_of(three_stops)
   earlier = ramp_of([(0.1, 1.0), (0.3, 2.0)])
   editor.press(:bar, vec2(150.0, row))
@@ -709,7 +709,7 @@ test "each of the app's calls reports a guide that was being dragged, and no emp
   expect response == if has_moved { :committed } else { :handled }
 }
 
-test "a new value is an edit, and a selection or an undo isn't" {
+test "a new value is committed, and a selection or a new ramp isn't" {
   var editor = editor_of(three_stops)
   earlier = editor.ramp
   expect editor.select(ids([1])) == :handled and editor.set_value(99.0) == :committed
@@ -717,7 +717,7 @@ test "a new value is an edit, and a selection or an undo isn't" {
   expect editor.set_ramp(earlier) == :handled
 }
 
-test "an undo keeps only the selected stops that still exist" {
+test "a new ramp keeps only the selected stops that still exist" {
   var editor = editor_of(three_stops)
   saved = editor.ramp
   click(edit editor, 125.0)
