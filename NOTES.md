@@ -1,8 +1,7 @@
 # Notes
 
 ## Open questions
-- **Is an anchor's drag a step if the app replaces or hides the guide before it ends?** If the pointer doesn't move the anchor again, the canvas keeps what the app gave it, and the release is `:committed`, as it always was. That makes no step, since placing a guide is never one, and undoing it would take the app's guide away. It could instead be a step back to the guide from before the press.
-- **Does a run open again when the anchor's step after it is forgotten?** If I set a value, drag an anchor, the app places another guide and I set a value again, that's two steps, since the drag ended the run. The second value could instead join the first, which is the latest step that's left.
+- **Should a stop that's between the grid's lines still be restored when I drag it away and back?** The grid would put it on a line, but rule 3 says that it's restored, so rule 3 wins. Once the pointer has been beyond the tearing distance, the stop goes back to where it began whenever the pointer is near the bar and exactly level with the press. A pixel further along, or if the pointer was never away, it takes the line. It could instead always take the line, which would weaken rule 3, or be restored anywhere near the press.
 
 ## What must always hold
 1. My gradient always has at least two stops, in order along the bar.
@@ -17,6 +16,9 @@
 10. Undo gives me exactly the stops that I had before the step, and undoing any number of steps and then redoing as many gives exactly those that I have now.
 11. However I zoom or scroll in between, undo and redo put my gradient where it lay in the artwork.
 12. A canceled drag leaves the history as it was, including what I could redo.
+13. Setting a grid never moves a stop.
+14. The grid never changes the spacing of a group that I drag by one of its stops.
+15. With alt down, or once the grid is taken away, stops land just where they would if there had never been one.
 
 ## Other rules
 - Mirroring is reversing, of the whole ramp or of a selected group. Nothing doubles a ramp into A-B-A.
@@ -25,6 +27,11 @@
 - Right on a hard edge, the ramp has the value of the stack's last stop, so a stop that's added there takes that value and goes last.
 - Adding a stop resets the midpoints on either side, so the picture stays the same, up to rounding, if the blend is linear. Removing a stop leaves the other midpoints alone, so the old one only comes back if the new stop is torn off in the drag that added it.
 - A midpoint belongs to the stop on its left, and travels with it. The editor keeps it between 5% and 95%, unless it was already outside. It has no handle if its stops are less than two grab radii apart.
+- The app can give the editor one grid, for both surfaces, of 1 to 1000 equal divisions. Any other number is refused, and a new editor has none. With n divisions, the lines are at 0, 1/n, 2/n and so on up to 1, each rounded to the nearest position.
+- With a grid and without alt, a dragged stop lands on the line nearest to the position that the pointer aims it at, however far off that is, and on the higher of two that are as near. Snapping onto another stop comes first, even between lines, and so does rule 3. A dragged end of a group lands as a stop does.
+- In a group, it's the stop that I hold that lands on the line, unless the group has to stop short at an end of the bar.
+- Midpoints, anchors, keys and the place where a press adds a stop take no notice of the grid.
+- Setting the grid or taking it away is no edit and no step, and leaves a run open. A running drag uses the new setting from its next move. Undoing, redoing and canceling leave the setting alone.
 - A stop that lands on another stacks on the side where it was before the key or the drag, even if the drag went past and came back.
 - Each stop in a stack has its own handle, one row further from the bar. Only an exact stack gets rows of its own, so the middle one of three stops within a pixel can be out of a mouse's reach, though not of tab's.
 - Stops that can't be torn off keep sliding along the bar.
@@ -45,9 +52,10 @@
 - A `select` that would leave the selection as it is, and a `set_value` with nothing selected, change nothing, leave any drag running and return `:handled`. While stops are torn off, nothing is selected and the ramp doesn't have them, so selecting just those is such a call too.
 - A point that isn't finite is ignored.
 - Each new committed edit is one step of the history, and drops all that could be redone. A whole drag is one, with any stop that its press added, whichever call ends it. Selecting, placing a guide, changing the view, and a drag that's canceled or changes nothing are never steps.
+- An anchor's drag makes no step if the app has the last word on the guide, by replacing or hiding it after the pointer last moved it. The canvas keeps what the app gave it, and the release is still `:committed`.
 - `set_ramp` is always a step, whatever it returns. If it or `set_value` ends a drag that had changed something, that's two steps, the drag first.
 - Setting a value joins the latest step if that also set a value, on the same selection. A nudge by the left or right key, with any modifiers, likewise joins a nudge, and that stays a step even if the nudges cancel out. A nudge that changes nothing is no edit.
-- Nothing joins a step after an undo or a redo, or once the app has closed the run. An undo or a redo that does nothing leaves the run open.
+- Nothing joins a step after an undo or a redo, or once the app has closed the run. An undo or a redo that does nothing leaves the run open. A run stays ended when the anchor's step after it is forgotten.
 - Undo brings back the stops and the selection from just before the step, which for a drag is before its press. Redo brings back those from just after it, so if `select` ended a drag, it's the drag's own selection. Ids, values, midpoints and the order of stacked stops are all exact.
 - Undo and redo are `:committed`, or `:ignored` if there's no step to take and no drag is running. Modifiers make no difference to them.
 - Undoing or redoing an anchor's drag puts the guide where it lay in the artwork, as seen in the view of now. No other step touches a guide.
