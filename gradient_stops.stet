@@ -4,6 +4,7 @@
 pub module
 
 import ./core/editors
+import ./core/grids
 import ./core/guides
 import ./core/handles
 import ./core/positions
@@ -31,6 +32,8 @@ pub type Key = editors.Key
 pub type Modifiers = editors.Modifiers
 pub type Response = editors.Response
 pub type BadViewChange = editors.BadViewChange
+pub type Divisions = grids.Divisions
+pub type BadGrid = editors.BadGrid
 
 pub type Handle<T: Owned + Copy> = handles.Handle<T>
 pub type Part = handles.Part

@@ -6,6 +6,7 @@ import ./drags {
   Grip, anchor_shift, center_of, dragged, is_pulled_away, limited_midpoint, midpoint_at, point_of,
   with_anchor_moved,
 }
+import ./grids { Divisions }
 import ./guides { Guide, Point, Spot, can_follow, distance, follow_alike, has_followed }
 import ./handles {
   Anchor, Handle, Metrics, Part, Target, View, is_any_in_reach, is_nearest_in_reach, stands_for,
@@ -38,9 +39,18 @@ BadViewChange is Shown {
   }
 }
 
+pub data BadGrid { divisions: Int }
+
+BadGrid is Shown {
+  fn text(self) -> Text {
+    "a grid needs 1 to 1000 divisions, but this would have {@divisions}"
+  }
+}
+
 pub type Editor<T: Owned + Copy> {
   pub readonly ramp: Ramp<T>,
   pub readonly selection: Set<StopId>,
+  pub readonly grid: Divisions? = none,
   metrics: Metrics,
   bar: Guide? = none,
   canvas: Guide? = none,
@@ -191,6 +201,12 @@ pub fn Editor.guide(self, surface: Surface) -> Guide? {
     :bar => @bar
     :canvas => @canvas
   }
+}
+
+// Makes dragged stops land on a grid of this many equal divisions, or with none takes it away. It
+// isn't an edit, and any drag carries on, with the new setting from its next move.
+pub fn Editor.set_grid(edit self, divisions: Int?) fails BadGrid {
+  @grid = divisions.map(count => Divisions.of(count) else fail BadGrid { divisions: count })
 }
 
 // Replaces the ramp, as with a preset. Selected stops that it still has stay selected. Like a
