@@ -3,6 +3,7 @@
 // Each move starts again from the ramp as it was when it was grabbed. So nothing is lost along the
 // way, whatever the pointer crossed, squeezed or tore off, and going back restores it exactly.
 
+import ./grids { Divisions, nearest_line }
 import ./guides { Guide, Point, Spot, distance }
 import ./handles { Anchor, View }
 import ./positions {
@@ -98,10 +99,21 @@ fn position_of(along: F64) -> Position {
   nearest_position(along) else panic("it comes from finite spots")
 }
 
-// The nearest magnet that's in range, or else just where the pointer aims. A magnet doesn't win
-// over the place where the drag began, so it's always possible to go back there.
-pub fn Grip.landing(self, view: View, aim: Aim, magnets: [Position], can_snap: Bool) -> Position {
-  claim if aim.along == F64(@origin) { result == @origin }
+// The nearest magnet that's in range, or else the grid's nearest line, or else just where the
+// pointer aims. A magnet doesn't win over the place where the drag began, and nor does a line once
+// the pointer has been away and come back, so it's always possible to go back there.
+pub fn Grip.landing(
+  self,
+  view: View,
+  aim: Aim,
+  magnets: [Position],
+  can_snap: Bool,
+  grid: Divisions? = none,
+) -> Position {
+  claim if aim.along == F64(@origin)
+      and (grid is none or not can_snap or (@has_been_away and not aim.is_away)) {
+    result == @origin
+  }
 
   proof survives_as_float(@origin)
   gap_to_origin = (F64(@origin) - aim.along).abs()
@@ -115,7 +127,9 @@ pub fn Grip.landing(self, view: View, aim: Aim, magnets: [Position], can_snap: B
     }
   }
 
-  position_of(aim.along)
+  aimed = position_of(aim.along)
+  if aimed == @origin and @has_been_away and not aim.is_away { return aimed }
+  if can_snap and grid is some(divisions) { nearest_line(aimed, divisions) } else { aimed }
 }
 
 // Where a dragged midpoint ends up. It stays out of the last 5% at each end, where the blend would

@@ -464,7 +464,8 @@ pub fn Editor.drag(
       and old @gesture is some(was)
       and was.held is :stop(_, grip)
       and @guide(was.surface) is some(guide)
-      and grip.is_back(guide, spot) {
+      and grip.is_back(guide, spot)
+      and (@grid is none or modifiers.alt or grip.has_been_away) {
     identical(@ramp.markers, was.grabbed.ramp.markers)
       and identical(@selection, was.grabbed.selection)
   }
@@ -483,8 +484,8 @@ pub fn Editor.drag(
   match edit gesture.held {
     :stop(_, grip) => {
       aim = grip.follow(view, spot, is_torn_off: was_torn_off)
-      offset = grip.landing(view, aim, other_positions(gesture.grabbed), can_snap) - grip.origin
-      @ramp = dragged(gesture.grabbed.ramp, group, offset, aim.is_away)
+      landing = grip.landing(view, aim, other_positions(gesture.grabbed), can_snap, @grid)
+      @ramp = dragged(gesture.grabbed.ramp, group, landing - grip.origin, aim.is_away)
       is_torn_off = @ramp.markers.size < gesture.grabbed.ramp.markers.size
       @selection = if is_torn_off { Set() } else { group }
 
@@ -498,8 +499,9 @@ pub fn Editor.drag(
     }
     :stretch(end, grip) => {
       aim = grip.follow(view, spot)
+      landing = grip.landing(view, aim, other_positions(gesture.grabbed), can_snap, @grid)
       @ramp = gesture.grabbed.ramp
-      @ramp.stretch(group, end, grip.landing(view, aim, other_positions(gesture.grabbed), can_snap))
+      @ramp.stretch(group, end, landing)
     }
     :anchor(anchor, guide, grabbed_at) => {
       shift = anchor_shift(guide, anchor, grabbed_at, point - gesture.pressed_at)
