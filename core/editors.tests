@@ -1,4 +1,5 @@
 import math { tau }
+import random
 import vectors { vec2 }
 import ./guides { Shape }
 import ./positions { Midpoint }
@@ -346,8 +347,10 @@ test "dragging any handle away and back restores the ramp" (
   pick: u8,
   detour: List<(i16, i16)>,
   way_back: List<(Tenths, i8)>,
+  divisions: Divisions,
 ) {
   var editor = Editor<F64>.new(sketch.ramp())
+  if each(false, true) { editor.set_grid(divisions) }
   editor.place(:canvas, guide_of(shape))
   editor.selection = sketch.selection()
   handles = editor.handles(:canvas)
@@ -368,6 +371,82 @@ test "dragging any handle away and back restores the ramp" (
   glide(edit editor, pointer, start)
   expect editor.release() == :handled and editor.ramp.markers == sketch.ramp().markers
   expect editor.guide(:canvas) == guide_of(shape)
+}
+
+// Looks at every line, and keeps the last of the nearest.
+fn line_by_search(aim: Position, divisions: Divisions) -> Position {
+  var best: Position = 0
+  for index in 0..=divisions {
+    line: Position = Offset.units((2 * index * 1_000_000_000 + divisions) / (2 * divisions))
+    if (line - aim).abs() <= (best - aim).abs() { best = line }
+  }
+
+  best
+}
+
+test "what's dragged lands on the stop that it would without a grid, or else on a line" (
+  sketch: Sketch,
+  shape: Shape,
+  divisions: Divisions,
+  seed: u32,
+) {
+  guide = guide_of(shape)
+  var rng = random.new(seed), start = Editor<F64>.new(sketch.ramp())
+  start.place(:canvas, guide)
+  start.selection = sketch.selection()
+  for handle in start.handles(:canvas) {
+    var editor = copy start
+    editor.set_grid(if rng.below(2) == 0 { divisions } else { 1 + rng.below(12) })
+    editor.press(:canvas, handle.point)
+    grabbed = editor
+    for _ in 0..5 {
+      point = guide.point_at(Offset.units(rng.below(1_000_000_001)))
+      var plain = copy editor
+      plain.set_grid(none)
+      plain.drag(point)
+      expected = ramp_with_grid(grabbed, editor, point) else plain.ramp
+      editor.drag(point)
+      expect editor.ramp.markers == expected.markers
+    }
+  }
+}
+
+// The ramp after a move that stays near the bar, or none if the grid should make no difference.
+fn ramp_with_grid(grabbed: Editor<F64>, now: Editor<F64>, point: Point) -> Ramp<F64>? {
+  spot = try now.spot_for_test(point)
+  view = try now.view(:canvas)
+  held = try now.gesture?.held
+  var grip = match held {
+    :stop(_, grip) | :stretch(_, grip) => grip
+    :midpoint(_, _, _) | :anchor(_, _, _) => return none
+  }
+
+  aim = grip.follow(view, spot)
+  others = grabbed.ramp.markers.filter(marker => not grabbed.selection.has(marker.id))
+  aimed = grip.landing(view, aim, [], can_snap: false)
+  gap_to_origin = (F64(grip.origin) - aim.along).abs()
+  is_snapped = others.any(marker => {
+    gap = (F64(marker.stop.position) - aim.along).abs()
+    gap <= gap_to_origin and gap * view.guide.length() <= 4.0
+  })
+
+  if is_snapped { return none }
+  line = line_by_search(aimed, try now.grid)
+  var ramp = grabbed.ramp
+  if held is :stretch(end, _) {
+    ramp.stretch(grabbed.selection, end, line)
+  } else {
+    ramp.move(grabbed.selection, line - grip.origin)
+  }
+
+  ramp
+}
+
+// It's none for a shake.
+fn Editor.spot_for_test(self, point: Point) -> Spot? {
+  gesture = try @gesture
+  if not gesture.has_moved and distance(gesture.pressed_at, point) < 3.0 { return none }
+  @canvas?.locate(point)
 }
 
 test "canceling undoes the drag, the new stop and its selection" {

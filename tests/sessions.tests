@@ -19,6 +19,7 @@ type Event =
   | set_value(F64)
   | select(List<StopId>)
   | set_ramp(Ramp<F64>)
+  | set_grid(Int?)
 
 fn mix(a: F64, b: F64, weight: F64) -> F64 { a + (b - a) * weight }
 
@@ -44,13 +45,17 @@ fn jitter(edit rng: random.Rng, reach: F64) -> Point {
   vec2(rng.float() - 0.5, rng.float() - 0.5) * (2.0 * reach)
 }
 
+fn random_grid(edit rng: random.Rng) -> Int? {
+  pick<Int?>(edit rng, [none, none, 1 + rng.below(12), 1 + rng.below(1000)])
+}
+
 // Points are mostly on or near a handle or the bar, or few presses would hit anything.
 fn random_event(edit rng: random.Rng, editor: Editor<F64>, history: [Ramp<F64>]) -> Event {
   surface = pick(edit rng, Surface.all)
   places =
     editor.handles(surface).flat_map(handle => [handle.point, handle.foot]) + [vec2(0.0, 0.0)]
   point = pick(edit rng, places) + jitter(edit rng, pick(edit rng, [0.0, 5.0, 25.0, 200.0]))
-  match rng.below(45) {
+  match rng.below(47) {
     0..=9 => :press(surface, point)
     10..=20 => :drag(point)
     21..=28 => :release
@@ -60,6 +65,7 @@ fn random_event(edit rng: random.Rng, editor: Editor<F64>, history: [Ramp<F64>])
     40 => :select(List.filled_by(rng.below(6), _ => StopId(rng.below(10))))
     41 => :set_ramp(pick(edit rng, history))
     42..=43 => :change_view(0.5 + rng.float(), jitter(edit rng, 50.0))
+    44..=45 => :set_grid(random_grid(edit rng))
     else => :place(
       surface,
       Guide.new(pick(edit rng, Shape.all), point, jitter(edit rng, 200.0)) catch _ { none },
@@ -85,6 +91,10 @@ fn send(edit editor: Editor<F64>, event: Event, modifiers: Modifiers) -> Respons
     :set_value(value) => editor.set_value(value)
     :select(ids) => editor.select(Set.of(ids))
     :set_ramp(ramp) => editor.set_ramp(ramp)
+    :set_grid(divisions) => {
+      editor.set_grid(divisions)
+      :handled
+    }
   }
 }
 
@@ -119,6 +129,13 @@ test "no run of events breaks a rule" (seed: u32) {
 
       expect editor.is_dragging() == (is_idle and before.is_dragging())
       if is_idle { expect response == :handled }
+    }
+
+    if event is :set_grid(divisions) {
+      expect editor.grid == divisions and editor.ramp.markers == before.ramp.markers
+      expect editor.is_dragging() == before.is_dragging()
+    } else {
+      expect editor.grid == before.grid
     }
 
     if event is :set_ramp(ramp) { saved = ramp }
@@ -194,6 +211,21 @@ test "an app that echoes the selection after every event gets what a quiet one d
 
     expect echoing.ramp.markers == quiet.ramp.markers and echoing.selection == quiet.selection
     expect echoing.is_dragging() == quiet.is_dragging()
+  }
+}
+
+test "with alt down in every move, an editor with a grid does what one without does" (seed: u32) {
+  var rng = random.new(seed), plain = new_editor(), gridded = new_editor()
+  for _ in 0..150 {
+    gridded.set_grid(random_grid(edit rng))
+    event = random_event(edit rng, plain, [plain.ramp])
+    if event is :set_grid(_) { continue }
+
+    needs_alt = event is :drag(_) and gridded.grid is not none
+    modifiers = Modifiers { shift: rng.below(3) == 0, alt: needs_alt or rng.below(4) == 0 }
+    expect send(edit gridded, event, modifiers) == send(edit plain, event, modifiers)
+    expect gridded.ramp.markers == plain.ramp.markers and gridded.selection == plain.selection
+    expect gridded.guide(:canvas) == plain.guide(:canvas)
   }
 }
 
@@ -364,7 +396,7 @@ test "undo and redo agree with a list of whole scenes" (seed: u32) {
         }
       }
       :drag(_) => if editor.guide(:canvas) != shown { dragged = editor.guide(:canvas) }
-      :press(_, _) | :release | :cancel | :select(_) => {}
+      :press(_, _) | :release | :cancel | :select(_) | :set_grid(_) => {}
     }
 
     expect editor.steps_to_undo() == model.done
