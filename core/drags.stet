@@ -128,6 +128,7 @@ pub fn Grip.landing(
   }
 
   aimed = position_of(aim.along)
+  prove if aim.along == F64(@origin) { aimed == @origin }
   if aimed == @origin and @has_been_away and not aim.is_away { return aimed }
   if can_snap and grid is some(divisions) { nearest_line(aimed, divisions) } else { aimed }
 }
