@@ -111,7 +111,7 @@ pub fn Editor.new(
   max_steps: Size = 100,
 ) -> Editor<T> {
   claim identical(result.ramp, ramp) and identical(result.metrics, metrics)
-  claim result.selection.is_empty() and result.gesture is none
+  claim result.selection.is_empty() and result.gesture is none and result.grid is none
 
   Editor { ramp, selection: Set(), metrics, history: History<T>.new(max_steps) }
 }
@@ -206,6 +206,10 @@ pub fn Editor.guide(self, surface: Surface) -> Guide? {
 // Makes dragged stops land on a grid of this many equal divisions, or with none takes it away. It
 // isn't an edit, and any drag carries on, with the new setting from its next move.
 pub fn Editor.set_grid(edit self, divisions: Int?) fails BadGrid {
+  claim fails == (divisions is some(count) and not 1 <= count <= 1000)
+  claim identical(self, Editor { ..old self, grid: @grid })
+  claim @grid == if succeeds { divisions } else { old @grid }
+
   @grid = divisions.map(count => Divisions.of(count) else fail BadGrid { divisions: count })
 }
 
