@@ -3,7 +3,7 @@
 
 import ./core/editors { Editor, Key, Modifiers, Response, Surface }
 import ./core/guides { Point }
-import ./core/ramps { Ramp, StopId, only_these_moved }
+import ./core/ramps { Ramp, StopId, keeps_spacing, only_these_moved }
 
 pub fn reverse_twice<T: Owned + Copy>(edit ramp: Ramp<T>) {
   claim identical(ramp.markers, old ramp.markers)
@@ -49,6 +49,7 @@ pub fn drag_and_drop<T: Owned + Copy>(
       identical(editor.ramp.markers, others)
     } else {
       only_these_moved(editor.ramp.markers, before, result)
+        and keeps_spacing(editor.ramp.markers, before, result)
     }
   }
 
@@ -121,10 +122,26 @@ fn echo<T: Owned + Copy>(edit editor: Editor<T>) {
   editor.select(editor.selection)
 }
 
-pub type Step = move(Point, Modifiers) | change_view(F64, Point)
+// Moves the pointer with alt down. Returns an editor that had the same move, without a grid.
+pub fn drag_with_alt<T: Owned + Copy>(
+  edit editor: Editor<T>,
+  point: Point,
+  shift: Bool,
+) -> Editor<T> {
+  claim identical(editor.ramp, result.ramp)
 
-// Presses, moves the pointer and changes the view in any order, and cancels. Returns an editor that
-// saw the same changes of view, and nothing of the pointer, or none if the press began no drag.
+  var plain = editor
+  plain.set_grid(none) catch _ { panic("none is accepted") }
+  plain.drag(point, Modifiers { shift, alt: true })
+  editor.drag(point, Modifiers { shift, alt: true })
+  plain
+}
+
+pub type Step = move(Point, Modifiers) | change_view(F64, Point) | set_grid(Int?)
+
+// Presses, moves the pointer and changes the view and the grid in any order, and cancels. Returns
+// an editor that saw the same changes, and nothing of the pointer, or none if the press began no
+// drag.
 pub fn drag_through_views_then_cancel<T: Owned + Copy>(
   edit editor: Editor<T>,
   surface: Surface,
@@ -147,6 +164,10 @@ pub fn drag_through_views_then_cancel<T: Owned + Copy>(
       :change_view(scale, shift) => {
         editor.change_view(scale, shift) catch _ { continue }
         untouched.change_view(scale, shift) catch _ { return untouched }
+      }
+      :set_grid(divisions) => {
+        editor.set_grid(divisions) catch _ { continue }
+        untouched.set_grid(divisions) catch _ { return untouched }
       }
     }
   }

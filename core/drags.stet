@@ -9,7 +9,7 @@ import ./handles { Anchor, View }
 import ./positions {
   Midpoint, Offset, Position, nearest_position, stay_apart_as_floats, survives_as_float,
 }
-import ./ramps { Ramp, StopId, only_these_moved }
+import ./ramps { Ramp, StopId, keeps_spacing, only_these_moved }
 import ./segments { Segment }
 
 // How far past the seam of a conic bar the pointer can go, as a fraction of a turn, before what it
@@ -192,6 +192,7 @@ pub fn dragged<T: Owned + Copy>(
     only_these_moved(result.markers, grabbed.markers, group)
   }
 
+  claim keeps_spacing(result.markers, grabbed.markers, group)
   claim if offset == 0 and not is_away { identical(result.markers, grabbed.markers) }
 
   var ramp = grabbed

@@ -14,7 +14,7 @@ import ./handles {
 import ./histories { Direction, History, Run, Step }
 import ./positions { Offset, Position }
 import ./ramps {
-  GroupEnd, Marker, Ramp, Stop, StopId, between, is_group_mirrored, is_mirror_image,
+  GroupEnd, Marker, Ramp, Stop, StopId, between, is_group_mirrored, is_mirror_image, keeps_spacing,
   only_these_moved,
 }
 import ./segments { Segment }
@@ -558,7 +558,9 @@ spec fn Gesture.leads_to(
           selection.is_empty()
             and identical(ramp.markers, if is_new { @before.ramp.markers } else { others })
         } else {
-          is_kept and identical(selection, group)
+          is_kept
+            and keeps_spacing(ramp.markers, @grabbed.ramp.markers, group)
+            and identical(selection, group)
         }
     }
     :stretch(_, _) => is_kept

@@ -22,6 +22,7 @@ pub fn Editor.key(edit self, key: Key, modifiers: Modifiers = Modifiers {}) -> i
   spec is_idle = old @gesture is none
 
   claim if result is :ignored { identical(self, old self) }
+  claim @grid == old @grid
   claim if is_idle { @gesture is none }
   claim if not is_idle and key is not :escape { identical(self, old self) }
   claim if is_idle and key is :tab | :escape | :select_all { identical(@ramp, old @ramp) }

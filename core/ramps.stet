@@ -356,6 +356,27 @@ pub spec fn only_these_moved<T: Owned + Copy>(
   }
 }
 
+// Any two of these stops are as far apart as they were.
+pub spec fn keeps_spacing<T: Owned + Copy>(
+  after: [Marker<T>],
+  before: [Marker<T>],
+  ids: Set<StopId>,
+) -> Bool {
+  every a in before {
+    every b in before {
+      if ids.has(a.id) and ids.has(b.id) {
+        every new_a in after {
+          every new_b in after {
+            if new_a.id == a.id and new_b.id == b.id {
+              new_b.stop.position - new_a.stop.position == b.stop.position - a.stop.position
+            }
+          }
+        }
+      }
+    }
+  }
+}
+
 // Stops that share a position are in the order that they had before, wherever they were then.
 spec fn stacks_keep_order<T: Owned + Copy>(after: [Marker<T>], before: [Marker<T>]) -> Bool {
   every j, right in after {
