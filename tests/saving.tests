@@ -1,0 +1,65 @@
+// An app that saves the gradient, and gives it back to the editor.
+
+import gradient_stops { Editor, Guide, Position, Ramp, Stop, StopId }
+import vectors { vec2 }
+
+const abc: List<(Position, F64)> = [(0, 0.0), (0.5, 50.0), (1, 100.0)]
+
+fn mix(a: F64, b: F64, weight: F64) -> F64 { a + (b - a) * weight }
+
+fn ramp_of(stops: [(Position, F64)]) -> Ramp<F64> {
+  Ramp<F64>.new(stops.map(((position, value)) => Stop { position, value }), mix)
+}
+
+fn editor_of(stops: [(Position, F64)]) -> Editor<F64> {
+  var editor = Editor<F64>.new(ramp_of(stops))
+  editor.place(:bar, Guide.new(:line, vec2(0.0, 50.0), vec2(400.0, 50.0)))
+  editor
+}
+
+fn ids(numbers: [Int]) -> Set<StopId> { Set.of(numbers.map(number => StopId(number))) }
+
+fn points(editor: Editor<F64>) -> List<(Position, F64)> {
+  editor.ramp.stops().map(stop => (stop.position, stop.value))
+}
+
+fn selected(editor: Editor<F64>) -> List<(Position, F64)> {
+  editor.selected().map(marker => (marker.stop.position, marker.stop.value))
+}
+
+fn reloaded(editor: Editor<F64>) -> Ramp<F64> { Ramp<F64>.new(editor.ramp.stops(), mix) }
+
+test "a new stop stays selected through a reload, and through undoing and redoing that" {
+  var editor = editor_of([(0, 0.0), (1, 100.0)])
+  editor.press(:bar, vec2(100.0, 50.0))
+  editor.release()
+  expect editor.set_ramp(reloaded(editor)) == :handled and selected(editor) == [(0.25, 25.0)]
+  editor.set_value(7.0)
+  expect points(editor) == [(0, 0.0), (0.25, 7.0), (1, 100.0)] and editor.steps_to_undo() == 3
+  for _ in 0..2 { editor.key(:undo) }
+  expect selected(editor) == [(0.25, 25.0)]
+  editor.key(:redo)
+  expect selected(editor) == [(0.25, 25.0)]
+}
+
+test "a reload keeps the selection's place in a stack, and other positions keep it by id" {
+  var editor = editor_of([(0, 0.0), (0.5, 10.0), (0.5, 90.0), (1, 100.0)])
+  editor.select(ids([1]))
+  editor.key(:reverse)
+  editor.set_ramp(reloaded(editor))
+  expect points(editor) == [(0, 100.0), (0.5, 90.0), (0.5, 10.0), (1, 0.0)]
+  expect selected(editor) == [(0.5, 10.0)]
+
+  var moved = editor.ramp
+  moved.move(editor.selection, 0.3)
+  editor.set_ramp(moved)
+  expect selected(editor) == [(0.8, 10.0)]
+}
+
+test "a ramp with the same positions keeps the selection in place, whatever its ids and values" {
+  var editor = editor_of(abc), reversed = editor.ramp
+  reversed.reverse()
+  editor.select(ids([0]))
+  editor.set_ramp(reversed)
+  expect selected(editor) == [(0, 100.0)]
+}
