@@ -26,6 +26,18 @@ pub fn press_reverse_twice<T: Owned + Copy>(edit editor: Editor<T>) {
   editor.key(:reverse)
 }
 
+// Saves the stops, and loads them straight back.
+pub fn reload<T: Owned + Copy>(edit editor: Editor<T>, take blend: fn(T, T, F64) -> T) {
+  claim editor.ramp.markers.size == old editor.ramp.markers.size
+  claim every i, was in old editor.ramp.markers {
+    now = editor.ramp.markers[i]
+    identical(now.stop, was.stop)
+      and editor.selection.has(now.id) == (old editor.selection).has(was.id)
+  }
+
+  editor.set_ramp(Ramp<T>.new(editor.ramp.stops(), blend) catch _ { panic("it had two stops") })
+}
+
 // Presses on a stop, takes the pointer along any path to the end, and lets go. Returns the stops
 // that were held.
 pub fn drag_and_drop<T: Owned + Copy>(

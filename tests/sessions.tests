@@ -214,6 +214,23 @@ test "an app that echoes the selection after every event gets what a quiet one d
   }
 }
 
+test "saving the stops and loading them back never changes which are selected" (seed: u32) {
+  var rng = random.new(seed), editor = new_editor()
+  for _ in 0..150 {
+    event = random_event(edit rng, editor, [new_editor().ramp])
+    _ = send(edit editor, event, Modifiers { shift: rng.below(3) == 0 })
+    if rng.below(5) > 0 { continue }
+
+    before = stops_and_selection(editor)
+    editor.set_ramp(Ramp<F64>.new(editor.ramp.stops(), mix))
+    expect stops_and_selection(editor) == before
+  }
+}
+
+fn stops_and_selection(editor: Editor<F64>) -> List<(Stop<F64>, Bool)> {
+  editor.ramp.markers.map(marker => (marker.stop, editor.selection.has(marker.id)))
+}
+
 test "with alt down in every move, an editor with a grid does what one without does" (seed: u32) {
   var rng = random.new(seed), plain = new_editor(), gridded = new_editor()
   for _ in 0..150 {
