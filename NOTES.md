@@ -19,6 +19,7 @@
 13. Setting a grid never moves a stop.
 14. The grid never changes the spacing of a group that I drag by one of its stops.
 15. With alt down, or once the grid is taken away, stops land just where they would if there had never been one.
+16. Saving my stops and loading them straight back never changes which are selected.
 
 ## Other rules
 - Mirroring is reversing, of the whole ramp or of a selected group. Nothing doubles a ramp into A-B-A.
@@ -46,7 +47,7 @@
 - If an anchor is pressed but not yet dragged, and the view carries it the drag threshold or more, the pointer's next move brings it back under the pointer, however small that move is, and that's an edit.
 - `change_view` is refused if either the canvas's guide or the one that canceling would restore would be no valid guide. A hidden canvas stays hidden.
 - A press grabs the nearest handle in reach. If several are at the same point, as with a `row_spacing` of 0, it grabs the first that `handles` lists.
-- `set_ramp` keeps the selection by id. Ids only mean something within one ramp and its copies, so with an unrelated ramp, other stops can end up selected.
+- If `set_ramp` is given just as many stops, at just the same positions, the selection stays at the same places in the left-to-right order, whatever the ids and values. With any other ramp it's kept by id. Ids only mean something within one ramp and its copies, so with an unrelated ramp, other stops can end up selected.
 - A press that misses everything leaves the selection alone.
 - During a drag, a second press and every key but escape do nothing. `set_value`, `select` and `set_ramp` end the drag where it is, and return `:committed` if that keeps a change that the drag made. `set_value` also does whenever a stop is selected, even if it had that value.
 - A `select` that would leave the selection as it is, and a `set_value` with nothing selected, change nothing, leave any drag running and return `:handled`. While stops are torn off, nothing is selected and the ramp doesn't have them, so selecting just those is such a call too.

@@ -213,10 +213,13 @@ pub fn Editor.set_grid(edit self, divisions: Int?) fails BadGrid {
   @grid = divisions.map(count => Divisions.of(count) else fail BadGrid { divisions: count })
 }
 
-// Replaces the ramp, as with a preset. Selected stops that it still has stay selected. Like a
-// change by the next two, this ends any drag where it is, since the drag's next move would wipe it
-// out. It's only `committed` if that drag had moved the guide, since the caller already has the
-// ramp.
+// Replaces the ramp, as with a preset. If its stops are at just the same positions, as after a
+// reload, the selection keeps its places in the left-to-right order. Otherwise it's kept by id, so
+// select afresh after an unrelated ramp.
+//
+// Like a change by the next two, this ends any drag where it is, since the drag's next move would
+// wipe it out. It's only `committed` if that drag had moved the guide, since the caller already has
+// the ramp.
 pub fn Editor.set_ramp(edit self, take ramp: Ramp<T>) -> ignorable Response {
   claim identical(self, Editor {
     ..old self,
@@ -226,15 +229,38 @@ pub fn Editor.set_ramp(edit self, take ramp: Ramp<T>) -> ignorable Response {
     history: @history,
   })
 
-  claim @has_selected(old @selection)
+  claim if @ramp.has_same_positions(old @ramp) {
+    every i, was in old @ramp.markers {
+      @selection.has(@ramp.markers[i].id) == (old @selection).has(was.id)
+    }
+  } else {
+    @has_selected(old @selection)
+  }
 
   has_guide_moved = @has_drag_moved_guide()
   @end_drag()
   before = @snapshot()
-  @selection = ids_in(ramp, @selection)
+  @selection = before.selection_in(ramp)
   @ramp = ramp
   @record(before)
   if has_guide_moved { :committed } else { :handled }
+}
+
+// What stays selected when another ramp takes this one's place.
+fn Snapshot.selection_in(self, ramp: Ramp<T>) -> Set<StopId> {
+  if not ramp.has_same_positions(@ramp) { return ids_in(ramp, @selection) }
+
+  var selection = Set<StopId>()
+  for index, marker in @ramp.markers {
+    invariant are_in_ramp(selection, ramp)
+    invariant every i, was in @ramp.markers {
+      selection.has(ramp.markers[i].id) == (i < index and @selection.has(was.id))
+    }
+
+    if @selection.has(marker.id) { selection.add(ramp.markers[index].id) }
+  }
+
+  selection
 }
 
 // Selects just these stops, passing over any that the ramp doesn't have. It's `committed` if it

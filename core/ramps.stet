@@ -59,8 +59,18 @@ pub fn Ramp.new(stops: [Stop<T>], take blend: fn(T, T, F64) -> T) -> Ramp<T> fai
     }
   }
 
+  spec is_sorted = every j, right in stops {
+    every i in 0..j { stops[i].position <= right.position }
+  }
+
+  claim if succeeds and is_sorted {
+    every index, stop in stops { identical(result.markers[index].stop, stop) }
+  }
+
   if stops.size < 2 { fail TooFewStops { count: stops.size } }
   markers = List.filled_by(stops.size, index => Marker { id: StopId(index), stop: stops[index] })
+  prove if is_sorted { is_in_order(markers) }
+  prove if is_sorted { identical(in_order(markers), markers) }
   Ramp { markers: in_order(markers), blend, next_id: StopId(stops.size) }
 }
 
@@ -72,6 +82,14 @@ fn in_order<T: Owned + Copy>(take markers: List<Marker<T>>) -> List<Marker<T>> {
 
 // The stops from left to right. `Ramp.new` makes the same gradient from them.
 pub fn Ramp.stops(self) -> List<Stop<T>> { @markers.map(marker => marker.stop) }
+
+internal fn Ramp.has_same_positions(self, other: Ramp<T>) -> Bool {
+  claim result
+    == (@markers.size == other.markers.size
+      and every i, marker in @markers { marker.stop.position == other.markers[i].stop.position })
+
+  @markers.map(marker => marker.stop.position) == other.markers.map(marker => marker.stop.position)
+}
 
 pub spec fn Ramp.has_stop(self, id: StopId) -> Bool {
   any marker in @markers { marker.id == id }
