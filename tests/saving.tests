@@ -63,3 +63,29 @@ test "a ramp with the same positions keeps the selection in place, whatever its 
   editor.set_ramp(reversed)
   expect selected(editor) == [(0, 100.0)]
 }
+
+test "a ramp that ends a drag is committed, whether or not it's the editor's own" {
+  var editor = editor_of(abc)
+  editor.press(:bar, vec2(200.0, 68.0))
+  editor.drag(vec2(300.0, 68.0))
+  if each(true, false) {
+    expect editor.set_ramp(editor.ramp) == :committed and selected(editor) == [(0.75, 50.0)]
+  } else {
+    expect editor.set_ramp(ramp_of([(0, 1.0), (1, 2.0)])) == :committed
+  }
+
+  expect editor.steps_to_undo() == 2 and editor.release() == :ignored
+}
+
+test "a ramp is committed after a press that added a stop" {
+  var editor = editor_of(abc)
+  editor.press(:bar, vec2(100.0, 50.0))
+  expect editor.set_ramp(editor.ramp) == :committed and editor.steps_to_undo() == 2
+}
+
+test "a ramp is only handled after a press that changed nothing, or with no drag running" {
+  var editor = editor_of(abc)
+  if each(true, false) { editor.press(:bar, vec2(200.0, 68.0)) }
+  ramp = each(editor.ramp, ramp_of([(0, 1.0), (1, 2.0)]))
+  expect editor.set_ramp(ramp) == :handled and editor.steps_to_undo() == 1
+}
