@@ -215,6 +215,43 @@ pub fn drag_then_cancel<T: Owned + Copy>(
   true
 }
 
+pub type Call<T: Owned + Copy> =
+  | press(Surface, Point, Modifiers)
+  | drag(Point, Modifiers)
+  | release
+  | cancel
+  | key(Key, Modifiers)
+  | select(Set<StopId>)
+  | set_value(T)
+  | set_ramp(Ramp<T>)
+
+// Makes any of the calls that give an answer. What an app has saved is the gradient as canceling
+// would leave it, so only a call that's `committed` may change that. The one exception is a ramp
+// that the app supplies, and then nothing of the user's may be waiting to be saved.
+pub fn answer<T: Owned + Copy>(edit editor: Editor<T>, call: Call<T>) -> Response {
+  spec saved = (old editor).canceled()
+
+  claim if result is :committed { not editor.is_dragging() }
+  claim if result is not :committed {
+    if call is :set_ramp(_) {
+      (old editor).is_laid_out_like(saved)
+    } else {
+      editor.canceled().is_laid_out_like(saved)
+    }
+  }
+
+  match call {
+    :press(surface, point, modifiers) => editor.press(surface, point, modifiers)
+    :drag(point, modifiers) => editor.drag(point, modifiers)
+    :release => editor.release()
+    :cancel => editor.cancel()
+    :key(key, modifiers) => editor.key(key, modifiers)
+    :select(ids) => editor.select(ids)
+    :set_value(value) => editor.set_value(value)
+    :set_ramp(ramp) => editor.set_ramp(ramp)
+  }
+}
+
 // Undoes as many as `count` steps, and then redoes as many as it undid.
 // allow(deep-input): it's only proved, and never run.
 pub fn undo_then_redo<T: Owned + Copy>(edit editor: Editor<T>, count: Size) {

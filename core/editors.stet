@@ -793,6 +793,19 @@ pub spec fn Editor.looks_like(self, other: Editor<T>) -> Bool {
     and identical(@canvas, other.canvas)
 }
 
+// The same stops are in the same order, at the same positions and with the same midpoints, and the
+// canvas has the same guide.
+pub spec fn Editor.is_laid_out_like(self, other: Editor<T>) -> Bool {
+  (identical(@canvas, other.canvas) or @canvas == other.canvas)
+    and @ramp.markers.size == other.ramp.markers.size
+    and every i, marker in @ramp.markers {
+      twin = other.ramp.markers[i]
+      marker.id == twin.id
+        and marker.stop.position == twin.stop.position
+        and marker.stop.midpoint == twin.stop.midpoint
+    }
+}
+
 // If an anchor is held, its drag has left the ramp alone, and the canvas has the guide that the
 // drag has given it, and not one from the app.
 pub spec fn Editor.has_own_guide(self) -> Bool {

@@ -138,6 +138,12 @@ test "no run of events breaks a rule" (seed: u32) {
       expect editor.grid == before.grid
     }
 
+    // Whichever call ends a drag where it is has to report what the drag did to the stops.
+    is_canceled = event is :cancel | :key(:escape)
+    if before.ramp.markers != saved.markers and not editor.is_dragging() and not is_canceled {
+      expect response == :committed
+    }
+
     if event is :set_ramp(ramp) { saved = ramp }
     if event is :place(:canvas, guide) {
       saved_guide = guide
