@@ -11,7 +11,7 @@
 5. Moving or stretching stops never loses one, changes its value or moves one that I didn't select.
 6. Pressing on a handle grabs it, and never adds a stop.
 7. Canceling a drag puts everything back as it was.
-8. If my app saves after each `:committed`, it never misses an edit.
+8. If my app saves after each `:committed`, it never misses an edit that I made by pointer or key.
 9. Zooming or scrolling never changes where my gradient lies in the artwork, and canceling afterwards puts it back where it lay before the press.
 10. Undo gives me exactly the stops that I had before the step, and undoing any number of steps and then redoing as many gives exactly those that I have now.
 11. However I zoom or scroll in between, undo and redo put my gradient where it lay in the artwork.
@@ -49,7 +49,7 @@
 - A press grabs the nearest handle in reach. If several are at the same point, as with a `row_spacing` of 0, it grabs the first that `handles` lists.
 - If `set_ramp` is given just as many stops, at just the same positions, the selection stays at the same places in the left-to-right order, whatever the ids and values. With any other ramp it's kept by id. Ids only mean something within one ramp and its copies, so with an unrelated ramp, other stops can end up selected.
 - A press that misses everything leaves the selection alone.
-- During a drag, a second press and every key but escape do nothing. `set_value`, `select` and `set_ramp` end the drag where it is, and return `:committed` if that keeps a change that the drag made. `set_value` also does whenever a stop is selected, even if it had that value.
+- During a drag, a second press and every key but escape do nothing. `set_value`, `select` and `set_ramp` end the drag where it is, and return `:committed` if it had changed something, whatever ramp `set_ramp` is given. `set_value` also does whenever a stop is selected, even if it had that value. Otherwise `set_ramp` is `:handled`, and the app has to save the ramp that it supplied.
 - A `select` that would leave the selection as it is, and a `set_value` with nothing selected, change nothing, leave any drag running and return `:handled`. While stops are torn off, nothing is selected and the ramp doesn't have them, so selecting just those is such a call too.
 - A point that isn't finite is ignored.
 - Each new committed edit is one step of the history, and drops all that could be redone. A whole drag is one, with any stop that its press added, whichever call ends it. Selecting, placing a guide, changing the view, and a drag that's canceled or changes nothing are never steps.

@@ -218,8 +218,8 @@ pub fn Editor.set_grid(edit self, divisions: Int?) fails BadGrid {
 // select afresh after an unrelated ramp.
 //
 // Like a change by the next two, this ends any drag where it is, since the drag's next move would
-// wipe it out. It's only `committed` if that drag had moved the guide, since the caller already has
-// the ramp.
+// wipe it out. It's `committed` if that drag had changed something, and otherwise `handled`, so
+// save the ramp that you supply whatever it returns.
 pub fn Editor.set_ramp(edit self, take ramp: Ramp<T>) -> ignorable Response {
   claim identical(self, Editor {
     ..old self,
@@ -237,13 +237,12 @@ pub fn Editor.set_ramp(edit self, take ramp: Ramp<T>) -> ignorable Response {
     @has_selected(old @selection)
   }
 
-  has_guide_moved = @has_drag_moved_guide()
-  @end_drag()
+  response = @end_drag()
   before = @snapshot()
   @selection = before.selection_in(ramp)
   @ramp = ramp
   @record(before)
-  if has_guide_moved { :committed } else { :handled }
+  response
 }
 
 // What stays selected when another ramp takes this one's place.
@@ -703,15 +702,12 @@ pub fn Editor.clear_history(edit self) { @history = History<T>.new(@history.limi
 // What to tell the caller if any drag that's running ends where it is now.
 fn Editor.outcome_of_drag(self) -> Response {
   gesture = @gesture else return :handled
-  if @has_drag_moved_guide() or not is_arranged_alike(@ramp, gesture.before.ramp) {
+  has_moved_guide = gesture.held is :anchor(_, guide, _) and @canvas != guide
+  if has_moved_guide or not is_arranged_alike(@ramp, gesture.before.ramp) {
     :committed
   } else {
     :handled
   }
-}
-
-fn Editor.has_drag_moved_guide(self) -> Bool {
-  @gesture?.held is :anchor(_, guide, _) and @canvas != guide
 }
 
 // Events never change a stop's value, so there's no need for values that can be compared.

@@ -788,12 +788,13 @@ test "each of the app's calls reports a guide that was being dragged, and no emp
   expect response == if has_moved { :committed } else { :handled }
 }
 
-test "a new value is committed, and a selection or a new ramp isn't" {
+test "a new value is committed, and a selection or a new ramp isn't, unless it ends an edit" {
   var editor = editor_of(three_stops)
   earlier = editor.ramp
   expect editor.select(ids([1])) == :handled and editor.set_value(99.0) == :committed
-  editor.press(:bar, vec2(125.0, row))
   expect editor.set_ramp(earlier) == :handled
+  editor.press(:bar, vec2(125.0, row))
+  expect editor.set_ramp(earlier) == :committed
 }
 
 test "a new ramp keeps only the selected stops that still exist" {

@@ -101,7 +101,7 @@ test "a preset that ends a drag comes after it, and is a step even if it's the s
   var editor = editor_of(abc)
   editor.press(:bar, vec2(200.0, 68.0))
   editor.drag(vec2(200.0, 200.0))
-  expect editor.set_ramp(editor.ramp) == :handled and steps(editor) == (2, 0)
+  expect editor.set_ramp(editor.ramp) == :committed and steps(editor) == (2, 0)
   editor.key(:undo)
   expect shows(editor, [(0, 0.0), (1, 100.0)], [])
   editor.key(:undo)
