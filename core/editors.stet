@@ -119,6 +119,17 @@ pub fn Editor.new(
 // Shows the ramp along a guide, or with none hides it. Call it again when the layout changes.
 // When the canvas is zoomed or scrolled, call `change_view`.
 pub fn Editor.place(edit self, surface: Surface, guide: Guide?) {
+  claim if surface is :canvas
+      and guide is some(given)
+      and old @canvas is some(shown)
+      and given.shape == shown.shape
+      and distance(shown.start, given.start) < 1e-6
+      and distance(shown.end, given.end) < 1e-6 {
+    identical(self, old self)
+  } else {
+    identical(@guide(surface), guide)
+  }
+
   match surface {
     :bar => @bar = guide
     :canvas => {

@@ -220,6 +220,29 @@ test "an app that echoes the selection after every event gets what a quiet one d
   }
 }
 
+test "an app that lays out its saved guide after every event gets what a quiet one does" (
+  seed: u32,
+) {
+  var rng = random.new(seed), quiet = new_editor(), placing = new_editor()
+  for _ in 0..150 {
+    event = history_event(edit rng, quiet)
+    modifiers = Modifiers { shift: rng.below(3) == 0 }
+    expect send(edit placing, event, modifiers) == send(edit quiet, event, modifiers)
+
+    // The app keeps the guide in the artwork's units, under some zoom and scroll.
+    shown = placing.guide(:canvas) else continue
+    scale = 0.1 + 10.0 * rng.float()
+    shift = jitter(edit rng, 5000.0)
+    ends = [shown.start, shown.end].map(end => (end - shift) * (1.0 / scale) * scale + shift)
+    placing.place(:canvas, Guide.new(shown.shape, ends[0], ends[1]))
+
+    expect placing.guide(:canvas) == quiet.guide(:canvas)
+    expect placing.ramp.markers == quiet.ramp.markers
+    expect placing.steps_to_undo() == quiet.steps_to_undo()
+    expect placing.steps_to_redo() == quiet.steps_to_redo()
+  }
+}
+
 test "saving the stops and loading them back never changes which are selected" (seed: u32) {
   var rng = random.new(seed), editor = new_editor()
   for _ in 0..150 {
