@@ -60,5 +60,6 @@
 - Undo brings back the stops and the selection from just before the step, which for a drag is before its press. Redo brings back those from just after it, so if `select` ended a drag, it's the drag's own selection. Ids, values, midpoints and the order of stacked stops are all exact.
 - Undo and redo are `:committed`, or `:ignored` if there's no step to take and no drag is running. Modifiers make no difference to them.
 - Undoing or redoing an anchor's drag puts the guide where it lay in the artwork, as seen in the view of now. No other step touches a guide.
-- The anchors' steps are forgotten in both directions, and the others stay, if the app hides the canvas or gives it any guide but the one that it shows at that moment, even during a drag. The same happens if a change of view would leave a guide in the history invalid, so the history never makes one be refused.
+- If the canvas is given a guide of the shape that it shows at that moment, with each end less than a millionth of a pixel from where it is, nothing changes, even during a drag. It keeps the guide that it has, and every step. The bar always takes the guide that it's given.
+- The anchors' steps are forgotten in both directions, and the others stay, if the app hides the canvas or gives it any other guide, even during a drag. The same happens if a change of view would leave a guide in the history invalid, so the history never makes one be refused.
 - The history keeps 100 steps, or the number that the editor was made with, and drops the oldest first. Clearing it changes nothing else, and a drag that's running still makes its step. A full history doesn't slow a drag's moves.

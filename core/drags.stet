@@ -4,7 +4,7 @@
 // way, whatever the pointer crossed, squeezed or tore off, and going back restores it exactly.
 
 import ./grids { Divisions, nearest_line }
-import ./guides { Guide, Point, Spot, distance }
+import ./guides { Guide, Point, Spot, distance, rounding_error }
 import ./handles { Anchor, View }
 import ./positions {
   Midpoint, Offset, Position, nearest_position, stay_apart_as_floats, survives_as_float,
@@ -18,9 +18,6 @@ const seam_hold = 0.125
 
 // Anchors that are any closer are on the same pixel.
 const min_anchor_gap = 0.5
-
-// A shift of fewer pixels than this is only what rounding left of a change of view.
-const rounding_error = 1e-6
 
 // Follows a pointer that has grabbed something at a position on the bar.
 pub type Grip {

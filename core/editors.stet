@@ -117,7 +117,8 @@ pub fn Editor.new(
 }
 
 // Shows the ramp along a guide, or with none hides it. Call it again when the layout changes.
-// When the canvas is zoomed or scrolled, call `change_view`.
+// When the canvas is zoomed or scrolled, call `change_view`. If the canvas is given the shape that
+// it shows, with each end less than a millionth of a pixel from where it is, nothing changes.
 pub fn Editor.place(edit self, surface: Surface, guide: Guide?) {
   claim if surface is :canvas
       and guide is some(given)
@@ -133,7 +134,8 @@ pub fn Editor.place(edit self, surface: Surface, guide: Guide?) {
   match surface {
     :bar => @bar = guide
     :canvas => {
-      if guide != @canvas { @history.forget_guides() }
+      if @canvas is some(shown) and guide is some(given) and shown.is_same_as(given) { return }
+      @history.forget_guides()
       @canvas = guide
     }
   }

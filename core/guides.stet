@@ -6,6 +6,9 @@ import ./positions { Position, nearest_position }
 
 pub type Point = Vec2<F64>
 
+// A distance of fewer pixels than this is only what rounding left, as of a change of view.
+pub const rounding_error = 1e-6
+
 // A radial gradient's bar runs from the center out to the rim. A conic one's runs once around the
 // rim, clockwise, so its two ends meet.
 pub type Shape = line | radial | conic
@@ -27,6 +30,13 @@ pub fn Guide.new(shape: Shape, start: Point, end: Point) -> Guide fails BadGuide
   guide = Guide { shape, start, end }
   if not 0.0 < guide.length() < F64.infinity() { fail BadGuide {} }
   guide
+}
+
+// Whether they differ by no more than rounding.
+internal fn Guide.is_same_as(self, other: Guide) -> Bool {
+  @shape == other.shape
+    and distance(@start, other.start) < rounding_error
+    and distance(@end, other.end) < rounding_error
 }
 
 // The guide when what was at pixel p is at p * scale + shift, or none if that's no valid guide.

@@ -362,6 +362,13 @@ fn is_same_scene(a: Scene, b: Scene) -> Bool {
     and (end - other_end).length() < 1e-6
 }
 
+fn is_same_guide(given: Guide?, shown: Guide?) -> Bool {
+  given is some(a)
+    and shown is some(b)
+    and a.shape == b.shape
+    and max((a.start - b.start).length(), (a.end - b.end).length()) < 1e-6
+}
+
 // This favors what the history is about, which the other runs would seldom reach.
 fn history_event(edit rng: random.Rng, editor: Editor<F64>) -> Event {
   guide = editor.guide(:canvas) else return :place(:canvas, new_editor().guide(:canvas))
@@ -373,6 +380,7 @@ fn history_event(edit rng: random.Rng, editor: Editor<F64>) -> Event {
     11..=12 => :press(:canvas, pick(edit rng, [guide.start, guide.end]))
     13 => :place(:canvas, if rng.below(4) == 0 { none } else { guide })
     14 => :change_view(0.5 + rng.float(), jitter(edit rng, 50.0))
+    15 => :place(:canvas, Guide.new(guide.shape, guide.start, guide.end + jitter(edit rng, 1e-6)))
     else => random_event(edit rng, editor, [editor.ramp, new_editor().ramp])
   }
 }
@@ -433,7 +441,9 @@ test "undo and redo agree with a list of whole scenes" (seed: u32) {
       }
       :set_value(_) => if not before.selection.is_empty() { model.add(:value, before, after) }
       :set_ramp(_) => model.add(:other, before, after)
-      :place(surface, guide) => if surface is :canvas and guide != shown { model.forget_anchors() }
+      :place(surface, guide) => if surface is :canvas and not is_same_guide(guide, shown) {
+        model.forget_anchors()
+      }
       :change_view(scale, shift) => {
         model.scale *= scale
         model.shift = model.shift * scale + shift

@@ -214,6 +214,9 @@ test "any other drag goes on as it does after place" (
     placed.press(surface, handle.point)
     for (change, x, y) in steps {
       look(edit viewed, edit camera, change)
+
+      // It's hidden first, or it would keep a guide that's within a millionth of a pixel.
+      placed.place(:canvas, none)
       placed.place(:canvas, viewed.guide(:canvas))
       pointer = handle.point + vec2(F64(x), F64(y))
       expect viewed.drag(pointer) == placed.drag(pointer)
@@ -222,6 +225,14 @@ test "any other drag goes on as it does after place" (
 
     expect viewed.guide(:bar) == editor.guide(:bar) and viewed.release() == placed.release()
   }
+}
+
+test "a change of view counts however small it is, where placing its result wouldn't" {
+  var viewed = editor_with_line(), placed = editor_with_line()
+  viewed.change_view(1.0, vec2(1e-7, 0.0))
+  placed.place(:canvas, viewed.guide(:canvas))
+  expect viewed.guide(:canvas)?.start == vec2(100.0 + 1e-7, 100.0)
+  expect placed.guide(:canvas) == editor_with_line().guide(:canvas)
 }
 
 test "zooming out is refused once the guide would have no length, and canceling still works" {
