@@ -219,3 +219,69 @@ test "it's still restored if a zoom has taken the press further from the guide" 
   editor.drag(start)
   expect editor.release() == :handled and points(editor) == off_grid
 }
+
+fn positions(editor: Editor<F64>) -> List<Position> {
+  editor.selected().map(marker => marker.stop.position)
+}
+
+const narrow: List<(Position, F64)> = [
+  (0, 0.0),
+  (0.62, 62.0),
+  (0.63, 63.0),
+  (0.64, 64.0),
+  (1, 100.0),
+]
+
+test "a group's end passes over a line behind its other end, and stacks if it's aimed there" {
+  var editor = editor_of(narrow)
+  editor.select(ids([1, 2, 3]))
+  editor.press(:bar, vec2(256.0, 14.0))
+  for x in [259.0, 250.0] {
+    editor.drag(vec2(x, 14.0))
+    expect positions(editor) == [0.62, 0.66, 0.7]
+  }
+
+  editor.drag(vec2(each(248.0, 240.0), 14.0))
+  expect positions(editor) == [0.62, 0.62, 0.62]
+  editor.drag(vec2(259.0, 14.0), alt)
+  expect positions(editor) == [0.62, 0.63375, 0.6475]
+}
+
+test "a group's end passes over a line right at its other end, and stacks short of the next" {
+  var editor = editor_of([(0, 0.0), (0.52, 52.0), (0.6, 60.0), (1, 100.0)])
+  editor.select(ids([1, 2]))
+  editor.press(:bar, vec2(208.0, 14.0))
+  editor.drag(vec2(232.0, 14.0))
+  expect positions(editor) == [0.5, 0.6]
+  editor.drag(vec2(244.0, 14.0))
+  expect positions(editor) == [0.6, 0.6]
+  editor.cancel()
+
+  editor.press(:bar, vec2(240.0, 14.0))
+  editor.drag(vec2(212.0, 14.0))
+  expect positions(editor) == [0.52, 0.6]
+  editor.drag(vec2(204.0, 14.0))
+  expect positions(editor) == [0.52, 0.52]
+}
+
+test "a group's end that's aimed at the other end or past it stacks, though a line ahead is nearest" {
+  var editor = editor_of([(0, 0.0), (0.58, 58.0), (0.8, 80.0), (1, 100.0)])
+  editor.select(ids([1, 2]))
+  editor.press(:bar, vec2(320.0, 14.0))
+  editor.drag(vec2(each(232.0, 228.0), 14.0))
+  expect positions(editor) == [0.58, 0.58]
+}
+
+test "a narrow group's end still snaps onto another stop, and is restored by going away and back" {
+  var editor = editor_of(narrow + [(0.66, 66.0), (0.615, 61.0)])
+  editor.select(ids([1, 2, 3]))
+  editor.press(:bar, vec2(256.0, 14.0))
+  editor.drag(vec2(262.0, 14.0))
+  expect positions(editor) == [0.62, 0.64, 0.66]
+  editor.drag(vec2(249.0, 14.0))
+  expect positions(editor) == [0.62, 0.62, 0.62]
+  editor.drag(vec2(256.0, -100.0))
+  expect positions(editor) == [0.62, 0.66, 0.7]
+  editor.drag(vec2(256.0, 14.0))
+  expect positions(editor) == [0.62, 0.63, 0.64] and editor.release() == :handled
+}
