@@ -3,7 +3,7 @@
 
 import ./core/editors { Editor, Key, Modifiers, Response, Surface }
 import ./core/guides { Point }
-import ./core/ramps { Ramp, StopId, keeps_spacing, only_these_moved }
+import ./core/ramps { GroupEnd, Ramp, StopId, keeps_spacing, only_these_moved }
 
 pub fn reverse_twice<T: Owned + Copy>(edit ramp: Ramp<T>) {
   claim identical(ramp.markers, old ramp.markers)
@@ -146,6 +146,24 @@ pub fn drag_with_alt<T: Owned + Copy>(
   plain.set_grid(none) catch _ { panic("none is accepted") }
   plain.drag(point, Modifiers { shift, alt: true })
   editor.drag(point, Modifiers { shift, alt: true })
+  plain
+}
+
+// Moves the pointer while it holds a group's end. Returns an editor that had the same move, without
+// a grid.
+pub fn stretch_with_grid<T: Owned + Copy>(
+  edit editor: Editor<T>,
+  end: GroupEnd,
+  point: Point,
+  modifiers: Modifiers,
+) -> Editor<T> {
+  proved require editor.is_holding(:stretch(end))
+  claim editor.ramp.is_stack(editor.selection) == result.ramp.is_stack(result.selection)
+
+  var plain = editor
+  plain.set_grid(none) catch _ { panic("none is accepted") }
+  plain.drag(point, modifiers)
+  editor.drag(point, modifiers)
   plain
 }
 

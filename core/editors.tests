@@ -442,6 +442,41 @@ fn ramp_with_grid(grabbed: Editor<F64>, now: Editor<F64>, point: Point) -> Ramp<
   ramp
 }
 
+// Without a grid, a group is a stack if its end is aimed at the other or past it, or snaps there.
+test "the grid neither squeezes a group into a stack nor keeps it from being one" (
+  shape: Shape,
+  seed: u32,
+) {
+  guide = guide_of(shape)
+  var rng = random.new(seed)
+  for _ in 0..20 {
+    // The group's ends are often on lines, and often have no line between them.
+    low = rng.below(100)
+    high = min(100, low + 1 + rng.below(if rng.below(2) == 0 { 5 } else { 100 }))
+    places = [low, high, rng.below(101)]
+    var editor = editor_of(places.map(place => (hundredths(place), 1.0)), shape)
+    editor.select(ids([0, 1]))
+    editor.set_grid(1 + rng.below(if rng.below(4) == 0 { 1000 } else { 12 }))
+    ends = editor.handles(:bar).filter(handle => handle.part is :stretch(_))
+    editor.press(:bar, ends[rng.below(2)].point)
+    for _ in 0..10 {
+      aim = (places[rng.below(2)] + rng.below(21) - 10).clamp(0, 100)
+      point = guide.point_at(hundredths(aim), -36.0)
+      var plain = copy editor
+      plain.set_grid(none)
+      plain.drag(point)
+      editor.drag(point)
+      expect is_stack(editor.selected()) == is_stack(plain.selected())
+    }
+  }
+}
+
+fn hundredths(count: Int) -> Position { Offset.units(count * 10_000_000) }
+
+fn is_stack(markers: [Marker<F64>]) -> Bool {
+  markers.all(marker => marker.stop.position == markers[0].stop.position)
+}
+
 // It's none for a shake.
 fn Editor.spot_for_test(self, point: Point) -> Spot? {
   gesture = try @gesture

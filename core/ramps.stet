@@ -290,6 +290,14 @@ pub fn Ramp.stretch(edit self, ids: Set<StopId>, end: GroupEnd, to: Position) {
   @markers = repositioned(@markers, ids, at => rescaled(at, low, high, new_low, new_high))
 }
 
+pub spec fn Ramp.is_stack(self, ids: Set<StopId>) -> Bool {
+  every a in @markers {
+    every b in @markers {
+      if ids.has(a.id) and ids.has(b.id) { a.stop.position == b.stop.position }
+    }
+  }
+}
+
 // The end that's pulled goes as far as it may, the other stays, and the rest keep their
 // proportions.
 pub spec fn Ramp.is_stretched_into(
