@@ -20,6 +20,7 @@
 14. The grid never changes the spacing of a group that I drag by one of its stops.
 15. With alt down, or once the grid is taken away, stops land just where they would if there had never been one.
 16. Saving my stops and loading them straight back never changes which are selected.
+17. The grid never squeezes a group into a stack unless I aim its end at the other end or past it.
 
 ## Other rules
 - Mirroring is reversing, of the whole ramp or of a selected group. Nothing doubles a ramp into A-B-A.
@@ -29,7 +30,8 @@
 - Adding a stop resets the midpoints on either side, so the picture stays the same, up to rounding, if the blend is linear. Removing a stop leaves the other midpoints alone, so the old one only comes back if the new stop is torn off in the drag that added it.
 - A midpoint belongs to the stop on its left, and travels with it. The editor keeps it between 5% and 95%, unless it was already outside. It has no handle if its stops are less than two grab radii apart.
 - The app can give the editor one grid, for both surfaces, of 1 to 1000 equal divisions. Any other number is refused, and a new editor has none. With n divisions, the lines are at 0, 1/n, 2/n and so on up to 1, each rounded to the nearest position.
-- With a grid and without alt, a dragged stop lands on the line nearest to the position that the pointer aims it at, however far off that is, and on the higher of two that are as near. Snapping onto another stop comes first, even between lines, and so does rule 3. A dragged end of a group lands as a stop does.
+- With a grid and without alt, a dragged stop lands on the line nearest to the position that the pointer aims it at, however far off that is, and on the higher of two that are as near. Snapping onto another stop comes first, even between lines, and so does rule 3.
+- A dragged end of a group lands as a stop does, except that it passes over the lines at or behind its other end, and takes the nearest of the rest. Aimed at the other end or past it, it makes a stack there. Snapping onto another stop still comes first, even if that makes a stack or prevents one.
 - In a group, it's the stop that I hold that lands on the line, unless the group has to stop short at an end of the bar.
 - Midpoints, anchors, keys and the place where a press adds a stop take no notice of the grid.
 - Setting the grid or taking it away is no edit and no step, and leaves a run open. A running drag uses the new setting from its next move. Undoing, redoing and canceling leave the setting alone.

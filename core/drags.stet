@@ -3,7 +3,7 @@
 // Each move starts again from the ramp as it was when it was grabbed. So nothing is lost along the
 // way, whatever the pointer crossed, squeezed or tore off, and going back restores it exactly.
 
-import ./grids { Divisions, nearest_line }
+import ./grids { Divisions, nearest_line, nearest_line_short_of }
 import ./guides { Guide, Point, Spot, distance, rounding_error }
 import ./handles { Anchor, View }
 import ./positions {
@@ -99,6 +99,9 @@ fn position_of(along: F64) -> Position {
 // The nearest magnet that's in range, or else the grid's nearest line, or else just where the
 // pointer aims. A magnet doesn't win over the place where the drag began, and nor does a line once
 // the pointer has been away and come back, so it's always possible to go back there.
+//
+// If it's a group's end that's held, no line takes it onto its `other_end` or across it. So whether
+// the group becomes a stack is never up to the grid.
 pub fn Grip.landing(
   self,
   view: View,
@@ -106,6 +109,7 @@ pub fn Grip.landing(
   magnets: [Position],
   can_snap: Bool,
   grid: Divisions? = none,
+  other_end: Position? = none,
 ) -> Position {
   claim if aim.along == F64(@origin)
       and (grid is none or not can_snap or (@has_been_away and not aim.is_away)) {
@@ -127,7 +131,13 @@ pub fn Grip.landing(
   aimed = position_of(aim.along)
   prove if aim.along == F64(@origin) { aimed == @origin }
   if aimed == @origin and @has_been_away and not aim.is_away { return aimed }
-  if can_snap and grid is some(divisions) { nearest_line(aimed, divisions) } else { aimed }
+  if not can_snap { return aimed }
+
+  divisions = grid else return aimed
+  match other_end {
+    some(barrier) => nearest_line_short_of(barrier, aimed, divisions)
+    none => nearest_line(aimed, divisions)
+  }
 }
 
 // Where a dragged midpoint ends up. It stays out of the last 5% at each end, where the blend would

@@ -462,10 +462,7 @@ fn Editor.hold(self, part: Part, spot: Spot) -> Held {
       segment = between(markers[index].stop, markers[index + 1].stop)
       :midpoint(id, segment, Grip.new(segment.halfway(), spot))
     }
-    :stretch(end) => {
-      (first, last) = @ramp.group_ends(@selection) else panic("only a group has these handles")
-      :stretch(end, Grip.new(markers[if end is :first { first } else { last }].stop.position, spot))
-    }
+    :stretch(end) => :stretch(end, Grip.new(position_of_end(@ramp, @selection, end), spot))
     :anchor(anchor) => {
       guide = @canvas else panic("only the canvas has anchors")
       :anchor(anchor, guide, point_of(guide, anchor))
@@ -477,6 +474,11 @@ fn Editor.snapshot(self) -> Snapshot<T> { Snapshot { ramp: @ramp, selection: @se
 
 fn index_of<T: Owned + Copy>(ramp: Ramp<T>, id: StopId) -> Int {
   ramp.markers.find_where(marker => marker.id == id) else panic("a handle's stop is in the ramp")
+}
+
+fn position_of_end<T: Owned + Copy>(ramp: Ramp<T>, group: Set<StopId>, end: GroupEnd) -> Position {
+  (first, last) = ramp.group_ends(group) else panic("only a group has ends to hold")
+  ramp.markers[if end is :first { first } else { last }].stop.position
 }
 
 // Follows the pointer, whose point is on the surface that was pressed. With no press, it's ignored.
@@ -512,6 +514,14 @@ pub fn Editor.drag(
       and identical(@selection, was.grabbed.selection)
   }
 
+  claim if (old self).spot_of_move(point) is some(spot)
+      and old @gesture is some(was)
+      and was.held is :stretch(end, grip)
+      and (old self).view(was.surface) is some(shown) {
+    to = was.landing_without_grid(grip, shown, spot, not modifiers.alt)
+    @ramp.is_stack(@selection) == was.grabbed.ramp.is_squeezed_flat(was.grabbed.selection, end, to)
+  }
+
   view = @view(@gesture?.surface else return :ignored) else return :ignored
   spot = view.guide.locate(point) else return :ignored
   was_torn_off = @is_tearing_off()
@@ -541,7 +551,10 @@ pub fn Editor.drag(
     }
     :stretch(end, grip) => {
       aim = grip.follow(view, spot)
-      landing = grip.landing(view, aim, other_positions(gesture.grabbed), can_snap, @grid)
+      other_end =
+        position_of_end(gesture.grabbed.ramp, group, if end is :first { :last } else { :first })
+      magnets = other_positions(gesture.grabbed)
+      landing = grip.landing(view, aim, magnets, can_snap, @grid, other_end)
       @ramp = gesture.grabbed.ramp
       @ramp.stretch(group, end, landing)
     }
@@ -574,6 +587,18 @@ spec fn Editor.spot_of_move(self, point: Point) -> Spot? {
     and distance(gesture.pressed_at, point) < @metrics.drag_threshold
     and not is_anchor_left_behind
   if is_shake { none } else { @guide(gesture.surface)?.locate(point) }
+}
+
+spec fn Gesture.landing_without_grid(
+  self,
+  grip: Grip,
+  view: View,
+  pointer: Spot,
+  can_snap: Bool,
+) -> Position {
+  var moved = grip
+  aim = moved.follow(view, pointer)
+  moved.landing(view, aim, other_positions(@grabbed), can_snap)
 }
 
 // What a drag of a stop or of a group's end may have done, with the pointer at this spot.

@@ -373,15 +373,18 @@ test "dragging any handle away and back restores the ramp" (
   expect editor.guide(:canvas) == guide_of(shape)
 }
 
-// Looks at every line, and keeps the last of the nearest.
-fn line_by_search(aim: Position, divisions: Divisions) -> Position {
-  var best: Position = 0
-  for index in 0..=divisions {
-    line: Position = Offset.units((2 * index * 1_000_000_000 + divisions) / (2 * divisions))
-    if (line - aim).abs() <= (best - aim).abs() { best = line }
-  }
+// Looks at every line that's allowed, and keeps the last of the nearest.
+fn line_by_search(
+  aim: Position,
+  divisions: Divisions,
+  is_allowed: fn(Position) -> Bool,
+) -> Position {
+  lines: List<Position> = List.filled_by(divisions + 1, index => {
+    Offset.units((2 * index * 1_000_000_000 + divisions) / (2 * divisions))
+  })
 
-  best
+  lines.filter(is_allowed).reversed().min_by(line => (line - aim).abs())
+    else panic("both ends of the bar are lines")
 }
 
 test "what's dragged lands on the stop that it would without a grid, or else on a line" (
@@ -431,15 +434,27 @@ fn ramp_with_grid(grabbed: Editor<F64>, now: Editor<F64>, point: Point) -> Ramp<
   })
 
   if is_snapped { return none }
-  line = line_by_search(aimed, try now.grid)
+  divisions = try now.grid
   var ramp = grabbed.ramp
   if held is :stretch(end, _) {
-    ramp.stretch(grabbed.selection, end, line)
+    group = grabbed.selected()
+    other = group[if end is :first { group.size - 1 } else { 0 }].stop.position
+    to = if is_ahead(aimed, other, end) {
+      line_by_search(aimed, divisions, line => is_ahead(line, other, end))
+    } else {
+      other
+    }
+
+    ramp.stretch(grabbed.selection, end, to)
   } else {
-    ramp.move(grabbed.selection, line - grip.origin)
+    ramp.move(grabbed.selection, line_by_search(aimed, divisions, _ => true) - grip.origin)
   }
 
   ramp
+}
+
+fn is_ahead(at: Position, other_end: Position, held: GroupEnd) -> Bool {
+  if held is :first { at < other_end } else { at > other_end }
 }
 
 // Without a grid, a group is a stack if its end is aimed at the other or past it, or snaps there.

@@ -9,10 +9,26 @@ pub fn nearest_line(at: Position, divisions: Divisions) -> Position {
   claim is_nearest_line(result, at, divisions)
 
   // The lines are rounded, so which of the two is nearer has to be measured from where they are.
-  index = min(at.units * divisions / 1_000_000_000, divisions - 1)
-  low = line(index, divisions)
-  high = line(index + 1, divisions)
+  (low, high) = lines_around(at, divisions)
   if at - low < high - at { low } else { high }
+}
+
+// The nearest line that can be got to without touching a barrier. A position that's right on the
+// barrier stays there.
+pub fn nearest_line_short_of(barrier: Position, at: Position, divisions: Divisions) -> Position {
+  claim (result < barrier) == (at < barrier) and (result > barrier) == (at > barrier)
+
+  if at == barrier { return at }
+
+  (low, high) = lines_around(at, divisions)
+  if low <= barrier < at { return high }
+  if at < barrier <= high { return low }
+  nearest_line(at, divisions)
+}
+
+fn lines_around(at: Position, divisions: Divisions) -> (Position, Position) {
+  index = min(at.units * divisions / 1_000_000_000, divisions - 1)
+  (line(index, divisions), line(index + 1, divisions))
 }
 
 // It's one of the lines, every higher one is further off, and no lower one is nearer.

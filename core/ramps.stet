@@ -275,6 +275,7 @@ pub type GroupEnd = first | last
 pub fn Ramp.stretch(edit self, ids: Set<StopId>, end: GroupEnd, to: Position) {
   claim only_these_moved(@markers, old @markers, ids)
   claim (old self).is_stretched_into(@markers, ids, end, to)
+  claim @is_stack(ids) == (old self).is_squeezed_flat(ids, end, to)
   claim stacks_keep_order(@markers, old @markers)
 
   (first, last) = @group_ends(ids) else return
@@ -296,6 +297,14 @@ pub spec fn Ramp.is_stack(self, ids: Set<StopId>) -> Bool {
       if ids.has(a.id) and ids.has(b.id) { a.stop.position == b.stop.position }
     }
   }
+}
+
+// The group is a stack already, or its end is taken to the other or past it.
+pub spec fn Ramp.is_squeezed_flat(self, ids: Set<StopId>, end: GroupEnd, to: Position) -> Bool {
+  (first, last) = @group_ends(ids) else return true
+  low = @markers[first].stop.position
+  high = @markers[last].stop.position
+  low == high or if end is :first { to >= high } else { to <= low }
 }
 
 // The end that's pulled goes as far as it may, the other stays, and the rest keep their
@@ -349,6 +358,8 @@ fn rescaled(
   new_high: Position,
 ) -> Position {
   claim if low < high { is_in_proportion(at, low, high, result, new_low, new_high) }
+  claim if at == low or new_low == new_high { result == new_low }
+  claim if low < high and at == high { result == new_high }
 
   along = (at - low).mul_div((new_high - new_low).units, (high - low).units, :half_even)
     else panic("the result is within the group's new length")
