@@ -96,3 +96,39 @@ test "a stop is torn off beyond the tearing distance from the bar, or from where
     expect editor.is_tearing_off() == (y < top or y > bottom)
   }
 }
+
+fn editor_without_reach(guide: Guide) -> Editor<F64> {
+  stops: List<Stop<F64>> = [Stop { position: 0, value: 0.0 }, Stop { position: 1, value: 100.0 }]
+  var editor = Editor<F64>.new(Ramp<F64>.new(stops, mix), Metrics { grab_radius: 0.0 })
+  editor.place(:bar, guide)
+  editor
+}
+
+fn short_bar() -> Guide { Guide.new(:line, vec2(0.0, 50.0), vec2(300.0, 50.0)) }
+
+test "with a grab radius of 0, a press would add a stop at every pixel between the bar's ends" {
+  editor = editor_without_reach(short_bar())
+  for x in 1..300 { expect editor.target(:bar, vec2(F64(x), 50.0)) is :add(_) }
+}
+
+test "with a grab radius of 0, a press would add a stop at every degree of a conic guide" {
+  editor = editor_without_reach(Guide.new(:conic, vec2(0.0, 0.0), vec2(100.0, 0.0)))
+  for degrees in 1..360 {
+    angle = F64(degrees).to_radians()
+    expect editor.target(:bar, vec2(angle.cos(), angle.sin()) * 100.0) is :add(_)
+  }
+}
+
+test "with a grab radius of 0, a second click grabs the stop that the first one added" {
+  var editor = editor_without_reach(short_bar())
+  editor.press(:bar, vec2(100.0, 50.0))
+  expect editor.release() == :committed and positions(editor) == [0, 0.333333333, 1]
+  expect editor.target(:bar, vec2(100.0, 50.0)) == :grab(:stop(StopId(2)))
+  editor.press(:bar, vec2(100.0, 50.0))
+  expect editor.release() == :handled and positions(editor) == [0, 0.333333333, 1]
+}
+
+test "with a grab radius of 0, a press beyond an end is ignored, however close it is" {
+  var editor = editor_without_reach(short_bar())
+  expect editor.press(:bar, vec2(each(301.0, 300.0000001, -1e-7, -1.0), 50.0)) == :ignored
+}
