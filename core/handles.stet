@@ -164,6 +164,15 @@ pub fn View.target<T: Owned + Copy>(
 ) -> Target {
   claim if result is :grab(:stop(id)) { ramp.has_stop(id) }
   claim if result is :grab(:anchor(_)) { @has_anchors }
+  claim if @guide.locate(point) is some(spot)
+      and 0.0 <= spot.along <= 1.0
+      and spot.across.abs() <= @metrics.bar_thickness / 2.0 {
+    result is not :nothing
+  }
+
+  claim if result is :add(at) {
+    every marker in ramp.markers { marker.stop.position != at }
+  }
 
   if @handle_in_reach(@handles(ramp, selection), point) is some(part) { return :grab(part) }
 

@@ -1,3 +1,5 @@
+import math { tau }
+import random
 import vectors { vec2 }
 import ./guides { Shape }
 import ./helpers { Sketch, guide_of, ids, ramp_of }
@@ -104,6 +106,40 @@ test "every handle can be grabbed on a guide of any size and direction" (
 
     for handle in view.handles(ramp, sketch.selection()) {
       expect view.target(ramp, sketch.selection(), handle.point) == :grab(handle.part)
+    }
+  }
+}
+
+// On the longest guides, the default grab radius is less than a position's rounding.
+test "a press on the bar grabs or adds, and never a twin, whatever the metrics and the guide" (
+  sketch: Sketch,
+  shape: Shape,
+  seed: u32,
+) {
+  var rng = random.new(seed), ramp = sketch.ramp()
+  for grab_radius in [0.0, 1e-9, 8.0] {
+    for (length, bar_thickness) in [(0.25, 20.0), (300.0, 20.0), (300.0, 0.0), (1e12, 20.0)] {
+      start = vec2(rng.float(), rng.float()) * 100.0
+      angle = rng.float() * tau
+      end = start + vec2(angle.cos(), angle.sin()) * length
+      metrics = Metrics { grab_radius, bar_thickness }
+      view = View { guide: Guide.new(shape, start, end), has_anchors: false, metrics }
+      fraction = 0.001 + 0.998 * rng.float()
+      turned = angle + fraction * tau
+      point = if shape is :conic {
+        start + vec2(turned.cos(), turned.sin()) * length
+      } else {
+        start.mix(end, fraction)
+      }
+
+      target = view.target(ramp, ids([]), point)
+      expect target is not :nothing
+      if target is :add(at) {
+        expect F64(at).is_near(fraction, 1e-9)
+        id = ramp.add(at)
+        expect view.target(ramp, ids([]), point) is :grab(part)
+          and (grab_radius == 8.0 or part == :stop(id))
+      }
     }
   }
 }
