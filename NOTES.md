@@ -48,6 +48,7 @@
 - After `change_view`, the next move puts a held anchor under the pointer again, as many pixels off as when it was grabbed. Any other drag goes on as it does after `place`. An anchor within a millionth of a pixel of where it began counts as not moved, so that a zoom's rounding isn't an edit.
 - If an anchor is pressed but not yet dragged, and the view carries it the drag threshold or more, the pointer's next move brings it back under the pointer, however small that move is, and that's an edit.
 - `change_view` is refused if either the canvas's guide or the one that canceling would restore would be no valid guide. A hidden canvas stays hidden.
+- Whatever the grab radius, a press on the bar between its ends grabs a handle or adds a stop, on every shape of guide. If a stop is already at the very position where it would add one, it grabs that stop, and on a conic guide 0 and 1 count as one position for this. Beyond an end, the bar reaches for a grab radius. However thin it is, a point within a millionth of a pixel of it is on it.
 - A press grabs the nearest handle in reach. If several are at the same point, as with a `row_spacing` of 0, it grabs the first that `handles` lists.
 - If `set_ramp` is given just as many stops, at just the same positions, the selection stays at the same places in the left-to-right order, whatever the ids and values. With any other ramp it's kept by id. Ids only mean something within one ramp and its copies, so with an unrelated ramp, other stops can end up selected.
 - A press that misses everything leaves the selection alone.

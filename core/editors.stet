@@ -349,6 +349,16 @@ pub fn Editor.handles(self, surface: Surface) -> List<Handle<T>> {
 pub fn Editor.target(self, surface: Surface, point: Point) -> Target {
   claim if result is :grab(:stop(id)) { @ramp.has_stop(id) }
   claim if result is :grab(:anchor(_)) { surface is :canvas }
+  claim if @guide(surface)?.locate(point) is some(spot)
+      and 0.0 <= spot.along <= 1.0
+      and spot.across.abs() <= @metrics.bar_thickness / 2.0 {
+    result is not :nothing
+  }
+
+  claim if result is :add(at) {
+    every marker in @ramp.markers { marker.stop.position != at }
+  }
+
   claim if is_any_in_reach(@handles(surface), point, @metrics.grab_radius) {
     result is :grab(part)
       and is_nearest_in_reach(part, @handles(surface), point, @metrics.grab_radius)

@@ -9,7 +9,7 @@
 //        ^     ^   ^     ^  stops
 //              ^            and the rest of a stack
 
-import ./guides { Guide, Point, Spot, distance }
+import ./guides { Guide, Point, Spot, distance, rounding_error }
 import ./positions { Position, nearest_position }
 import ./ramps { GroupEnd, Marker, Ramp, StopId, between }
 
@@ -179,7 +179,8 @@ pub fn View.target<T: Owned + Copy>(
   spot = @guide.locate(point) else return :nothing
   at = nearest_position(spot.along) else panic("a spot is finite")
   if not @is_on_bar(spot, at) { return :nothing }
-  if @stop_level_with(ramp.markers, spot.along) is some(id) { :grab(:stop(id)) } else { :add(at) }
+  id = @stop_level_with(ramp.markers, spot.along, at) else return :add(at)
+  :grab(:stop(id))
 }
 
 fn View.handle_in_reach<T: Owned + Copy>(self, handles: [Handle<T>], point: Point) -> Part? {
@@ -214,26 +215,35 @@ pub spec fn is_nearest_in_reach<T: Owned + Copy>(
   }
 }
 
+// The bar reaches a grab radius beyond each end. Even with no thickness it can be pressed, though a
+// point on a slant or a rim is rounded to one side of it.
 fn View.is_on_bar(self, spot: Spot, nearest: Position) -> Bool {
-  edge = @metrics.bar_thickness / 2.0
+  edge = max(@metrics.bar_thickness / 2.0, rounding_error)
   -edge <= spot.across <= max(edge, @metrics.row_spacing + @metrics.grab_radius)
-    and @guide.pixels_ahead(nearest, spot.along).abs() <= @metrics.grab_radius
+    and (0.0 <= spot.along <= 1.0 or @is_in_reach(nearest, spot.along))
 }
 
-// Of a stack, this picks the stop whose value shows on the pointer's side of the hard edge.
-fn View.stop_level_with<T: Owned + Copy>(self, markers: [Marker<T>], along: F64) -> StopId? {
+fn View.is_in_reach(self, at: Position, along: F64) -> Bool {
+  @guide.pixels_ahead(at, along).abs() <= @metrics.grab_radius
+}
+
+// The nearest stop in reach, or else one that's right at the position that `along` rounds to. Of a
+// stack, this picks the stop whose value shows on the pointer's side of the hard edge.
+fn View.stop_level_with<T: Owned + Copy>(
+  self,
+  markers: [Marker<T>],
+  along: F64,
+  rounded: Position,
+) -> StopId? {
   claim if result is some(id) {
     any marker in markers { marker.id == id }
   }
 
   nearest = try markers.min_by(marker => @guide.pixels_ahead(marker.stop.position, along).abs())
-  ahead = @guide.pixels_ahead(nearest.stop.position, along)
-  if ahead.abs() > @metrics.grab_radius { return none }
-
-  stack =
-    markers.filter(marker => @place_of(marker.stop.position) == @place_of(nearest.stop.position))
+  level = if @is_in_reach(nearest.stop.position, along) { nearest.stop.position } else { rounded }
+  stack = markers.filter(marker => @place_of(marker.stop.position) == @place_of(level))
 
   // Where a conic bar's ends meet, the stops at 1 come before those at 0.
   in_turn = stack.sorted_by(marker => -marker.stop.position)
-  if ahead > 0.0 { in_turn.first()?.id } else { in_turn.last()?.id }
+  if @guide.pixels_ahead(level, along) > 0.0 { in_turn.first()?.id } else { in_turn.last()?.id }
 }

@@ -71,6 +71,20 @@ test "a press beside a hard edge grabs the stop that shows on that side" {
   expect view_of(:conic).target(ramp, ids([]), vec2(200.0, 97.0)) == :grab(:stop(1))
 }
 
+test "with no reach, a press that rounds to a stack still grabs the stop on its side" {
+  metrics = Metrics { grab_radius: 0.0 }
+  line = View { ..view_of(:line), metrics }
+  stacked = ramp_of([(0.5, 1.0), (0.5, 2.0)])
+  expect line.target(stacked, ids([]), vec2(150.0 - 1e-8, 100.0)) == :grab(:stop(0))
+  expect line.target(stacked, ids([]), vec2(150.0 + 1e-8, 100.0)) == :grab(:stop(1))
+
+  // Either end of a conic bar stands for the seam.
+  conic = View { ..view_of(:conic), metrics }
+  before_seam = vec2(200.0, 100.0 - 1e-8)
+  expect conic.target(ramp_of([(0, 1.0), (1, 2.0)]), ids([]), before_seam) == :grab(:stop(1))
+  expect conic.target(ramp_of([(0, 1.0), (0.5, 2.0)]), ids([]), before_seam) == :grab(:stop(0))
+}
+
 test "every handle can be grabbed, even in a stack" (sketch: Sketch, shape: Shape) {
   view = view_of(shape, has_anchors: true)
   for handle in view.handles(sketch.ramp(), sketch.selection()) {
