@@ -1,7 +1,7 @@
 # Notes
 
 ## Open questions
-- **Should a stop that's between the grid's lines still be restored when I drag it away and back?** The grid would put it on a line, but rule 3 says that it's restored, so rule 3 wins. Once the pointer has been beyond the tearing distance, the stop goes back to where it began whenever the pointer is near the bar and exactly level with the press. A pixel further along, or if the pointer was never away, it takes the line. It could instead always take the line, which would weaken rule 3, or be restored anywhere near the press.
+None.
 
 ## What must always hold
 1. My gradient always has at least two stops, in order along the bar.
@@ -32,6 +32,7 @@
 - The app can give the editor one grid, for both surfaces, of 1 to 1000 equal divisions. Any other number is refused, and a new editor has none. With n divisions, the lines are at 0, 1/n, 2/n and so on up to 1, each rounded to the nearest position.
 - With a grid and without alt, a dragged stop lands on the line nearest to the position that the pointer aims it at, however far off that is, and on the higher of two that are as near. Snapping onto another stop comes first, even between lines, and so does rule 3.
 - A dragged end of a group lands as a stop does, except that it passes over the lines at or behind its other end, and takes the nearest of the rest. Aimed at the other end or past it, it makes a stack there. Snapping onto another stop still comes first, even if that makes a stack or prevents one.
+- A stop between the grid's lines is restored only exactly level with the press, near the bar, after the pointer has been beyond the tearing distance. A pixel further along, or if the pointer was never away, it takes a line. The same goes for a group's end.
 - In a group, it's the stop that I hold that lands on the line, unless the group has to stop short at an end of the bar.
 - Midpoints, anchors, keys and the place where a press adds a stop take no notice of the grid.
 - Setting the grid or taking it away is no edit and no step, and leaves a run open. A running drag uses the new setting from its next move. Undoing, redoing and canceling leave the setting alone.
@@ -41,7 +42,7 @@
 - A group can be squeezed into a stack, but not turned inside out.
 - Reversing a group also mirrors any unselected stops that lie inside it.
 - On a conic guide, a dragged stop waits at the seam for an eighth of a turn before it jumps to the other end.
-- A torn-off stop comes back to a conic guide where the pointer aims it, whichever way around the pointer came, and slides on from there. Within a grab radius of the seam, it counts as arriving by the shorter way from where the drag began. A group comes as near to its aim as it can with all its stops between 0 and 1.
+- A torn-off stop comes back to a conic guide where the pointer aims it, whichever way around the pointer came, and slides on from there. Within a grab radius of the seam, it counts as arriving by the shorter way from where the drag began. A group comes as near to its aim as it can with all its stops between 0 and 1. That nearness is measured from 0 to 1, never across the seam.
 - Once the pointer has been beyond the tearing distance of a conic guide, what it holds goes back to the end where it began whenever the pointer is near the rim and within a grab radius of the angle that it pressed at. So that drag can't take a stop once around, from 0 to 1.
 - On a conic guide whose radius is less than four rows, the rows inside it are a quarter of the radius apart.
 - Dragging a circle's center moves the whole circle. An anchor can't be dropped within half a pixel of the other one, unless it began at least that close. While an anchor is held, its drag overrides any guide that `place` gives the canvas.

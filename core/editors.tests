@@ -296,6 +296,15 @@ test "a torn-off stop comes back within a grab radius of its aim, and right on i
   }
 }
 
+test "a torn-off group comes back as near to its aim as it can without crossing the seam" {
+  var editor = editor_of([(0, 1.0), (0.1, 2.0), (0.5, 3.0), (1, 4.0)], :conic)
+  editor.select(ids([1, 2]))
+  editor.press(:bar, polar(0.5, 118.0))
+  for turns in [0.5, 0.75, 0.95, 0.02] { editor.drag(polar(turns, 200.0)) }
+  editor.drag(polar(0.02, 118.0))
+  expect position_of(editor, 1) == 0 and position_of(editor, 2) == 0.4
+}
+
 test "a stop that has come back slides on as usual, and waits at the seam" {
   var editor = editor_of(four_stops, :conic)
   editor.press(:bar, polar(0.3, 118.0))
