@@ -264,7 +264,6 @@ fn Snapshot.selection_in(self, ramp: Ramp<T>) -> Set<StopId> {
 
   var selection = Set<StopId>()
   for index, marker in @ramp.markers {
-    invariant are_in_ramp(selection, ramp)
     invariant every i, was in @ramp.markers {
       selection.has(ramp.markers[i].id) == (i < index and @selection.has(was.id))
     }

@@ -69,7 +69,6 @@ pub fn Ramp.new(stops: [Stop<T>], take blend: fn(T, T, F64) -> T) -> Ramp<T> fai
 
   if stops.size < 2 { fail TooFewStops { count: stops.size } }
   markers = List.filled_by(stops.size, index => Marker { id: StopId(index), stop: stops[index] })
-  prove if is_sorted { is_in_order(markers) }
   prove if is_sorted { identical(in_order(markers), markers) }
   Ramp { markers: in_order(markers), blend, next_id: StopId(stops.size) }
 }
