@@ -32,6 +32,15 @@ test "a press on the bar adds a stop, which can be dragged at once" {
   expect points(editor.ramp) == [(0, 0.0), (0.5, 10.0), (0.8, 5.0), (1, 40.0)]
 }
 
+test "a stop that's added with shift down is selected alone" {
+  var editor = on_long_bar()
+  editor.select(ids([0]))
+  editor.press(:bar, vec2(100.0, 50.0), shift)
+  expect editor.release() == :committed
+  expect editor.selected().map(marker => (marker.stop.position, marker.stop.value))
+    == [(0.25, 25.0)]
+}
+
 test "a shaky click selects a stop and moves nothing" {
   var editor = editor_of(three_stops)
   editor.press(:bar, vec2(153.0, row))
@@ -708,6 +717,13 @@ test "tab walks the stops, and lets focus go at either end" {
   expect editor.key(:tab, shift) == :ignored
 }
 
+test "tab goes on from a group's outer ends, and passes over the stops inside it" {
+  var editor = editor_of([(0, 0.0), (0.25, 25.0), (0.5, 50.0), (0.75, 75.0), (1, 100.0)])
+  editor.select(ids([1, 3]))
+  (modifiers, next) = each((Modifiers {}, 4), (shift, 0))
+  expect editor.key(:tab, modifiers) == :handled and editor.selection == ids([next])
+}
+
 test "keys nudge a stop or its midpoint, and send it to an end" {
   var editor = editor_of(three_stops)
   click(edit editor, 150.0)
@@ -719,6 +735,16 @@ test "keys nudge a stop or its midpoint, and send it to an end" {
   expect points(editor.ramp) == [(0, 0.0), (0, 10.0), (1, 40.0)]
   editor.key(:end)
   expect points(editor.ramp) == [(0, 0.0), (1, 10.0), (1, 40.0)] and editor.key(:right) == :handled
+}
+
+test "shift with alt takes a midpoint a large step, and home moves the stop even with alt" {
+  var editor = on_long_bar()
+  editor.select(ids([1]))
+  expect editor.key(:right, Modifiers { shift: true, alt: true }) == :committed
+  expect editor.ramp.stops()[1] == Stop<F64> { position: 0.5, value: 50.0, midpoint: 0.6 }
+  editor.key(:home, alt)
+  expect points(editor.ramp) == [(0, 0.0), (0, 50.0), (1, 100.0)]
+  expect editor.ramp.stops()[1].midpoint == 0.6 and editor.steps_to_undo() == 2
 }
 
 test "insert adds at the next midpoint, and delete leaves two stops" {

@@ -6,6 +6,7 @@ import vectors { vec2 }
 const abc: List<(Position, F64)> = [(0, 0.0), (0.5, 50.0), (1, 100.0)]
 const off_grid: List<(Position, F64)> = [(0, 0.0), (0.2, 20.0), (0.63, 63.0), (1, 100.0)]
 const with_group: List<(Position, F64)> = [(0, 0.0), (0.2, 20.0), (0.33, 33.0), (1, 100.0)]
+const shift = Modifiers { shift: true }
 const alt = Modifiers { alt: true }
 
 fn mix(a: F64, b: F64, weight: F64) -> F64 { a + (b - a) * weight }
@@ -70,6 +71,15 @@ test "a dragged stop lands on a line unless alt is down, and the drag is one ste
   expect points(editor) == abc and editor.grid == 10
 }
 
+test "shift doesn't keep a stop from a line, or keep alt from freeing it" {
+  var editor = editor_of(abc)
+  editor.press(:bar, vec2(200.0, 68.0))
+  editor.drag(vec2(252.0, 68.0), shift)
+  expect points(editor)[1] == (0.6, 50.0)
+  editor.drag(vec2(252.0, 68.0), Modifiers { shift: true, alt: true })
+  expect points(editor)[1] == (0.63, 50.0)
+}
+
 test "halfway goes to the higher line, and a line is rounded to a position" {
   var editor = editor_of(abc, 4)
   editor.press(:bar, vec2(200.0, 68.0))
@@ -122,6 +132,14 @@ test "a group keeps its spacing and stops short at the end, and its own end land
   expect points(editor) == [(0, 0.0), (0.2, 20.0), (0.6, 33.0), (1, 100.0)]
   editor.drag(vec2(228.0, 14.0), alt)
   expect points(editor) == [(0, 0.0), (0.2, 20.0), (0.57, 33.0), (1, 100.0)]
+}
+
+test "shift doesn't keep a group's end from a line" {
+  var editor = editor_of(with_group)
+  editor.select(ids([1, 2]))
+  editor.press(:bar, vec2(132.0, 14.0))
+  editor.drag(vec2(228.0, 14.0), shift)
+  expect points(editor) == [(0, 0.0), (0.2, 20.0), (0.6, 33.0), (1, 100.0)]
 }
 
 test "it's the held stop of a group that lands on the line" {

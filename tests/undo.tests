@@ -169,6 +169,16 @@ test "a sweep of the picker is one step, until the run is closed or the selectio
   expect shows(editor, abc, [1])
 }
 
+test "a picker that echoes its value after an undo makes a step, and drops what could be redone" {
+  var editor = editor_of(abc)
+  editor.select(ids([1]))
+  editor.set_value(7.0)
+  editor.key(:undo)
+  expect shows(editor, abc, [1]) and steps(editor) == (0, 1)
+  expect editor.set_value(50.0) == :committed and steps(editor) == (1, 0)
+  expect editor.key(:redo) == :ignored
+}
+
 test "nudges join with any modifiers, but values and the other keys don't join them" {
   var editor = editor_of(abc)
   editor.select(ids([1]))
@@ -367,6 +377,15 @@ test "it keeps 100 steps by default" {
   var editor = editor_of(abc)
   for _ in 0..101 { editor.key(:reverse) }
   expect steps(editor) == (100, 0)
+}
+
+test "an editor can keep more steps than the default, and undo them all" {
+  var editor = Editor<F64>.new(ramp_of(abc), max_steps: 150)
+  for _ in 0..151 { editor.key(:reverse) }
+  expect steps(editor) == (150, 0)
+  for _ in 0..150 { expect editor.key(:undo) == :committed }
+  expect points(editor) == cba and steps(editor) == (0, 150)
+  expect editor.key(:undo) == :ignored
 }
 
 test "a drag that's running when the history is cleared still makes its step" {
