@@ -1,6 +1,6 @@
 // Turns pointer and key events into edits of a ramp.
 
-part keys
+part keys, editor_specs
 
 import ./drags {
   Grip, anchor_shift, center_of, dragged, is_pulled_away, limited_midpoint, midpoint_at, point_of,
@@ -80,21 +80,8 @@ type Gesture<T: Owned + Copy> {
   dragged_guide: Guide? = none,
 }
 
-// Nothing changes until the pointer has moved, and only a stop's drag changes the selection.
-spec fn Gesture.fits(self, ramp: Ramp<T>, selection: Set<StopId>) -> Bool {
-  is_selection_kept = identical(selection, @grabbed.selection)
-  (@has_moved or (identical(ramp, @grabbed.ramp) and is_selection_kept))
-    and if @held is :stop(id, _) { @grabbed.selection.has(id) } else { is_selection_kept }
-}
-
 type Snapshot<T: Owned + Copy> { ramp: Ramp<T>, selection: Set<StopId> }
   claim are_in_ramp(@selection, @ramp)
-
-spec fn are_in_ramp<T: Owned + Copy>(ids: Set<StopId>, ramp: Ramp<T>) -> Bool {
-  every id: StopId {
-    if ids.has(id) { ramp.has_stop(id) }
-  }
-}
 
 type Held =
   | stop(StopId, Grip)
@@ -294,10 +281,6 @@ pub fn Editor.select(edit self, ids: Set<StopId>) -> ignorable Response {
   response
 }
 
-pub spec fn Editor.has_selected(self, ids: Set<StopId>) -> Bool {
-  every marker in @ramp.markers { @selection.has(marker.id) == ids.has(marker.id) }
-}
-
 fn ids_in<T: Owned + Copy>(ramp: Ramp<T>, ids: Set<StopId>) -> Set<StopId> {
   Set.of(ramp.markers.map(marker => marker.id).filter(id => ids.has(id)))
 }
@@ -452,16 +435,6 @@ pub fn Editor.press(
   :handled
 }
 
-pub spec fn Editor.is_holding(self, part: Part) -> Bool {
-  gesture = @gesture else return false
-  match gesture.held {
-    :stop(id, _) => part == :stop(id) and @selection.has(id)
-    :midpoint(id, _, _) => part == :midpoint(id)
-    :stretch(end, _) => part == :stretch(end)
-    :anchor(anchor, _, _) => part == :anchor(anchor)
-  }
-}
-
 fn Editor.hold(self, part: Part, spot: Spot) -> Held {
   markers = @ramp.markers
   match part {
@@ -587,87 +560,6 @@ fn Gesture.is_within(self, limit: F64, point: Point) -> Bool {
   distance(grabbed_at, point_of(guide, anchor)) < limit
 }
 
-// It's none for a move that doesn't count.
-spec fn Editor.spot_of_move(self, point: Point) -> Spot? {
-  gesture = try @gesture
-  is_anchor_left_behind = gesture.held is :anchor(anchor, guide, grabbed_at)
-    and not distance(grabbed_at, point_of(guide, anchor)) < @metrics.drag_threshold
-  is_shake = not gesture.has_moved
-    and distance(gesture.pressed_at, point) < @metrics.drag_threshold
-    and not is_anchor_left_behind
-  if is_shake { none } else { @guide(gesture.surface)?.locate(point) }
-}
-
-spec fn Gesture.landing_without_grid(
-  self,
-  grip: Grip,
-  view: View,
-  pointer: Spot,
-  can_snap: Bool,
-) -> Position {
-  var moved = grip
-  aim = moved.follow(view, pointer)
-  moved.landing(view, aim, other_positions(@grabbed), can_snap)
-}
-
-// What a drag of a stop or of a group's end may have done, with the pointer at this spot.
-spec fn Gesture.leads_to(
-  self,
-  ramp: Ramp<T>,
-  selection: Set<StopId>,
-  pointer: Spot,
-  metrics: Metrics,
-) -> Bool {
-  group = @grabbed.selection
-  others = @grabbed.ramp.markers.filter(marker => not group.has(marker.id))
-  is_kept = only_these_moved(ramp.markers, @grabbed.ramp.markers, group)
-  match @held {
-    :stop(_, grip) => {
-      is_away = is_pulled_away(grip.pressed, pointer, metrics.tear_distance)
-      is_new = @grabbed.ramp.markers.size > @before.ramp.markers.size
-      (grip.has_been_away or not is_away)
-        and if is_away and others.size >= 2 {
-          selection.is_empty()
-            and identical(ramp.markers, if is_new { @before.ramp.markers } else { others })
-        } else {
-          is_kept
-            and keeps_spacing(ramp.markers, @grabbed.ramp.markers, group)
-            and identical(selection, group)
-        }
-    }
-    :stretch(_, _) => is_kept
-    :midpoint(_, _, _) | :anchor(_, _, _) => true
-  }
-}
-
-// What a drag was given by its press, which no move changes, and what it has done that no move
-// undoes.
-pub spec fn Editor.is_same_drag(self, earlier: Editor<T>) -> Bool {
-  now = @gesture else return earlier.gesture is none
-  was = earlier.gesture else return false
-  identical(@metrics, earlier.metrics)
-    and identical(@bar, earlier.bar)
-    and (was.held is :anchor(_, _, _) or identical(@canvas, earlier.canvas))
-    and identical(now, Gesture {
-      ..was,
-      held: now.held,
-      has_moved: now.has_moved,
-      dragged_guide: now.dragged_guide,
-    })
-    and (now.has_moved or identical(self, earlier))
-    and match was.held {
-      :stop(id, grip) => now.held is :stop(now_id, now_grip)
-        and now_id == id
-        and now_grip.origin == grip.origin
-        and identical(now_grip.pressed, grip.pressed)
-        and (now_grip.has_been_away or not grip.has_been_away)
-      :midpoint(_, _, _) => now.held is :midpoint(_, _, _)
-      :stretch(_, _) => now.held is :stretch(_, _)
-      :anchor(_, _, _) =>
-        identical(now.held, was.held) and (earlier.canvas is none or @canvas is not none)
-    }
-}
-
 fn Gesture.has_added(self) -> Bool { @grabbed.ramp.markers.size > @before.ramp.markers.size }
 
 fn other_positions<T: Owned + Copy>(snapshot: Snapshot<T>) -> List<Position> {
@@ -777,84 +669,4 @@ pub fn Editor.cancel(edit self) -> ignorable Response {
   @selection = gesture.before.selection
   if gesture.held is :anchor(_, guide, _) and @canvas is not none { @canvas = guide }
   :handled
-}
-
-// Whether a drag from start to end takes a stop away from the bar, or none if it's too short to be
-// a drag, or can't be measured.
-pub spec fn Editor.pulls_away(self, surface: Surface, start: Point, end: Point) -> Bool? {
-  guide = try @guide(surface)
-  if distance(start, end) < @metrics.drag_threshold { return none }
-  is_pulled_away(try guide.locate(start), try guide.locate(end), @metrics.tear_distance)
-}
-
-pub spec fn Editor.would_cancel_to(self, ramp: Ramp<T>, selection: Set<StopId>) -> Bool {
-  @gesture is some(gesture)
-    and identical(gesture.before.ramp, ramp)
-    and identical(gesture.before.selection, selection)
-}
-
-// The editor as canceling would leave it.
-pub spec fn Editor.canceled(self) -> Editor<T> {
-  gesture = @gesture else return self
-  canvas: Guide? = if gesture.held is :anchor(_, guide, _) and @canvas is not none {
-    guide
-  } else {
-    @canvas
-  }
-
-  Editor {
-    ..self,
-    ramp: gesture.before.ramp,
-    selection: gesture.before.selection,
-    canvas,
-    gesture: none,
-  }
-}
-
-pub spec fn Editor.keeps_steps(self) -> Bool { @history.limit > 0 }
-
-// They show the same canvas, and have the same steps to take in each direction.
-pub spec fn Editor.has_same_timeline(self, other: Editor<T>) -> Bool {
-  identical(@canvas, other.canvas)
-    and identical(@history.past.items(), other.history.past.items())
-    and identical(@history.future.items(), other.history.future.items())
-    and @is_dragging() == other.is_dragging()
-}
-
-spec fn Editor.would_undo_to(self, earlier: Editor<T>) -> Bool {
-  @history.past.items().last() is some(step)
-    and identical(step.ramp, earlier.ramp)
-    and identical(step.selected_before, earlier.selection)
-    and identical(if step.guide is none { @canvas } else { step.guide }, earlier.canvas)
-}
-
-// They have exactly the same stops, selection and guides.
-pub spec fn Editor.looks_like(self, other: Editor<T>) -> Bool {
-  identical(@ramp, other.ramp)
-    and @has_selected(other.selection)
-    and identical(@bar, other.bar)
-    and identical(@canvas, other.canvas)
-}
-
-// The same stops are in the same order, at the same positions and with the same midpoints, and the
-// canvas has the same guide.
-pub spec fn Editor.is_laid_out_like(self, other: Editor<T>) -> Bool {
-  (identical(@canvas, other.canvas) or @canvas == other.canvas)
-    and @ramp.markers.size == other.ramp.markers.size
-    and every i, marker in @ramp.markers {
-      twin = other.ramp.markers[i]
-      marker.id == twin.id
-        and marker.stop.position == twin.stop.position
-        and marker.stop.midpoint == twin.stop.midpoint
-    }
-}
-
-// If an anchor is held, its drag has left the ramp alone, and the canvas has the guide that the
-// drag has given it, and not one from the app.
-pub spec fn Editor.has_own_guide(self) -> Bool {
-  gesture = @gesture else return true
-  :anchor(_, guide, _) = gesture.held else return true
-  identical(@ramp, gesture.before.ramp)
-    and @canvas is not none
-    and identical(@canvas, gesture.dragged_guide else guide)
 }
