@@ -1,6 +1,6 @@
 // Turns pointer and key events into edits of a ramp.
 
-part keys, editor_specs
+part gestures, keys, editor_specs
 
 import ./drags {
   Grip, anchor_shift, center_of, dragged, is_pulled_away, limited_midpoint, midpoint_at, point_of,
@@ -65,31 +65,8 @@ pub type Editor<T: Owned + Copy> {
   // So an undo or a redo never shows a hidden canvas.
   claim if @canvas is none { not @history.has_guides() }
 
-// What happens between a press and its release.
-type Gesture<T: Owned + Copy> {
-  surface: Surface,
-  pressed_at: Point,
-  modifiers: Modifiers,
-  held: Held,
-  // Before the press, and after it, which differ if it added or selected a stop.
-  before: Snapshot<T>,
-  grabbed: Snapshot<T>,
-  has_moved: Bool = false,
-  // Where the pointer last put an anchor's guide. It follows the view, and the canvas only differs
-  // from it if the app has placed another since.
-  dragged_guide: Guide? = none,
-}
-
 type Snapshot<T: Owned + Copy> { ramp: Ramp<T>, selection: Set<StopId> }
   claim are_in_ramp(@selection, @ramp)
-
-type Held =
-  | stop(StopId, Grip)
-  | midpoint(StopId, Segment, Grip)
-  | stretch(GroupEnd, Grip)
-  // The guide is the one from before the press, and follows the view. The point is the pixel where
-  // the anchor was then, and doesn't.
-  | anchor(Anchor, Guide, Point)
 
 // It isn't shown anywhere until `place` is called. Its history keeps at most `max_steps`.
 pub fn Editor.new(
@@ -350,275 +327,7 @@ pub fn Editor.target(self, surface: Surface, point: Point) -> Target {
   view.target(@ramp, @selection, point)
 }
 
-pub fn Editor.is_dragging(self) -> Bool { @gesture is not none }
-
-// Whether letting go now would remove the stops that are held.
-pub fn Editor.is_tearing_off(self) -> Bool {
-  @gesture is some(gesture) and @ramp.markers.size < gesture.grabbed.ramp.markers.size
-}
-
-// Grabs a handle or adds a stop. A second press, before the first is released, does nothing.
-pub fn Editor.press(
-  edit self,
-  surface: Surface,
-  point: Point,
-  modifiers: Modifiers = Modifiers {},
-) -> ignorable Response {
-  spec target = (old self).target(surface, point)
-  spec is_heard = old @gesture is none and (old self).guide(surface)?.locate(point) is not none
-
-  claim if target is not :add(_) { identical(@ramp, old @ramp) }
-  claim if not is_heard or target is :nothing { identical(self, old self) }
-  claim (result is :ignored) == (old @gesture is none and (not is_heard or target is :nothing))
-  claim if is_heard and target is :add(at) {
-    @ramp.has_gained_stop(old @ramp, at) and any marker in @ramp.markers {
-      @is_holding(:stop(marker.id))
-        and marker.stop.position == at
-        and every was in old @ramp.markers { was.id != marker.id }
-        and every id: StopId { @selection.has(id) == (id == marker.id) }
-    }
-  }
-
-  // The one press that doesn't take hold of its handle is the one that deselects it.
-  claim if is_heard and target is :grab(part) {
-    if part is :stop(id) and modifiers.shift and (old @selection).has(id) {
-      @gesture is none and not @selection.has(id)
-    } else {
-      @is_holding(part)
-    }
-  }
-
-  claim if is_heard and target is :grab(part) {
-    every id: StopId {
-      was_selected = (old @selection).has(id)
-      @selection.has(id)
-        == if part is :stop(pressed) {
-          if modifiers.shift {
-            was_selected != (id == pressed)
-          } else {
-            id == pressed or (was_selected and (old @selection).has(pressed))
-          }
-        } else {
-          was_selected
-        }
-    }
-  }
-
-  claim if not (old self).is_dragging() and @is_dragging() {
-    @would_cancel_to(old @ramp, old @selection)
-  }
-
-  claim if not @is_dragging() { identical(@ramp, old @ramp) }
-
-  if @is_dragging() { return :handled }
-  spot = @guide(surface)?.locate(point) else return :ignored
-  before = @snapshot()
-  held: Held = match @target(surface, point) {
-    :nothing => return :ignored
-    :add(at) => {
-      id = @ramp.add(at)
-      @selection = Set.of([id])
-      :stop(id, Grip.new(at, spot))
-    }
-    :grab(part) => {
-      if part is :stop(id) {
-        if modifiers.shift and @selection.swap_remove(id) { return :handled }
-        if not modifiers.shift and not @selection.has(id) { @selection.clear() }
-        @selection.add(id)
-      }
-
-      @hold(part, spot)
-    }
-  }
-
-  @gesture = Gesture { surface, pressed_at: point, modifiers, held, before, grabbed: @snapshot() }
-  :handled
-}
-
-fn Editor.hold(self, part: Part, spot: Spot) -> Held {
-  markers = @ramp.markers
-  match part {
-    :stop(id) => :stop(id, Grip.new(markers[index_of(@ramp, id)].stop.position, spot))
-    :midpoint(id) => {
-      index = index_of(@ramp, id)
-      segment = between(markers[index].stop, markers[index + 1].stop)
-      :midpoint(id, segment, Grip.new(segment.halfway(), spot))
-    }
-    :stretch(end) => :stretch(end, Grip.new(position_of_end(@ramp, @selection, end), spot))
-    :anchor(anchor) => {
-      guide = @canvas else panic("only the canvas has anchors")
-      :anchor(anchor, guide, point_of(guide, anchor))
-    }
-  }
-}
-
 fn Editor.snapshot(self) -> Snapshot<T> { Snapshot { ramp: @ramp, selection: @selection } }
-
-fn index_of<T: Owned + Copy>(ramp: Ramp<T>, id: StopId) -> Int {
-  ramp.markers.find_where(marker => marker.id == id) else panic("a handle's stop is in the ramp")
-}
-
-fn position_of_end<T: Owned + Copy>(ramp: Ramp<T>, group: Set<StopId>, end: GroupEnd) -> Position {
-  (first, last) = ramp.group_ends(group) else panic("only a group has ends to hold")
-  ramp.markers[if end is :first { first } else { last }].stop.position
-}
-
-// Follows the pointer, whose point is on the surface that was pressed. With no press, it's ignored.
-pub fn Editor.drag(
-  edit self,
-  point: Point,
-  modifiers: Modifiers = Modifiers {},
-) -> ignorable Response {
-  claim if old @gesture is some(was) {
-    @would_cancel_to(was.before.ramp, was.before.selection)
-  } else {
-    identical(self, old self)
-  }
-
-  claim @is_same_drag(old self)
-  claim identical(@canceled(), (old self).canceled())
-  claim if (old self).has_own_guide() { @has_own_guide() }
-  claim if (old self).spot_of_move(point) is some(spot) {
-    @gesture is some(gesture)
-      and gesture.has_moved
-      and gesture.leads_to(@ramp, @selection, spot, @metrics)
-  } else {
-    identical(self, old self)
-  }
-
-  claim if (old self).spot_of_move(point) is some(spot)
-      and old @gesture is some(was)
-      and was.held is :stop(_, grip)
-      and @guide(was.surface) is some(guide)
-      and grip.is_back(guide, spot)
-      and (@grid is none or modifiers.alt or grip.has_been_away) {
-    identical(@ramp.markers, was.grabbed.ramp.markers)
-      and identical(@selection, was.grabbed.selection)
-  }
-
-  claim if (old self).spot_of_move(point) is some(spot)
-      and old @gesture is some(was)
-      and was.held is :stretch(end, grip)
-      and (old self).view(was.surface) is some(shown) {
-    to = was.landing_without_grid(grip, shown, spot, not modifiers.alt)
-    @ramp.is_stack(@selection) == was.grabbed.ramp.is_squeezed_flat(was.grabbed.selection, end, to)
-  }
-
-  view = @view(@gesture?.surface else return :ignored) else return :ignored
-  spot = view.guide.locate(point) else return :ignored
-  was_torn_off = @is_tearing_off()
-  edit gesture = @gesture else return :ignored
-
-  // A hand that shakes during a click shouldn't move anything.
-  if not gesture.has_moved and gesture.is_within(@metrics.drag_threshold, point) { return :handled }
-
-  gesture.has_moved = true
-  can_snap = not modifiers.alt
-  group = gesture.grabbed.selection
-  match edit gesture.held {
-    :stop(_, grip) => {
-      aim = grip.follow(view, spot, is_torn_off: was_torn_off)
-      landing = grip.landing(view, aim, other_positions(gesture.grabbed), can_snap, @grid)
-      @ramp = dragged(gesture.grabbed.ramp, group, landing - grip.origin, aim.is_away)
-      is_torn_off = @ramp.markers.size < gesture.grabbed.ramp.markers.size
-      @selection = if is_torn_off { Set() } else { group }
-
-      // Adding a stop split a midpoint, so tearing that stop off again has to undo the split too.
-      if is_torn_off and gesture.has_added() { @ramp = gesture.before.ramp }
-    }
-    :midpoint(id, segment, grip) => {
-      aim = grip.follow(view, spot)
-      landing = grip.landing(view, aim, [center_of(segment)], can_snap)
-      @ramp.set_midpoint(Set.of([id]), midpoint_at(segment, landing))
-    }
-    :stretch(end, grip) => {
-      aim = grip.follow(view, spot)
-      other_end =
-        position_of_end(gesture.grabbed.ramp, group, if end is :first { :last } else { :first })
-      magnets = other_positions(gesture.grabbed)
-      landing = grip.landing(view, aim, magnets, can_snap, @grid, other_end)
-      @ramp = gesture.grabbed.ramp
-      @ramp.stretch(group, end, landing)
-    }
-    :anchor(anchor, guide, grabbed_at) => {
-      shift = anchor_shift(guide, anchor, grabbed_at, point - gesture.pressed_at)
-      if with_anchor_moved(guide, anchor, shift) is some(moved) {
-        @canvas = moved
-        gesture.dragged_guide = moved
-      }
-    }
-  }
-
-  :handled
-}
-
-// Whether the pointer is this close to its press. If the view has taken a held anchor away from
-// under it, even a pointer that keeps still has somewhere to bring that anchor.
-fn Gesture.is_within(self, limit: F64, point: Point) -> Bool {
-  if not distance(@pressed_at, point) < limit { return false }
-  :anchor(anchor, guide, grabbed_at) = @held else return true
-  distance(grabbed_at, point_of(guide, anchor)) < limit
-}
-
-fn Gesture.has_added(self) -> Bool { @grabbed.ramp.markers.size > @before.ramp.markers.size }
-
-fn other_positions<T: Owned + Copy>(snapshot: Snapshot<T>) -> List<Position> {
-  snapshot.ramp.markers.filter_map(marker => {
-    if snapshot.selection.has(marker.id) { none } else { marker.stop.position }
-  })
-}
-
-// Ends the drag where `drag` last left it.
-pub fn Editor.release(edit self) -> ignorable Response {
-  claim identical(self, Editor {
-    ..old self,
-    selection: @selection,
-    gesture: none,
-    history: @history,
-  })
-
-  claim (result is :ignored) == (old @gesture is none)
-  claim if result is :ignored { identical(self, old self) }
-  claim (result is :committed) == ((old self).outcome_of_drag() is :committed)
-
-  // Only a NaN would make the canvas differ from itself. `Guide.new` refuses one, but by way of
-  // `hypot`, which the prover can't follow.
-  claim if result is :committed
-      and (old self).has_own_guide()
-      and @keeps_steps()
-      and @canvas == @canvas {
-    @would_undo_to((old self).canceled())
-  }
-
-  claim if result is not :committed { identical(@history, old @history) }
-
-  gesture = @gesture else return :ignored
-
-  // A press keeps a group together in case it's dragged, so only now is it known to be a click.
-  is_click = not gesture.has_moved and not gesture.modifiers.shift
-  clicked: StopId? = if is_click and gesture.held is :stop(id, _) { id } else { none }
-  response = @end_drag()
-  if clicked is some(id) { @selection = Set.of([id]) }
-  response
-}
-
-// Ends any drag where it is, which makes a step if it has changed something.
-fn Editor.end_drag(edit self) -> ignorable Response {
-  response = @outcome_of_drag()
-  gesture = @gesture.take() else return response
-  if response is not :committed { return response }
-
-  if gesture.held is :anchor(_, guide, _) {
-    // If the app has replaced or hidden the guide, nothing of the drag is left to undo.
-    if @canvas is not none and @canvas == gesture.dragged_guide {
-      @record(gesture.before, guide: guide)
-    }
-  } else {
-    @record(gesture.before)
-  }
-
-  :committed
-}
 
 // Makes a step of an edit that leaves the selection as it is now.
 fn Editor.record(edit self, take before: Snapshot<T>, run: Run? = none, guide: Guide? = none) {
@@ -638,35 +347,8 @@ pub fn Editor.close_run(edit self) { @history.close_run() }
 // Forgets every step, in both directions. A drag that's running still makes its own.
 pub fn Editor.clear_history(edit self) { @history = History<T>.new(@history.limit) }
 
-// What to tell the caller if any drag that's running ends where it is now.
-fn Editor.outcome_of_drag(self) -> Response {
-  gesture = @gesture else return :handled
-  has_moved_guide = gesture.held is :anchor(_, guide, _) and @canvas != guide
-  if has_moved_guide or not is_arranged_alike(@ramp, gesture.before.ramp) {
-    :committed
-  } else {
-    :handled
-  }
-}
-
 // Events never change a stop's value, so there's no need for values that can be compared.
 fn is_arranged_alike<T: Owned + Copy>(a: Ramp<T>, b: Ramp<T>) -> Bool {
   a.markers.map(marker => (marker.id, marker.stop.position, marker.stop.midpoint))
     == b.markers.map(marker => (marker.id, marker.stop.position, marker.stop.midpoint))
-}
-
-// Puts everything back as it was before the press, in the view as it is now. Call it if the pointer
-// is lost.
-pub fn Editor.cancel(edit self) -> ignorable Response {
-  claim if old @gesture is some(was) {
-    identical(@ramp, was.before.ramp) and identical(@selection, was.before.selection)
-  } else {
-    identical(self, old self)
-  }
-
-  gesture = @gesture.take() else return :ignored
-  @ramp = gesture.before.ramp
-  @selection = gesture.before.selection
-  if gesture.held is :anchor(_, guide, _) and @canvas is not none { @canvas = guide }
-  :handled
 }
