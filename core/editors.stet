@@ -1,6 +1,7 @@
-// Turns pointer and key events into edits of a ramp.
+// The editor's state, and the calls by which an app sets it up and reads it. Its parts take the
+// pointer's events and the keys, keep the history, and define the terms that its claims use.
 
-part gestures, keys, editor_specs
+part gestures, keys, undoing, editor_specs
 
 import ./drags {
   Grip, anchor_shift, center_of, dragged, is_pulled_away, limited_midpoint, midpoint_at, point_of,
@@ -222,22 +223,6 @@ pub fn Editor.set_ramp(edit self, take ramp: Ramp<T>) -> ignorable Response {
   response
 }
 
-// What stays selected when another ramp takes this one's place.
-fn Snapshot.selection_in(self, ramp: Ramp<T>) -> Set<StopId> {
-  if not ramp.has_same_positions(@ramp) { return ids_in(ramp, @selection) }
-
-  var selection = Set<StopId>()
-  for index, marker in @ramp.markers {
-    invariant every i, was in @ramp.markers {
-      selection.has(ramp.markers[i].id) == (i < index and @selection.has(was.id))
-    }
-
-    if @selection.has(marker.id) { selection.add(ramp.markers[index].id) }
-  }
-
-  selection
-}
-
 // Selects just these stops, passing over any that the ramp doesn't have. It's `committed` if it
 // ends a drag that had changed something. If they're the selection already, it does nothing.
 pub fn Editor.select(edit self, ids: Set<StopId>) -> ignorable Response {
@@ -256,10 +241,6 @@ pub fn Editor.select(edit self, ids: Set<StopId>) -> ignorable Response {
   response = @end_drag()
   @selection = ids_in(@ramp, ids)
   response
-}
-
-fn ids_in<T: Owned + Copy>(ramp: Ramp<T>, ids: Set<StopId>) -> Set<StopId> {
-  Set.of(ramp.markers.map(marker => marker.id).filter(id => ids.has(id)))
 }
 
 // Gives the selected stops a value, as from a color picker. Values can't be compared, so it's
@@ -329,23 +310,25 @@ pub fn Editor.target(self, surface: Surface, point: Point) -> Target {
 
 fn Editor.snapshot(self) -> Snapshot<T> { Snapshot { ramp: @ramp, selection: @selection } }
 
-// Makes a step of an edit that leaves the selection as it is now.
-fn Editor.record(edit self, take before: Snapshot<T>, run: Run? = none, guide: Guide? = none) {
-  proved require guide is none or @canvas is not none
+// What stays selected when another ramp takes this one's place.
+fn Snapshot.selection_in(self, ramp: Ramp<T>) -> Set<StopId> {
+  if not ramp.has_same_positions(@ramp) { return ids_in(ramp, @selection) }
 
-  Snapshot { ramp, selection } = take before
-  @history.record(Step { ramp, guide, selected_before: selection, selected_after: @selection }, run)
+  var selection = Set<StopId>()
+  for index, marker in @ramp.markers {
+    invariant every i, was in @ramp.markers {
+      selection.has(ramp.markers[i].id) == (i < index and @selection.has(was.id))
+    }
+
+    if @selection.has(marker.id) { selection.add(ramp.markers[index].id) }
+  }
+
+  selection
 }
 
-pub fn Editor.steps_to_undo(self) -> Size { @history.past.size }
-
-pub fn Editor.steps_to_redo(self) -> Size { @history.future.size }
-
-// Makes the next value or nudge a step of its own. Call it when the picker or the key is let go.
-pub fn Editor.close_run(edit self) { @history.close_run() }
-
-// Forgets every step, in both directions. A drag that's running still makes its own.
-pub fn Editor.clear_history(edit self) { @history = History<T>.new(@history.limit) }
+fn ids_in<T: Owned + Copy>(ramp: Ramp<T>, ids: Set<StopId>) -> Set<StopId> {
+  Set.of(ramp.markers.map(marker => marker.id).filter(id => ids.has(id)))
+}
 
 // Events never change a stop's value, so there's no need for values that can be compared.
 fn is_arranged_alike<T: Owned + Copy>(a: Ramp<T>, b: Ramp<T>) -> Bool {

@@ -1,3 +1,5 @@
+// What each key does.
+
 part of editors
 
 // The last four are for whichever shortcuts or buttons the app gives them.
@@ -103,14 +105,6 @@ pub fn Editor.key(edit self, key: Key, modifiers: Modifiers = Modifiers {}) -> i
     @record(before, :nudge)
   }
 
-  :committed
-}
-
-fn Editor.travel(edit self, direction: Direction) -> Response {
-  proved require not @is_dragging()
-
-  selection = @history.travel(direction, edit @ramp, edit @canvas) else return :ignored
-  @selection = ids_in(@ramp, selection)
   :committed
 }
 
