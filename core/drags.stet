@@ -4,8 +4,8 @@
 // way, whatever the pointer crossed, squeezed or tore off, and going back restores it exactly.
 
 import ./grids { Divisions, nearest_line, nearest_line_short_of }
-import ./guides { Guide, Point, Spot, distance, rounding_error }
-import ./handles { Anchor, View }
+import ./guides { Guide, Spot }
+import ./handles { View }
 import ./positions {
   Midpoint, Offset, Position, nearest_position, stay_apart_as_floats, survives_as_float,
 }
@@ -15,9 +15,6 @@ import ./segments { Segment }
 // How far past the seam of a conic bar the pointer can go, as a fraction of a turn, before what it
 // holds leaves that end and jumps to the other.
 const seam_hold = 0.125
-
-// Anchors that are any closer are on the same pixel.
-const min_anchor_gap = 0.5
 
 // Follows a pointer that has grabbed something at a position on the bar.
 pub type Grip {
@@ -160,29 +157,6 @@ pub fn limited_midpoint(wanted: Offset, current: Midpoint) -> Midpoint {
 }
 
 pub fn center_of(segment: Segment) -> Position { Segment { ..segment, midpoint: 0.5 }.halfway() }
-
-pub fn point_of(guide: Guide, anchor: Anchor) -> Point {
-  if anchor is :start { guide.start } else { guide.end }
-}
-
-// How far an anchor has to go to keep up with the pointer. That's as far as the pointer has
-// traveled, less however far the view has carried the anchor from the pixel where it was grabbed.
-pub fn anchor_shift(grabbed: Guide, anchor: Anchor, grabbed_at: Point, travel: Point) -> Point {
-  shift = travel - (point_of(grabbed, anchor) - grabbed_at)
-  if shift.length() < rounding_error { Point.zero() } else { shift }
-}
-
-// The guide when an anchor has been dragged, or none if it would be on the other one, and closer
-// than it began. A circle's center carries its rim along.
-pub fn with_anchor_moved(grabbed: Guide, anchor: Anchor, shift: Point) -> Guide? {
-  is_carried = anchor is :start and grabbed.shape is not :line
-  start = if anchor is :start { grabbed.start + shift } else { grabbed.start }
-  end = if anchor is :end or is_carried { grabbed.end + shift } else { grabbed.end }
-  least = min(min_anchor_gap, distance(grabbed.start, grabbed.end))
-  if not is_carried and distance(start, end) < least { return none }
-
-  Guide.new(grabbed.shape, start, end) catch _ { none }
-}
 
 // The ramp when a group has been dragged by an offset, and perhaps away from the bar.
 pub fn dragged<T: Owned + Copy>(

@@ -49,7 +49,7 @@ pub spec fn Editor.is_holding(self, part: Part) -> Bool {
     :stop(id, _) => part == :stop(id) and @selection.has(id)
     :midpoint(id, _, _) => part == :midpoint(id)
     :stretch(end, _) => part == :stretch(end)
-    :anchor(anchor, _, _) => part == :anchor(anchor)
+    :anchor(held) => part == :anchor(held.anchor)
   }
 }
 
@@ -60,13 +60,8 @@ pub spec fn Editor.is_same_drag(self, earlier: Editor<T>) -> Bool {
   was = earlier.gesture else return false
   identical(@metrics, earlier.metrics)
     and identical(@bar, earlier.bar)
-    and (was.held is :anchor(_, _, _) or identical(@canvas, earlier.canvas))
-    and identical(now, Gesture {
-      ..was,
-      held: now.held,
-      has_moved: now.has_moved,
-      dragged_guide: now.dragged_guide,
-    })
+    and (was.held is :anchor(_) or identical(@canvas, earlier.canvas))
+    and identical(now, Gesture { ..was, held: now.held, has_moved: now.has_moved })
     and (now.has_moved or identical(self, earlier))
     and match was.held {
       :stop(id, grip) => now.held is :stop(now_id, now_grip)
@@ -76,16 +71,20 @@ pub spec fn Editor.is_same_drag(self, earlier: Editor<T>) -> Bool {
         and (now_grip.has_been_away or not grip.has_been_away)
       :midpoint(_, _, _) => now.held is :midpoint(_, _, _)
       :stretch(_, _) => now.held is :stretch(_, _)
-      :anchor(_, _, _) =>
-        identical(now.held, was.held) and (earlier.canvas is none or @canvas is not none)
+      :anchor(held) => now.held is :anchor(now_held)
+        and now_held.anchor == held.anchor
+        and identical(now_held.original, held.original)
+        and identical(now_held.grabbed_at, held.grabbed_at)
+        and (earlier.canvas is none or @canvas is not none)
     }
 }
 
 // It's none for a move that doesn't count.
 spec fn Editor.spot_of_move(self, point: Point) -> Spot? {
   gesture = try @gesture
-  is_anchor_left_behind = gesture.held is :anchor(anchor, guide, grabbed_at)
-    and not distance(grabbed_at, point_of(guide, anchor)) < @metrics.drag_threshold
+  is_anchor_left_behind = gesture.held is :anchor(held)
+    and not distance(held.grabbed_at, point_of(held.original, held.anchor))
+      < @metrics.drag_threshold
   is_shake = not gesture.has_moved
     and distance(gesture.pressed_at, point) < @metrics.drag_threshold
     and not is_anchor_left_behind
@@ -126,7 +125,7 @@ spec fn Gesture.leads_to(
         }
     }
     :stretch(_, _) => is_kept
-    :midpoint(_, _, _) | :anchor(_, _, _) => true
+    :midpoint(_, _, _) | :anchor(_) => true
   }
 }
 
@@ -146,17 +145,17 @@ spec fn Gesture.landing_without_grid(
 // drag has given it, and not one from the app.
 pub spec fn Editor.has_own_guide(self) -> Bool {
   gesture = @gesture else return true
-  :anchor(_, guide, _) = gesture.held else return true
+  :anchor(held) = gesture.held else return true
   identical(@ramp, gesture.before.ramp)
     and @canvas is not none
-    and identical(@canvas, gesture.dragged_guide else guide)
+    and identical(@canvas, held.dragged else held.original)
 }
 
 // The editor as canceling would leave it.
 pub spec fn Editor.canceled(self) -> Editor<T> {
   gesture = @gesture else return self
-  canvas: Guide? = if gesture.held is :anchor(_, guide, _) and @canvas is not none {
-    guide
+  canvas: Guide? = if gesture.held is :anchor(held) and @canvas is not none {
+    held.original
   } else {
     @canvas
   }

@@ -3,14 +3,12 @@
 
 part gestures, keys, undoing, editor_specs
 
-import ./drags {
-  Grip, anchor_shift, center_of, dragged, is_pulled_away, limited_midpoint, midpoint_at, point_of,
-  with_anchor_moved,
-}
+import ./anchors { HeldAnchor, point_of }
+import ./drags { Grip, center_of, dragged, is_pulled_away, limited_midpoint, midpoint_at }
 import ./grids { Divisions }
 import ./guides { Guide, Point, Spot, can_follow, distance, follow_alike, has_followed }
 import ./handles {
-  Anchor, Handle, Metrics, Part, Target, View, is_any_in_reach, is_nearest_in_reach, stands_for,
+  Handle, Metrics, Part, Target, View, is_any_in_reach, is_nearest_in_reach, stands_for,
 }
 import ./histories { Direction, History, Run, Step }
 import ./positions { Offset, Position }
@@ -60,9 +58,7 @@ pub type Editor<T: Owned + Copy> {
 }
   claim are_in_ramp(@selection, @ramp)
   claim if @gesture is some(gesture) { gesture.fits(@ramp, @selection) }
-  claim if @gesture is some(gesture) and gesture.held is :anchor(_, _, _) {
-    gesture.surface is :canvas
-  }
+  claim if @gesture is some(gesture) and gesture.held is :anchor(_) { gesture.surface is :canvas }
   // So an undo or a redo never shows a hidden canvas.
   claim if @canvas is none { not @history.has_guides() }
 
@@ -122,7 +118,7 @@ pub fn Editor.change_view(edit self, scale: F64, shift: Point) fails BadViewChan
       and shift.x.is_finite()
       and shift.y.is_finite()
       and can_follow(old @canvas, scale, shift)
-      and (old @gesture?.held is not :anchor(_, guide, _) or can_follow(guide, scale, shift)) {
+      and (old @gesture?.held is not :anchor(held) or can_follow(held.original, scale, shift)) {
     succeeds
   }
 
@@ -155,23 +151,18 @@ pub fn Editor.change_view(edit self, scale: F64, shift: Point) fails BadViewChan
     fail BadViewChange {}
   }
 
-  if @gesture?.held is :anchor(_, held, _) and @canvas is some(shown) {
-    proof follow_alike(shown, held, scale, shift)
+  if @gesture?.held is :anchor(held) and @canvas is some(shown) {
+    proof follow_alike(shown, held.original, scale, shift)
   }
 
   // Either guide may be refused, so the canvas's isn't stored until both are known.
-  canvas: Guide? = if @canvas is some(guide) { in_new_view(guide, scale, shift) } else { none }
-  if edit @gesture is some(gesture) and gesture.held is :anchor(anchor, guide, grabbed_at) {
-    gesture.held = :anchor(anchor, in_new_view(guide, scale, shift), grabbed_at)
-    gesture.dragged_guide = gesture.dragged_guide?.in_new_view(scale, shift)
+  canvas = @canvas.map(guide => guide.in_new_view(scale, shift) else fail BadViewChange {})
+  if edit @gesture is some(gesture) and edit gesture.held is :anchor(held) {
+    held = held.in_new_view(scale, shift) else fail BadViewChange {}
   }
 
   @canvas = canvas
   @history = @history.in_new_view(scale, shift)
-}
-
-fn in_new_view(guide: Guide, scale: F64, shift: Point) -> Guide fails BadViewChange {
-  guide.in_new_view(scale, shift) else fail BadViewChange {}
 }
 
 pub fn Editor.guide(self, surface: Surface) -> Guide? {

@@ -439,7 +439,7 @@ fn ramp_with_grid(grabbed: Editor<F64>, now: Editor<F64>, point: Point) -> Ramp<
   held = try now.gesture?.held
   var grip = match held {
     :stop(_, grip) | :stretch(_, grip) => grip
-    :midpoint(_, _, _) | :anchor(_, _, _) => return none
+    :midpoint(_, _, _) | :anchor(_) => return none
   }
 
   aim = grip.follow(view, spot)

@@ -12,18 +12,13 @@ type Gesture<T: Owned + Copy> {
   before: Snapshot<T>,
   grabbed: Snapshot<T>,
   has_moved: Bool = false,
-  // Where the pointer last put an anchor's guide. It follows the view, and the canvas only differs
-  // from it if the app has placed another since.
-  dragged_guide: Guide? = none,
 }
 
 type Held =
   | stop(StopId, Grip)
   | midpoint(StopId, Segment, Grip)
   | stretch(GroupEnd, Grip)
-  // The guide is the one from before the press, and follows the view. The point is the pixel where
-  // the anchor was then, and doesn't.
-  | anchor(Anchor, Guide, Point)
+  | anchor(HeldAnchor)
 
 pub fn Editor.is_dragging(self) -> Bool { @gesture is not none }
 
@@ -122,7 +117,7 @@ fn Editor.hold(self, part: Part, spot: Spot) -> Held {
     :stretch(end) => :stretch(end, Grip.new(position_of_end(@ramp, @selection, end), spot))
     :anchor(anchor) => {
       guide = @canvas else panic("only the canvas has anchors")
-      :anchor(anchor, guide, point_of(guide, anchor))
+      :anchor(HeldAnchor.new(anchor, guide))
     }
   }
 }
@@ -181,9 +176,7 @@ pub fn Editor.drag(
   spot = view.guide.locate(point) else return :ignored
   was_torn_off = @is_tearing_off()
   edit gesture = @gesture else return :ignored
-
-  // A hand that shakes during a click shouldn't move anything.
-  if not gesture.has_moved and gesture.is_within(@metrics.drag_threshold, point) { return :handled }
+  if gesture.is_shake(point, @metrics.drag_threshold) { return :handled }
 
   gesture.has_moved = true
   can_snap = not modifiers.alt
@@ -213,24 +206,18 @@ pub fn Editor.drag(
       @ramp = gesture.grabbed.ramp
       @ramp.stretch(group, end, landing)
     }
-    :anchor(anchor, guide, grabbed_at) => {
-      shift = anchor_shift(guide, anchor, grabbed_at, point - gesture.pressed_at)
-      if with_anchor_moved(guide, anchor, shift) is some(moved) {
-        @canvas = moved
-        gesture.dragged_guide = moved
-      }
-    }
+    :anchor(held) => held.drag(point - gesture.pressed_at, edit @canvas)
   }
 
   :handled
 }
 
-// Whether the pointer is this close to its press. If the view has taken a held anchor away from
-// under it, even a pointer that keeps still has somewhere to bring that anchor.
-fn Gesture.is_within(self, limit: F64, point: Point) -> Bool {
-  if not distance(@pressed_at, point) < limit { return false }
-  :anchor(anchor, guide, grabbed_at) = @held else return true
-  distance(grabbed_at, point_of(guide, anchor)) < limit
+// A hand that shakes during a click shouldn't move anything. But if the view has taken a held
+// anchor away from under it, even a pointer that keeps still has somewhere to bring that anchor.
+fn Gesture.is_shake(self, point: Point, threshold: F64) -> Bool {
+  not @has_moved
+    and distance(@pressed_at, point) < threshold
+    and (@held is not :anchor(held) or held.has_stayed_within(threshold))
 }
 
 fn Gesture.has_added(self) -> Bool { @grabbed.ramp.markers.size > @before.ramp.markers.size }
@@ -281,11 +268,8 @@ fn Editor.end_drag(edit self) -> ignorable Response {
   gesture = @gesture.take() else return response
   if response is not :committed { return response }
 
-  if gesture.held is :anchor(_, guide, _) {
-    // If the app has replaced or hidden the guide, nothing of the drag is left to undo.
-    if @canvas is not none and @canvas == gesture.dragged_guide {
-      @record(gesture.before, guide: guide)
-    }
+  if gesture.held is :anchor(held) {
+    if held.has_last_word(@canvas) { @record(gesture.before, guide: held.original) }
   } else {
     @record(gesture.before)
   }
@@ -296,8 +280,8 @@ fn Editor.end_drag(edit self) -> ignorable Response {
 // What to tell the caller if any drag that's running ends where it is now.
 fn Editor.outcome_of_drag(self) -> Response {
   gesture = @gesture else return :handled
-  has_moved_guide = gesture.held is :anchor(_, guide, _) and @canvas != guide
-  if has_moved_guide or not is_arranged_alike(@ramp, gesture.before.ramp) {
+  has_new_guide = gesture.held is :anchor(held) and held.has_new_guide(@canvas)
+  if has_new_guide or not is_arranged_alike(@ramp, gesture.before.ramp) {
     :committed
   } else {
     :handled
@@ -316,6 +300,6 @@ pub fn Editor.cancel(edit self) -> ignorable Response {
   gesture = @gesture.take() else return :ignored
   @ramp = gesture.before.ramp
   @selection = gesture.before.selection
-  if gesture.held is :anchor(_, guide, _) and @canvas is not none { @canvas = guide }
+  if gesture.held is :anchor(held) { held.cancel(edit @canvas) }
   :handled
 }
