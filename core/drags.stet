@@ -3,139 +3,9 @@
 // Each move starts again from the ramp as it was when it was grabbed. So nothing is lost along the
 // way, whatever the pointer crossed, squeezed or tore off, and going back restores it exactly.
 
-import ./grids { Divisions, nearest_line, nearest_line_short_of }
-import ./guides { Guide, Spot }
-import ./handles { View }
-import ./positions {
-  Midpoint, Offset, Position, nearest_position, stay_apart_as_floats, survives_as_float,
-}
+import ./positions { Midpoint, Offset, Position }
 import ./ramps { Ramp, StopId, keeps_spacing, only_these_moved }
 import ./segments { Segment }
-
-// How far past the seam of a conic bar the pointer can go, as a fraction of a turn, before what it
-// holds leaves that end and jumps to the other.
-const seam_hold = 0.125
-
-// Follows a pointer that has grabbed something at a position on the bar.
-pub type Grip {
-  pub readonly origin: Position,
-  pub readonly pressed: Spot,
-  previous: Position,
-  pub readonly has_been_away: Bool,
-}
-
-// Where the pointer would put what it holds. `along` isn't kept within the bar.
-pub data Aim { along: F64, is_away: Bool }
-
-pub fn Grip.new(origin: Position, pressed: Spot) -> Grip {
-  Grip { origin, pressed, previous: origin, has_been_away: false }
-}
-
-pub fn Grip.follow(edit self, view: View, pointer: Spot, is_torn_off: Bool = false) -> Aim {
-  claim result.is_away == is_pulled_away(@pressed, pointer, view.metrics.tear_distance)
-  claim @origin == old @origin and identical(@pressed, old @pressed)
-  claim @has_been_away == (old @has_been_away or result.is_away)
-  claim if (old self).is_back(view.guide, pointer) {
-    result.along == F64(@origin) and not result.is_away
-  }
-
-  tear = view.metrics.tear_distance
-  is_away =
-    not min(@pressed.across, 0.0) - tear <= pointer.across <= max(@pressed.across, 0.0) + tear
-
-  // What's held moves as far as the pointer has, so it doesn't jump if it was grabbed off center.
-  var along = F64(@origin) + (pointer.along - @pressed.along)
-
-  // While a stop is torn off, the pointer may cut across a circle, so its path says nothing. The
-  // stop comes back where it's aimed, and at the seam it arrives from where it began.
-  if is_torn_off and view.guide.shape is :conic {
-    is_at_seam = view.guide.pixels_ahead(0, along).abs() <= view.metrics.grab_radius
-    @previous = if is_at_seam { @origin } else { position_of(along.floor_mod(1.0)) }
-  }
-
-  // Dragging back has to restore it, whichever way around a circle the pointer came.
-  is_elsewhere = view.guide.pixels_ahead(@origin, along).abs() > view.metrics.grab_radius
-  if @has_been_away and not is_away and not is_elsewhere { @previous = @origin }
-  if view.guide.shape is :conic { along = around_circle(along, @previous) }
-
-  @previous = position_of(along)
-  if is_away { @has_been_away = true }
-  Aim { along, is_away }
-}
-
-// The pointer is right where it pressed. On a conic bar, it could also have got there by going once
-// around, which takes a stop to the other end, so there it has to have been away.
-pub spec fn Grip.is_back(self, guide: Guide, pointer: Spot) -> Bool {
-  identical(pointer, @pressed)
-    and pointer.along.is_finite()
-    and pointer.across.is_finite()
-    and (guide.shape is not :conic or @has_been_away)
-}
-
-// The pointer is near while it's within the tearing distance of the bar, of the row that it pressed
-// in, or of anywhere between them.
-pub spec fn is_pulled_away(pressed: Spot, pointer: Spot, tear_distance: F64) -> Bool {
-  lowest = min(pressed.across, 0.0) - tear_distance
-  highest = max(pressed.across, 0.0) + tear_distance
-  not (lowest <= pointer.across and pointer.across <= highest)
-}
-
-// Picks among the fractions that are the same place on a circle. Near the seam it stays with the
-// end that it was at, or a stop there would flicker from one end of the ramp to the other.
-fn around_circle(along: F64, previous: Position) -> F64 {
-  claim if along == F64(previous) { result == along }
-
-  nearest = along + (F64(previous) - along).round()
-  if -seam_hold <= nearest <= 1.0 + seam_hold { nearest } else { nearest.floor_mod(1.0) }
-}
-
-fn position_of(along: F64) -> Position {
-  nearest_position(along) else panic("it comes from finite spots")
-}
-
-// The nearest magnet that's in range, or else the grid's nearest line, or else just where the
-// pointer aims. A magnet doesn't win over the place where the drag began, and nor does a line once
-// the pointer has been away and come back, so it's always possible to go back there.
-//
-// If it's a group's end that's held, no line takes it onto its `other_end` or across it. So whether
-// the group becomes a stack is never up to the grid.
-pub fn Grip.landing(
-  self,
-  view: View,
-  aim: Aim,
-  magnets: [Position],
-  can_snap: Bool,
-  grid: Divisions? = none,
-  other_end: Position? = none,
-) -> Position {
-  claim if aim.along == F64(@origin)
-      and (grid is none or not can_snap or (@has_been_away and not aim.is_away)) {
-    result == @origin
-  }
-
-  proof survives_as_float(@origin)
-  gap_to_origin = (F64(@origin) - aim.along).abs()
-  if can_snap and magnets.min_by(magnet => (F64(magnet) - aim.along).abs()) is some(magnet) {
-    gap = (F64(magnet) - aim.along).abs()
-    if gap <= gap_to_origin and gap * view.guide.length() <= view.metrics.snap_distance {
-      proof stay_apart_as_floats(magnet, @origin)
-      prove if aim.along == F64(@origin) { gap_to_origin == 0.0 }
-      prove if aim.along == F64(@origin) { gap == (F64(magnet) - F64(@origin)).abs() }
-      return magnet
-    }
-  }
-
-  aimed = position_of(aim.along)
-  prove if aim.along == F64(@origin) { aimed == @origin }
-  if aimed == @origin and @has_been_away and not aim.is_away { return aimed }
-  if not can_snap { return aimed }
-
-  divisions = grid else return aimed
-  match other_end {
-    some(barrier) => nearest_line_short_of(barrier, aimed, divisions)
-    none => nearest_line(aimed, divisions)
-  }
-}
 
 // Where a dragged midpoint ends up. It stays out of the last 5% at each end, where the blend would
 // look like a hard edge, unless it began there.

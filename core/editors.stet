@@ -4,8 +4,9 @@
 part gestures, keys, undoing, editor_specs
 
 import ./anchors { HeldAnchor, point_of }
-import ./drags { Grip, center_of, dragged, is_pulled_away, limited_midpoint, midpoint_at }
+import ./drags { center_of, dragged, limited_midpoint, midpoint_at }
 import ./grids { Divisions }
+import ./grips { Grip, is_pulled_away }
 import ./guides { Guide, Point, Spot, can_follow, distance, follow_alike, has_followed }
 import ./handles {
   Handle, Metrics, Part, Target, View, is_any_in_reach, is_nearest_in_reach, stands_for,
