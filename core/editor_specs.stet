@@ -40,15 +40,15 @@ pub spec fn Editor.is_laid_out_like(self, other: Editor<T>) -> Bool {
 spec fn Gesture.fits(self, ramp: Ramp<T>, selection: Set<StopId>) -> Bool {
   is_selection_kept = identical(selection, @grabbed.selection)
   (@has_moved or (identical(ramp, @grabbed.ramp) and is_selection_kept))
-    and if @held is :stop(id, _) { @grabbed.selection.has(id) } else { is_selection_kept }
+    and if @held is :stop(held) { @grabbed.selection.has(held.id) } else { is_selection_kept }
 }
 
 pub spec fn Editor.is_holding(self, part: Part) -> Bool {
   gesture = @gesture else return false
   match gesture.held {
-    :stop(id, _) => part == :stop(id) and @selection.has(id)
-    :midpoint(id, _, _) => part == :midpoint(id)
-    :stretch(end, _) => part == :stretch(end)
+    :stop(held) => part == :stop(held.id) and @selection.has(held.id)
+    :stretch(held) => part == :stretch(held.end)
+    :midpoint(held) => part == :midpoint(held.id)
     :anchor(held) => part == :anchor(held.anchor)
   }
 }
@@ -64,13 +64,13 @@ pub spec fn Editor.is_same_drag(self, earlier: Editor<T>) -> Bool {
     and identical(now, Gesture { ..was, held: now.held, has_moved: now.has_moved })
     and (now.has_moved or identical(self, earlier))
     and match was.held {
-      :stop(id, grip) => now.held is :stop(now_id, now_grip)
-        and now_id == id
-        and now_grip.origin == grip.origin
-        and identical(now_grip.pressed, grip.pressed)
-        and (now_grip.has_been_away or not grip.has_been_away)
-      :midpoint(_, _, _) => now.held is :midpoint(_, _, _)
-      :stretch(_, _) => now.held is :stretch(_, _)
+      :stop(held) => now.held is :stop(now_held)
+        and now_held.id == held.id
+        and now_held.grip.origin == held.grip.origin
+        and identical(now_held.grip.pressed, held.grip.pressed)
+        and (now_held.grip.has_been_away or not held.grip.has_been_away)
+      :midpoint(_) => now.held is :midpoint(_)
+      :stretch(_) => now.held is :stretch(_)
       :anchor(held) => now.held is :anchor(now_held)
         and now_held.anchor == held.anchor
         and identical(now_held.original, held.original)
@@ -111,10 +111,10 @@ spec fn Gesture.leads_to(
   others = @grabbed.ramp.markers.filter(marker => not group.has(marker.id))
   is_kept = only_these_moved(ramp.markers, @grabbed.ramp.markers, group)
   match @held {
-    :stop(_, grip) => {
-      is_away = is_pulled_away(grip.pressed, pointer, metrics.tear_distance)
+    :stop(held) => {
+      is_away = is_pulled_away(held.grip.pressed, pointer, metrics.tear_distance)
       is_new = @grabbed.ramp.markers.size > @before.ramp.markers.size
-      (grip.has_been_away or not is_away)
+      (held.grip.has_been_away or not is_away)
         and if is_away and others.size >= 2 {
           selection.is_empty()
             and identical(ramp.markers, if is_new { @before.ramp.markers } else { others })
@@ -124,8 +124,8 @@ spec fn Gesture.leads_to(
             and identical(selection, group)
         }
     }
-    :stretch(_, _) => is_kept
-    :midpoint(_, _, _) | :anchor(_) => true
+    :stretch(_) => is_kept
+    :midpoint(_) | :anchor(_) => true
   }
 }
 
@@ -138,7 +138,7 @@ spec fn Gesture.landing_without_grid(
 ) -> Position {
   var moved = grip
   aim = moved.follow(view, pointer)
-  moved.landing(view, aim, other_positions(@grabbed), can_snap)
+  moved.landing(view, aim, other_positions(@grabbed.ramp, @grabbed.selection), can_snap)
 }
 
 // If an anchor is held, its drag has left the ramp alone, and the canvas has the guide that the

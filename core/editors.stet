@@ -4,9 +4,9 @@
 part gestures, keys, undoing, editor_specs
 
 import ./anchors { HeldAnchor, point_of }
-import ./drags { center_of, dragged, limited_midpoint, midpoint_at }
+import ./drags { HeldEnd, HeldMidpoint, HeldStop, limited_midpoint, other_positions }
 import ./grids { Divisions }
-import ./grips { Grip, is_pulled_away }
+import ./grips { Grip, Move, is_pulled_away }
 import ./guides { Guide, Point, Spot, can_follow, distance, follow_alike, has_followed }
 import ./handles {
   Handle, Metrics, Part, Target, View, is_any_in_reach, is_nearest_in_reach, stands_for,
@@ -14,7 +14,7 @@ import ./handles {
 import ./histories { Direction, History, Run, Step }
 import ./positions { Offset, Position }
 import ./ramps {
-  GroupEnd, Marker, Ramp, Stop, StopId, between, is_group_mirrored, is_mirror_image, keeps_spacing,
+  Marker, Ramp, Stop, StopId, between, is_group_mirrored, is_mirror_image, keeps_spacing,
   only_these_moved,
 }
 import ./segments { Segment }

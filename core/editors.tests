@@ -3,6 +3,7 @@ import random
 import vectors { vec2 }
 import ./guides { Shape }
 import ./positions { Midpoint }
+import ./ramps { GroupEnd }
 import ./helpers { Sketch, Tenths, guide_of, ids, points, ramp_of, tenths }
 
 const three_stops: List<(Position, F64)> = [(0, 0.0), (0.5, 10.0), (1, 40.0)]
@@ -438,8 +439,9 @@ fn ramp_with_grid(grabbed: Editor<F64>, now: Editor<F64>, point: Point) -> Ramp<
   view = try now.view(:canvas)
   held = try now.gesture?.held
   var grip = match held {
-    :stop(_, grip) | :stretch(_, grip) => grip
-    :midpoint(_, _, _) | :anchor(_) => return none
+    :stop(stop) => stop.grip
+    :stretch(stretch) => stretch.grip
+    :midpoint(_) | :anchor(_) => return none
   }
 
   aim = grip.follow(view, spot)
@@ -454,7 +456,8 @@ fn ramp_with_grid(grabbed: Editor<F64>, now: Editor<F64>, point: Point) -> Ramp<
   if is_snapped { return none }
   divisions = try now.grid
   var ramp = grabbed.ramp
-  if held is :stretch(end, _) {
+  if held is :stretch(stretch) {
+    end = stretch.end
     group = grabbed.selected()
     other = group[if end is :first { group.size - 1 } else { 0 }].stop.position
     to = if is_ahead(aimed, other, end) {

@@ -14,11 +14,7 @@ type Gesture<T: Owned + Copy> {
   has_moved: Bool = false,
 }
 
-type Held =
-  | stop(StopId, Grip)
-  | midpoint(StopId, Segment, Grip)
-  | stretch(GroupEnd, Grip)
-  | anchor(HeldAnchor)
+type Held = stop(HeldStop) | stretch(HeldEnd) | midpoint(HeldMidpoint) | anchor(HeldAnchor)
 
 pub fn Editor.is_dragging(self) -> Bool { @gesture is not none }
 
@@ -88,7 +84,7 @@ pub fn Editor.press(
     :add(at) => {
       id = @ramp.add(at)
       @selection = Set.of([id])
-      :stop(id, Grip.new(at, spot))
+      :stop(HeldStop { id, grip: Grip.new(at, spot) })
     }
     :grab(part) => {
       if part is :stop(id) {
@@ -106,29 +102,15 @@ pub fn Editor.press(
 }
 
 fn Editor.hold(self, part: Part, spot: Spot) -> Held {
-  markers = @ramp.markers
   match part {
-    :stop(id) => :stop(id, Grip.new(markers[index_of(@ramp, id)].stop.position, spot))
-    :midpoint(id) => {
-      index = index_of(@ramp, id)
-      segment = between(markers[index].stop, markers[index + 1].stop)
-      :midpoint(id, segment, Grip.new(segment.halfway(), spot))
-    }
-    :stretch(end) => :stretch(end, Grip.new(position_of_end(@ramp, @selection, end), spot))
+    :stop(id) => :stop(HeldStop.new(id, @ramp, spot))
+    :stretch(end) => :stretch(HeldEnd.new(end, @ramp, @selection, spot))
+    :midpoint(id) => :midpoint(HeldMidpoint.new(id, @ramp, spot))
     :anchor(anchor) => {
       guide = @canvas else panic("only the canvas has anchors")
       :anchor(HeldAnchor.new(anchor, guide))
     }
   }
-}
-
-fn index_of<T: Owned + Copy>(ramp: Ramp<T>, id: StopId) -> Int {
-  ramp.markers.find_where(marker => marker.id == id) else panic("a handle's stop is in the ramp")
-}
-
-fn position_of_end<T: Owned + Copy>(ramp: Ramp<T>, group: Set<StopId>, end: GroupEnd) -> Position {
-  (first, last) = ramp.group_ends(group) else panic("only a group has ends to hold")
-  ramp.markers[if end is :first { first } else { last }].stop.position
 }
 
 // Follows the pointer, whose point is on the surface that was pressed. With no press, it's ignored.
@@ -156,20 +138,21 @@ pub fn Editor.drag(
 
   claim if (old self).spot_of_move(point) is some(spot)
       and old @gesture is some(was)
-      and was.held is :stop(_, grip)
+      and was.held is :stop(held)
       and @guide(was.surface) is some(guide)
-      and grip.is_back(guide, spot)
-      and (@grid is none or modifiers.alt or grip.has_been_away) {
+      and held.grip.is_back(guide, spot)
+      and (@grid is none or modifiers.alt or held.grip.has_been_away) {
     identical(@ramp.markers, was.grabbed.ramp.markers)
       and identical(@selection, was.grabbed.selection)
   }
 
   claim if (old self).spot_of_move(point) is some(spot)
       and old @gesture is some(was)
-      and was.held is :stretch(end, grip)
+      and was.held is :stretch(held)
       and (old self).view(was.surface) is some(shown) {
-    to = was.landing_without_grid(grip, shown, spot, not modifiers.alt)
-    @ramp.is_stack(@selection) == was.grabbed.ramp.is_squeezed_flat(was.grabbed.selection, end, to)
+    to = was.landing_without_grid(held.grip, shown, spot, not modifiers.alt)
+    @ramp.is_stack(@selection)
+      == was.grabbed.ramp.is_squeezed_flat(was.grabbed.selection, held.end, to)
   }
 
   view = @view(@gesture?.surface else return :ignored) else return :ignored
@@ -179,33 +162,14 @@ pub fn Editor.drag(
   if gesture.is_shake(point, @metrics.drag_threshold) { return :handled }
 
   gesture.has_moved = true
-  can_snap = not modifiers.alt
+  move = Move { view, spot, is_alt_down: modifiers.alt, grid: @grid }
+  grabbed = gesture.grabbed.ramp
   group = gesture.grabbed.selection
   match edit gesture.held {
-    :stop(_, grip) => {
-      aim = grip.follow(view, spot, is_torn_off: was_torn_off)
-      landing = grip.landing(view, aim, other_positions(gesture.grabbed), can_snap, @grid)
-      @ramp = dragged(gesture.grabbed.ramp, group, landing - grip.origin, aim.is_away)
-      is_torn_off = @ramp.markers.size < gesture.grabbed.ramp.markers.size
-      @selection = if is_torn_off { Set() } else { group }
-
-      // Adding a stop split a midpoint, so tearing that stop off again has to undo the split too.
-      if is_torn_off and gesture.has_added() { @ramp = gesture.before.ramp }
-    }
-    :midpoint(id, segment, grip) => {
-      aim = grip.follow(view, spot)
-      landing = grip.landing(view, aim, [center_of(segment)], can_snap)
-      @ramp.set_midpoint(Set.of([id]), midpoint_at(segment, landing))
-    }
-    :stretch(end, grip) => {
-      aim = grip.follow(view, spot)
-      other_end =
-        position_of_end(gesture.grabbed.ramp, group, if end is :first { :last } else { :first })
-      magnets = other_positions(gesture.grabbed)
-      landing = grip.landing(view, aim, magnets, can_snap, @grid, other_end)
-      @ramp = gesture.grabbed.ramp
-      @ramp.stretch(group, end, landing)
-    }
+    :stop(held) =>
+      (@ramp, @selection) = held.drag(move, grabbed, group, gesture.before.ramp, was_torn_off)
+    :stretch(held) => held.drag(move, grabbed, group, edit @ramp)
+    :midpoint(held) => held.drag(move, edit @ramp)
     :anchor(held) => held.drag(point - gesture.pressed_at, edit @canvas)
   }
 
@@ -218,14 +182,6 @@ fn Gesture.is_shake(self, point: Point, threshold: F64) -> Bool {
   not @has_moved
     and distance(@pressed_at, point) < threshold
     and (@held is not :anchor(held) or held.has_stayed_within(threshold))
-}
-
-fn Gesture.has_added(self) -> Bool { @grabbed.ramp.markers.size > @before.ramp.markers.size }
-
-fn other_positions<T: Owned + Copy>(snapshot: Snapshot<T>) -> List<Position> {
-  snapshot.ramp.markers.filter_map(marker => {
-    if snapshot.selection.has(marker.id) { none } else { marker.stop.position }
-  })
 }
 
 // Ends the drag where `drag` last left it.
@@ -256,7 +212,7 @@ pub fn Editor.release(edit self) -> ignorable Response {
 
   // A press keeps a group together in case it's dragged, so only now is it known to be a click.
   is_click = not gesture.has_moved and not gesture.modifiers.shift
-  clicked: StopId? = if is_click and gesture.held is :stop(id, _) { id } else { none }
+  clicked: StopId? = if is_click and gesture.held is :stop(held) { held.id } else { none }
   response = @end_drag()
   if clicked is some(id) { @selection = Set.of([id]) }
   response

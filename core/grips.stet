@@ -17,6 +17,9 @@ pub type Grip {
   pub readonly has_been_away: Bool,
 }
 
+// One move of the pointer, with the settings that it's made under.
+pub data Move { view: View, spot: Spot, is_alt_down: Bool, grid: Divisions? }
+
 // Where the pointer would put what it holds. `along` isn't kept within the bar.
 pub data Aim { along: F64, is_away: Bool }
 
