@@ -4,19 +4,9 @@ import vectors { vec2 }
 import ./guides { Shape }
 import ./positions { Midpoint }
 import ./ramps { GroupEnd }
-import ./helpers { Sketch, Tenths, guide_of, ids, points, ramp_of, tenths }
-
-const three_stops: List<(Position, F64)> = [(0, 0.0), (0.5, 10.0), (1, 40.0)]
-const shift = Modifiers { shift: true }
-const alt = Modifiers { alt: true }
-
-// The row of stops is at this height.
-const row = 118.0
-
-fn editor_of(stops: [(Position, F64)], shape: Shape = :line) -> Editor<F64> {
-  var editor = Editor<F64>.new(ramp_of(stops))
-  editor.place(:bar, guide_of(shape))
-  editor
+import ../tests/helpers {
+  Sketch, Tenths, abc, alt, editor_of, guide_of, ids, points, ramp_of, row, selected_points, shift,
+  short_bar, tenths, three_stops,
 }
 
 fn click(edit editor: Editor<F64>, x: F64, modifiers: Modifiers = Modifiers {}) {
@@ -25,7 +15,7 @@ fn click(edit editor: Editor<F64>, x: F64, modifiers: Modifiers = Modifiers {}) 
 }
 
 test "a press on the bar adds a stop, which can be dragged at once" {
-  var editor = editor_of(three_stops)
+  var editor = editor_of(three_stops, short_bar)
   expect editor.press(:bar, vec2(125.0, 100.0)) == :handled
   expect points(editor.ramp)[1] == (0.25, 5.0) and editor.selection == ids([3])
   editor.drag(vec2(180.0, 100.0))
@@ -34,16 +24,15 @@ test "a press on the bar adds a stop, which can be dragged at once" {
 }
 
 test "a stop that's added with shift down is selected alone" {
-  var editor = on_long_bar()
+  var editor = editor_of(abc)
   editor.select(ids([0]))
   editor.press(:bar, vec2(100.0, 50.0), shift)
   expect editor.release() == :committed
-  expect editor.selected().map(marker => (marker.stop.position, marker.stop.value))
-    == [(0.25, 25.0)]
+  expect selected_points(editor) == [(0.25, 25.0)]
 }
 
 test "a shaky click selects a stop and moves nothing" {
-  var editor = editor_of(three_stops)
+  var editor = editor_of(three_stops, short_bar)
   editor.press(:bar, vec2(153.0, row))
   editor.drag(vec2(155.0, row))
   expect editor.release() == :handled
@@ -51,14 +40,14 @@ test "a shaky click selects a stop and moves nothing" {
 }
 
 test "a stop that's grabbed off center doesn't jump" {
-  var editor = editor_of(three_stops)
+  var editor = editor_of(three_stops, short_bar)
   editor.press(:bar, vec2(155.0, row))
   editor.drag(vec2(165.0, row))
   expect points(editor.ramp)[1] == (0.6, 10.0)
 }
 
 test "a stop snaps into a hard edge, unless alt is down, and then crosses" {
-  var editor = editor_of(three_stops)
+  var editor = editor_of(three_stops, short_bar)
   editor.press(:bar, vec2(100.0, row))
   editor.drag(vec2(each(147.0, 153.0), row))
   expect points(editor.ramp) == [(0.5, 0.0), (0.5, 10.0), (1, 40.0)]
@@ -69,7 +58,7 @@ test "a stop snaps into a hard edge, unless alt is down, and then crosses" {
 }
 
 test "a stop that began close to another can go back there" {
-  var editor = editor_of([(0.5, 1.0), (0.52, 2.0)])
+  var editor = editor_of([(0.5, 1.0), (0.52, 2.0)], short_bar)
   editor.press(:bar, vec2(150.0, row))
   editor.drag(vec2(120.0, row))
   editor.drag(vec2(150.0, row))
@@ -77,7 +66,7 @@ test "a stop that began close to another can go back there" {
 }
 
 test "a stop is torn off to either side, and comes back" {
-  var editor = editor_of(three_stops)
+  var editor = editor_of(three_stops, short_bar)
   editor.press(:bar, vec2(150.0, row))
   editor.drag(vec2(150.0, each(59.0, 159.0)))
   expect editor.is_tearing_off() and points(editor.ramp) == [(0, 0.0), (1, 40.0)]
@@ -103,7 +92,7 @@ test "a stop is torn off and restored on either surface, along any shape of guid
 }
 
 test "letting go of a torn stop removes it, but the last two only slide" {
-  var editor = editor_of(three_stops)
+  var editor = editor_of(three_stops, short_bar)
   for x in [150.0, 100.0] {
     editor.press(:bar, vec2(x, row))
     editor.drag(vec2(x + 20.0, 300.0))
@@ -114,7 +103,7 @@ test "letting go of a torn stop removes it, but the last two only slide" {
 }
 
 test "a stop that's added and torn off leaves no trace" {
-  var editor = editor_of(three_stops)
+  var editor = editor_of(three_stops, short_bar)
   editor.ramp.set_midpoint(ids([0]), 0.2)
   before = editor.ramp.markers
   editor.press(:bar, vec2(130.0, 100.0))
@@ -123,7 +112,7 @@ test "a stop that's added and torn off leaves no trace" {
 }
 
 test "shift picks a group, which moves as one until a plain click" {
-  var editor = editor_of(three_stops)
+  var editor = editor_of(three_stops, short_bar)
   for x in [100.0, 150.0, 200.0, 200.0] { click(edit editor, x, shift) }
   expect editor.selection == ids([0, 1])
   editor.press(:bar, vec2(100.0, row))
@@ -135,7 +124,7 @@ test "shift picks a group, which moves as one until a plain click" {
 }
 
 test "a plain press on another stop drags just that one, and a shift click only deselects" {
-  var editor = editor_of(three_stops)
+  var editor = editor_of(three_stops, short_bar)
   editor.select(ids([0, 2]))
   expect editor.press(:bar, vec2(200.0, row), shift) == :handled and not editor.is_dragging()
   editor.press(:bar, vec2(150.0, row))
@@ -144,7 +133,7 @@ test "a plain press on another stop drags just that one, and a shift click only 
 }
 
 test "a group is torn off as one" {
-  var editor = editor_of(three_stops + [(0.8, 7.0)])
+  var editor = editor_of(three_stops + [(0.8, 7.0)], short_bar)
   for x in [100.0, 180.0] { click(edit editor, x, shift) }
   editor.press(:bar, vec2(100.0, row))
   editor.drag(vec2(100.0, 300.0))
@@ -153,8 +142,8 @@ test "a group is torn off as one" {
 }
 
 test "on a conic bar, a stop waits at the seam before it jumps to the other end" {
-  var editor = editor_of(three_stops, :conic)
   guide = guide_of(:conic)
+  var editor = editor_of(three_stops, guide)
   editor.press(:bar, guide.point_at(0.5))
   path: List<(Position, Position)> = [(0.7, 0.7), (0.95, 0.95), (0.1, 1), (0.2, 0.2), (0.9, 0)]
   for (pointer, expected) in path {
@@ -164,8 +153,8 @@ test "on a conic bar, a stop waits at the seam before it jumps to the other end"
 }
 
 test "the wait at the seam is an eighth of a turn, in either direction" {
-  var editor = editor_of(three_stops, :conic)
   guide = guide_of(:conic)
+  var editor = editor_of(three_stops, guide)
   editor.press(:bar, guide.point_at(0.5))
   path: List<(Position, Position)> = [
     (0.9, 0.9),
@@ -181,8 +170,8 @@ test "the wait at the seam is an eighth of a turn, in either direction" {
 }
 
 test "a stop that can't be torn off slides all the way around, even far from the rim" {
-  var editor = editor_of([(0, 1.0), (0.5, 2.0)], :conic)
   guide = guide_of(:conic)
+  var editor = editor_of([(0, 1.0), (0.5, 2.0)], guide)
   across = each(-70.0, 70.0)
   editor.press(:bar, guide.point_at(0, 18.0))
   path: List<(Position, Position)> = [(0.3, 0.3), (0.7, 0.7), (0.95, 0.95), (0.1, 1), (0.2, 0.2)]
@@ -193,8 +182,8 @@ test "a stop that can't be torn off slides all the way around, even far from the
 }
 
 test "a stop that can't be torn off stays put when the pointer drifts back to the rim" {
-  var editor = editor_of([(0.1, 1.0), (0.5, 2.0)], :conic)
   guide = guide_of(:conic)
+  var editor = editor_of([(0.1, 1.0), (0.5, 2.0)], guide)
   editor.press(:bar, guide.point_at(0.1, 18.0))
   path: List<Position> = [0.3, 0.7, 0.9]
   for pointer in path { editor.drag(guide.point_at(pointer, 60.0)) }
@@ -231,8 +220,8 @@ test "what isn't torn off follows the pointer's angle, however far it is from th
 }
 
 test "a stop that's torn off a conic bar comes back to the seam at the end where it began" {
-  var editor = editor_of(three_stops, :conic)
   guide = guide_of(:conic)
+  var editor = editor_of(three_stops, guide)
   editor.press(:bar, guide.point_at(0, 18.0))
   path: List<Position> = [0.3, 0.7, 0.95]
   for pointer in path { editor.drag(guide.point_at(pointer, 70.0)) }
@@ -255,7 +244,7 @@ fn polar(turns: F64, radius: F64) -> Point {
 test "a torn-off stop comes back to a conic bar where the pointer is, by either way around" {
   cases: List<(Int, F64, Position)> = [(1, 0.9, 0.9), (1, 0.995, 0), (2, 0.05, 0.05), (2, 0.005, 1)]
   (id, back, expected) = each(cases)
-  var editor = editor_of(four_stops, :conic)
+  var editor = editor_of(four_stops, guide_of(:conic))
   origin = F64(four_stops[id].0)
   editor.press(:bar, polar(origin, 118.0))
   sweep = (back - origin).floor_mod(1.0) - each(0.0, 1.0)
@@ -266,7 +255,7 @@ test "a torn-off stop comes back to a conic bar where the pointer is, by either 
 }
 
 test "a stop that comes back elsewhere is restored by sliding on to the press" {
-  var editor = editor_of(four_stops, :conic)
+  var editor = editor_of(four_stops, guide_of(:conic))
   start = editor.handles(:bar)[0].point
   editor.press(:bar, start)
   editor.drag(polar(0.0, 200.0))
@@ -283,7 +272,7 @@ test "a torn-off stop comes back within a grab radius of its aim, and right on i
 ) {
   guide = guide_of(:conic)
   origin = F64(tenths(place))
-  var torn = editor_of([(tenths(place), 1.0), (0.25, 2.0), (0.75, 3.0)], :conic)
+  var torn = editor_of([(tenths(place), 1.0), (0.25, 2.0), (0.75, 3.0)], guide_of(:conic))
 
   // It's grabbed off center, so it's aimed that far from the pointer.
   slip = each(0.0, 0.008)
@@ -307,7 +296,7 @@ test "a torn-off stop comes back within a grab radius of its aim, and right on i
 }
 
 test "a torn-off group comes back as near to its aim as it can without crossing the seam" {
-  var editor = editor_of([(0, 1.0), (0.1, 2.0), (0.5, 3.0), (1, 4.0)], :conic)
+  var editor = editor_of([(0, 1.0), (0.1, 2.0), (0.5, 3.0), (1, 4.0)], guide_of(:conic))
   editor.select(ids([1, 2]))
   editor.press(:bar, polar(0.5, 118.0))
   for turns in [0.5, 0.75, 0.95, 0.02] { editor.drag(polar(turns, 200.0)) }
@@ -316,7 +305,7 @@ test "a torn-off group comes back as near to its aim as it can without crossing 
 }
 
 test "a stop that has come back slides on as usual, and waits at the seam" {
-  var editor = editor_of(four_stops, :conic)
+  var editor = editor_of(four_stops, guide_of(:conic))
   editor.press(:bar, polar(0.3, 118.0))
   editor.drag(polar(0.3, 200.0))
   path: List<(F64, Position)> = [(0.987, 0.987), (0.99, 0.99), (0.1, 1), (0.2, 0.2)]
@@ -333,7 +322,7 @@ fn glide(edit editor: Editor<F64>, from: Point, to: Point) {
 }
 
 test "an end stop that's torn off a conic bar is restored by a slow drag back" {
-  var editor = editor_of(three_stops, :conic)
+  var editor = editor_of(three_stops, guide_of(:conic))
   (start, away) =
     each((vec2(218.0, 100.0), vec2(100.0, -100.0)), (vec2(236.0, 100.0), vec2(100.0, 300.0)))
 
@@ -345,8 +334,8 @@ test "an end stop that's torn off a conic bar is restored by a slow drag back" {
 }
 
 test "a stop that's taken once around goes to the other end, unless it has been away" {
-  var editor = editor_of(three_stops, :conic)
   guide = guide_of(:conic)
+  var editor = editor_of(three_stops, guide)
   has_been_away = each(false, true)
   editor.press(:bar, guide.point_at(0, 18.0))
   if has_been_away { editor.drag(guide.point_at(0, 70.0)) }
@@ -490,7 +479,7 @@ test "the grid neither squeezes a group into a stack nor keeps it from being one
     low = rng.below(100)
     high = min(100, low + 1 + rng.below(if rng.below(2) == 0 { 5 } else { 100 }))
     places = [low, high, rng.below(101)]
-    var editor = editor_of(places.map(place => (hundredths(place), 1.0)), shape)
+    var editor = editor_of(places.map(place => (hundredths(place), 1.0)), guide_of(shape))
     editor.select(ids([0, 1]))
     editor.set_grid(1 + rng.below(if rng.below(4) == 0 { 1000 } else { 12 }))
     ends = editor.handles(:bar).filter(handle => handle.part is :stretch(_))
@@ -521,7 +510,7 @@ fn Editor.spot_for_test(self, point: Point) -> Spot? {
 }
 
 test "canceling undoes the drag, the new stop and its selection" {
-  var editor = editor_of(three_stops)
+  var editor = editor_of(three_stops, short_bar)
   click(edit editor, 200.0)
   editor.press(:bar, vec2(125.0, 100.0))
   editor.drag(vec2(180.0, 100.0))
@@ -530,7 +519,7 @@ test "canceling undoes the drag, the new stop and its selection" {
 }
 
 test "stray events change nothing" {
-  var editor = editor_of(three_stops)
+  var editor = editor_of(three_stops, short_bar)
   expect editor.drag(vec2(1.0, 1.0)) == :ignored
   expect editor.release() == :ignored and editor.cancel() == :ignored
   expect editor.press(:bar, vec2(150.0, 300.0)) == :ignored
@@ -543,7 +532,7 @@ test "stray events change nothing" {
 }
 
 test "a midpoint is dragged between its stops, and snaps to the center" {
-  var editor = editor_of(three_stops)
+  var editor = editor_of(three_stops, short_bar)
   editor.press(:bar, vec2(125.0, 82.0))
   path: List<(F64, Midpoint)> = [(110.0, 0.2), (128.0, 0.5), (0.0, 0.05), (190.0, 0.95)]
   for (x, expected) in path {
@@ -555,7 +544,7 @@ test "a midpoint is dragged between its stops, and snaps to the center" {
 }
 
 test "a midpoint comes back exactly, and snaps to exactly half, though its position is rounded" {
-  var editor = editor_of([(0, 1.0), (0.333333333, 2.0)])
+  var editor = editor_of([(0, 1.0), (0.333333333, 2.0)], short_bar)
   editor.ramp.set_midpoint(ids([0]), 0.123456788)
   start = editor.handles(:bar)[2].point
   editor.press(:bar, start)
@@ -566,7 +555,7 @@ test "a midpoint comes back exactly, and snaps to exactly half, though its posit
 }
 
 test "a midpoint that's already in the last 5% isn't pulled out, and goes no further in" {
-  var editor = editor_of([(0, 1.0), (1, 2.0)])
+  var editor = editor_of([(0, 1.0), (1, 2.0)], short_bar)
   cases: List<(Midpoint, Key, F64)> = [(0.02, :left, 0.0), (0.98, :right, 300.0)]
   (midpoint, key, x) = each(cases)
   editor.ramp.set_midpoint(ids([0]), midpoint)
@@ -579,7 +568,7 @@ test "a midpoint that's already in the last 5% isn't pulled out, and goes no fur
 }
 
 test "a group is stretched by its ends, and recovers from being squeezed flat" {
-  var editor = editor_of([(0.2, 1.0), (0.3, 2.0), (0.6, 3.0), (0.8, 4.0)])
+  var editor = editor_of([(0.2, 1.0), (0.3, 2.0), (0.6, 3.0), (0.8, 4.0)], short_bar)
   for x in [120.0, 130.0, 160.0] { click(edit editor, x, shift) }
   editor.press(:bar, vec2(160.0, 64.0))
   editor.drag(vec2(0.0, 64.0))
@@ -594,7 +583,7 @@ test "a group is stretched by its ends, and recovers from being squeezed flat" {
 }
 
 test "a group's end snaps onto another stop, and a midpoint to the center, unless alt is down" {
-  var editor = editor_of([(0.2, 1.0), (0.6, 2.0), (0.8, 3.0)])
+  var editor = editor_of([(0.2, 1.0), (0.6, 2.0), (0.8, 3.0)], short_bar)
   editor.select(ids([0, 1]))
   modifiers = each(alt, shift, Modifiers {})
   editor.press(:bar, vec2(160.0, 64.0))
@@ -608,15 +597,9 @@ test "a group's end snaps onto another stop, and a midpoint to the center, unles
   expect editor.ramp.markers[0].stop.midpoint == if modifiers.alt { 0.55 } else { 0.5 }
 }
 
-fn on_canvas(shape: Shape) -> Editor<F64> {
-  var editor = editor_of(three_stops)
-  editor.place(:canvas, guide_of(shape))
-  editor
-}
-
 test "an anchor moves one end of a line, or the whole of a circle" {
   shape = each(Shape.all)
-  var editor = on_canvas(shape)
+  var editor = editor_of(three_stops, short_bar, canvas: guide_of(shape))
   editor.press(:canvas, vec2(101.0, 101.0))
   editor.drag(vec2(111.0, 131.0))
   expect editor.release() == :committed
@@ -628,7 +611,7 @@ test "an anchor moves one end of a line, or the whole of a circle" {
 
 test "an anchor can't be dropped on the other, and canceling puts it back" {
   shape = each(Shape.all)
-  var editor = on_canvas(shape)
+  var editor = editor_of(three_stops, short_bar, canvas: guide_of(shape))
   editor.press(:canvas, vec2(200.0, 100.0))
   editor.drag(vec2(100.0, 150.0))
   editor.drag(vec2(100.0, 100.0))
@@ -638,7 +621,7 @@ test "an anchor can't be dropped on the other, and canceling puts it back" {
 }
 
 test "an anchor can't be dropped on the other when the guide is between whole pixels" {
-  var editor = on_canvas(:radial)
+  var editor = editor_of(three_stops, short_bar, canvas: guide_of(:radial))
   editor.place(:canvas, Guide.new(:radial, vec2(100.2, 100.0), vec2(200.2, 100.0)))
   editor.press(:canvas, vec2(200.0, 100.0))
   editor.drag(vec2(150.0, 100.0))
@@ -654,7 +637,7 @@ test "an anchor follows the pointer unless that's within half a pixel of the oth
 ) {
   start = vec2(F64(x), F64(y)) * 0.1
   guide = Guide.new(shape, start, start + vec2(60.0, 80.0))
-  var editor = on_canvas(shape)
+  var editor = editor_of(three_stops, short_bar, canvas: guide_of(shape))
   editor.place(:canvas, guide)
   is_start_held = shape is :line and each(false, true)
   (held, other) = if is_start_held { (guide.start, guide.end) } else { (guide.end, guide.start) }
@@ -667,7 +650,7 @@ test "an anchor follows the pointer unless that's within half a pixel of the oth
 
 test "a guide that's already under half a pixel can be moved, or pulled out and put back" {
   guide = Guide.new(:radial, vec2(100.2, 100.0), vec2(100.3, 100.0))
-  var editor = on_canvas(:radial)
+  var editor = editor_of(three_stops, short_bar, canvas: guide_of(:radial))
   editor.place(:canvas, guide)
   start = each(guide.start, guide.end)
   editor.press(:canvas, start)
@@ -678,7 +661,7 @@ test "a guide that's already under half a pixel can be moved, or pulled out and 
 }
 
 test "a drag carries on through a zoom, and waits while its surface is hidden" {
-  var editor = editor_of(three_stops)
+  var editor = editor_of(three_stops, short_bar)
   editor.press(:bar, vec2(150.0, row))
   editor.place(:bar, none)
   expect editor.drag(vec2(170.0, row)) == :ignored and points(editor.ramp) == three_stops
@@ -688,7 +671,7 @@ test "a drag carries on through a zoom, and waits while its surface is hidden" {
 }
 
 test "an anchor's drag overrides a new guide, but doesn't show a hidden one again" {
-  var editor = on_canvas(:line)
+  var editor = editor_of(three_stops, short_bar, canvas: guide_of(:line))
   editor.press(:canvas, vec2(200.0, 100.0))
   editor.place(:canvas, guide_of(:conic))
   editor.drag(vec2(250.0, 100.0))
@@ -699,14 +682,14 @@ test "an anchor's drag overrides a new guide, but doesn't show a hidden one agai
 }
 
 test "a stop that's dragged on the canvas moves on the bar too" {
-  var editor = on_canvas(:conic)
+  var editor = editor_of(three_stops, short_bar, canvas: guide_of(:conic))
   editor.press(:canvas, vec2(-18.0, 100.0))
   editor.drag(vec2(100.0, 218.0))
   expect editor.handles(:bar)[1].point == vec2(125.0, row) and editor.handles(:bar)[1].is_selected
 }
 
 test "tab walks the stops, and lets focus go at either end" {
-  var editor = editor_of(three_stops)
+  var editor = editor_of(three_stops, short_bar)
   for id in 0..3 {
     expect editor.key(:tab) == :handled and editor.selection == ids([id])
   }
@@ -721,14 +704,14 @@ test "tab walks the stops, and lets focus go at either end" {
 }
 
 test "tab goes on from a group's outer ends, and passes over the stops inside it" {
-  var editor = editor_of([(0, 0.0), (0.25, 25.0), (0.5, 50.0), (0.75, 75.0), (1, 100.0)])
+  var editor = editor_of([(0, 0.0), (0.25, 25.0), (0.5, 50.0), (0.75, 75.0), (1, 100.0)], short_bar)
   editor.select(ids([1, 3]))
   (modifiers, next) = each((Modifiers {}, 4), (shift, 0))
   expect editor.key(:tab, modifiers) == :handled and editor.selection == ids([next])
 }
 
 test "keys nudge a stop or its midpoint, and send it to an end" {
-  var editor = editor_of(three_stops)
+  var editor = editor_of(three_stops, short_bar)
   click(edit editor, 150.0)
   expect editor.key(:right, shift) == :committed and editor.key(:left) == :committed
   expect editor.key(:left, alt) == :committed
@@ -741,7 +724,7 @@ test "keys nudge a stop or its midpoint, and send it to an end" {
 }
 
 test "shift with alt takes a midpoint a large step, and home moves the stop even with alt" {
-  var editor = on_long_bar()
+  var editor = editor_of(abc)
   editor.select(ids([1]))
   expect editor.key(:right, Modifiers { shift: true, alt: true }) == :committed
   expect editor.ramp.stops()[1] == Stop<F64> { position: 0.5, value: 50.0, midpoint: 0.6 }
@@ -751,7 +734,7 @@ test "shift with alt takes a midpoint a large step, and home moves the stop even
 }
 
 test "insert adds at the next midpoint, and delete leaves two stops" {
-  var editor = editor_of([(0, 0.0), (1, 8.0)])
+  var editor = editor_of([(0, 0.0), (1, 8.0)], short_bar)
   click(edit editor, each(100.0, 200.0))
   expect editor.key(:delete) == :handled
   expect editor.key(:insert) == :committed and points(editor.ramp)[1] == (0.5, 4.0)
@@ -759,7 +742,7 @@ test "insert adds at the next midpoint, and delete leaves two stops" {
 }
 
 test "insert follows a midpoint that's off center, and adds to a stack" {
-  var editor = editor_of([(0, 0.0), (0.5, 10.0), (0.5, 20.0), (1, 40.0)])
+  var editor = editor_of([(0, 0.0), (0.5, 10.0), (0.5, 20.0), (1, 40.0)], short_bar)
   editor.ramp.set_midpoint(ids([0, 2]), 0.2)
   cases: List<(List<Int>, (Position, F64))> = [
     ([0], (0.1, 5.0)),
@@ -771,11 +754,11 @@ test "insert follows a midpoint that's off center, and adds to a stack" {
   (selected, expected) = each(cases)
   editor.select(ids(selected))
   expect editor.key(:insert) == :committed and editor.selection == ids([4])
-  expect editor.selected().map(marker => (marker.stop.position, marker.stop.value)) == [expected]
+  expect selected_points(editor) == [expected]
 }
 
 test "reverse takes a selected group, or else the whole ramp" {
-  var editor = editor_of([(0, 1.0), (0.2, 2.0), (0.6, 3.0)])
+  var editor = editor_of([(0, 1.0), (0.2, 2.0), (0.6, 3.0)], short_bar)
   expect editor.key(:reverse) == :committed
   expect points(editor.ramp) == [(0.4, 3.0), (0.8, 2.0), (1, 1.0)]
   editor.key(:select_all)
@@ -784,7 +767,7 @@ test "reverse takes a selected group, or else the whole ramp" {
 }
 
 test "reverse takes the whole ramp if just one stop is selected, and two stops are a group" {
-  var editor = editor_of([(0, 1.0), (0.2, 2.0), (0.6, 3.0)])
+  var editor = editor_of([(0, 1.0), (0.2, 2.0), (0.6, 3.0)], short_bar)
   editor.select(ids([1]))
   expect editor.key(:reverse) == :committed and editor.selection == ids([1])
   expect points(editor.ramp) == [(0.4, 3.0), (0.8, 2.0), (1, 1.0)]
@@ -794,7 +777,7 @@ test "reverse takes the whole ramp if just one stop is selected, and two stops a
 }
 
 test "during a drag, only escape does anything" {
-  var editor = editor_of(three_stops)
+  var editor = editor_of(three_stops, short_bar)
   editor.press(:bar, vec2(150.0, row))
   editor.drag(vec2(170.0, row))
   key = each(Key.all)
@@ -803,7 +786,7 @@ test "during a drag, only escape does anything" {
 }
 
 test "a value that's set during a drag isn't lost" {
-  var editor = editor_of(three_stops)
+  var editor = editor_of(three_stops, short_bar)
   editor.press(:bar, vec2(150.0, row))
   editor.drag(vec2(170.0, row))
   editor.set_value(99.0)
@@ -812,7 +795,7 @@ test "a value that's set during a drag isn't lost" {
 }
 
 test "a new ramp or a new selection during a drag ends it, so the next move can't wipe it out" {
-  var editor = editor_of(three_stops)
+  var editor = editor_of(three_stops, short_bar)
   earlier = ramp_of([(0.1, 1.0), (0.3, 2.0)])
   editor.press(:bar, vec2(150.0, row))
   editor.drag(vec2(170.0, row))
@@ -824,14 +807,8 @@ test "a new ramp or a new selection during a drag ends it, so the next move can'
   expect editor.ramp.markers == expected.ramp.markers and editor.selection == expected.selection
 }
 
-fn on_long_bar() -> Editor<F64> {
-  var editor = editor_of([(0, 0.0), (0.5, 50.0), (1, 100.0)])
-  editor.place(:bar, Guide.new(:line, vec2(0.0, 50.0), vec2(400.0, 50.0)))
-  editor
-}
-
 test "a list that echoes the selection leaves the drag running, even while it's torn off" {
-  var editor = on_long_bar()
+  var editor = editor_of(abc)
   editor.press(:bar, vec2(200.0, 68.0))
   expect editor.select(ids([1])) == :handled and editor.is_dragging()
   editor.drag(vec2(200.0, 200.0))
@@ -839,11 +816,11 @@ test "a list that echoes the selection leaves the drag running, even while it's 
   expect editor.is_tearing_off()
   editor.drag(vec2(200.0, 68.0))
   expect editor.release() == :handled and editor.selection == ids([1])
-  expect editor.ramp.markers == on_long_bar().ramp.markers
+  expect editor.ramp.markers == ramp_of(abc).markers
 }
 
 test "selecting another stop ends the drag where it is" {
-  var editor = on_long_bar()
+  var editor = editor_of(abc)
   editor.press(:bar, vec2(200.0, 68.0))
   editor.drag(vec2(300.0, 68.0))
   expect editor.select(ids([0])) == :committed and not editor.is_dragging()
@@ -851,7 +828,7 @@ test "selecting another stop ends the drag where it is" {
 }
 
 test "a stop that's removed because the app selected during its drag is reported" {
-  var editor = editor_of(three_stops)
+  var editor = editor_of(three_stops, short_bar)
   editor.press(:bar, vec2(150.0, row))
   editor.drag(vec2(150.0, 300.0))
   responses = [editor.select(ids([0])), editor.release()]
@@ -859,7 +836,7 @@ test "a stop that's removed because the app selected during its drag is reported
 }
 
 test "each of the app's calls reports a guide that was being dragged, and no empty edit" {
-  var editor = on_canvas(:line)
+  var editor = editor_of(three_stops, short_bar, canvas: guide_of(:line))
   has_moved = each(false, true)
   editor.press(:canvas, vec2(200.0, 100.0))
   if has_moved { editor.drag(vec2(250.0, 100.0)) }
@@ -877,7 +854,7 @@ test "each of the app's calls reports a guide that was being dragged, and no emp
 }
 
 test "a new value is committed, and a selection or a new ramp isn't, unless it ends an edit" {
-  var editor = editor_of(three_stops)
+  var editor = editor_of(three_stops, short_bar)
   earlier = editor.ramp
   expect editor.select(ids([1])) == :handled and editor.set_value(99.0) == :committed
   expect editor.set_ramp(earlier) == :handled
@@ -886,7 +863,7 @@ test "a new value is committed, and a selection or a new ramp isn't, unless it e
 }
 
 test "a new ramp keeps only the selected stops that still exist" {
-  var editor = editor_of(three_stops)
+  var editor = editor_of(three_stops, short_bar)
   saved = editor.ramp
   click(edit editor, 125.0)
   editor.select(ids([0, 3, 77]))

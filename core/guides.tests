@@ -1,4 +1,4 @@
-import ./helpers { guide_of }
+import ../tests/helpers { guide_of }
 
 test "a guide needs two different, finite points" {
   end = each(vec2(1.0, 1.0), vec2(F64.nan(), 0.0), vec2(0.0, F64.infinity()))

@@ -2,7 +2,7 @@ import math { tau }
 import random
 import vectors { vec2 }
 import ./guides { Shape }
-import ./helpers { Sketch, guide_of, ids, ramp_of }
+import ../tests/helpers { Sketch, guide_of, ids, ramp_of }
 
 fn view_of(shape: Shape, has_anchors: Bool = false) -> View {
   View { guide: guide_of(shape), has_anchors, metrics: Metrics {} }

@@ -1,4 +1,4 @@
-import ./helpers { Sketch, ids, mix, points, ramp_of }
+import ../tests/helpers { Sketch, ids, mix, points, ramp_of }
 
 test "a ramp needs two stops" {
   expect ramp_of([]) fails TooFewStops { count: 0 }

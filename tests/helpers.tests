@@ -1,0 +1,95 @@
+// The helpers that more than one file of tests uses, here or in core/. They only use the package's
+// public names. Every ramp is of plain numbers, and a stop is written as (position, value).
+
+import gradient_stops {
+  Editor, Guide, Midpoint, Modifiers, Offset, Position, Ramp, Shape, Stop, StopId,
+}
+import vectors { vec2 }
+
+pub const abc: List<(Position, F64)> = [(0, 0.0), (0.5, 50.0), (1, 100.0)]
+
+// These are at the same positions, but the middle value isn't the blend of the other two.
+pub const three_stops: List<(Position, F64)> = [(0, 0.0), (0.5, 10.0), (1, 40.0)]
+
+pub const shift = Modifiers { shift: true }
+pub const alt = Modifiers { alt: true }
+
+pub fn mix(a: F64, b: F64, weight: F64) -> F64 { a + (b - a) * weight }
+
+pub fn ramp_of(stops: [(Position, F64)]) -> Ramp<F64> {
+  Ramp<F64>.new(stops.map(((position, value)) => Stop { position, value }), mix)
+}
+
+pub fn points(ramp: Ramp<F64>) -> List<(Position, F64)> {
+  ramp.stops().map(stop => (stop.position, stop.value))
+}
+
+// A new ramp numbers its stops from 0, in the order that they were given.
+pub fn ids(numbers: [Int]) -> Set<StopId> { Set.of(numbers.map(number => StopId(number))) }
+
+pub fn guide_of(
+  shape: Shape,
+  start: (F64, F64) = (100.0, 100.0),
+  end: (F64, F64) = (200.0, 100.0),
+) -> Guide {
+  Guide.new(shape, vec2(start.0, start.1), vec2(end.0, end.1)) catch _ { panic("its ends differ") }
+}
+
+// Position p is at x = 400 p. Its stops are at y = 68, its midpoints at 32 and a group's ends
+// at 14.
+pub const long_bar = guide_of(:line, (0.0, 50.0), (400.0, 50.0))
+
+// Position p is at x = 100 + 100 p. Its stops are at y = `row`, its midpoints at 82 and a group's
+// ends at 64.
+pub const short_bar = guide_of(:line)
+pub const row = 118.0
+
+pub fn editor_of(
+  stops: [(Position, F64)],
+  bar: Guide = long_bar,
+  canvas: Guide? = none,
+  grid: Int? = none,
+) -> Editor<F64> {
+  var editor = Editor<F64>.new(ramp_of(stops))
+  editor.place(:bar, bar)
+  editor.place(:canvas, canvas)
+  editor.set_grid(grid)
+  editor
+}
+
+pub fn selected_points(editor: Editor<F64>) -> List<(Position, F64)> {
+  editor.selected().map(marker => (marker.stop.position, marker.stop.value))
+}
+
+// Few places, so that generated stops often stack.
+pub type Tenths = Int where 0 <= it <= 10
+
+pub type Percent = Int where 1 <= it <= 99
+
+pub fn tenths(count: Tenths) -> Position { Offset.units(count * 100_000_000) }
+
+pub data StopSketch { place: Tenths, midpoint: Percent, is_selected: Bool }
+
+// A ramp and a selection, for tests to generate. Each stop's value is its id.
+pub data Sketch { first: StopSketch, second: StopSketch, rest: List<StopSketch> }
+
+fn Sketch.all(self) -> List<StopSketch> { [@first, @second] + @rest }
+
+pub fn Sketch.ramp(self) -> Ramp<F64> {
+  var stops = List<Stop<F64>>()
+  for index, sketch in @all() {
+    midpoint: Midpoint = Offset.units(sketch.midpoint * 10_000_000)
+    stops.push(Stop { position: tenths(sketch.place), value: F64(index), midpoint })
+  }
+
+  Ramp<F64>.new(stops, mix)
+}
+
+pub fn Sketch.selection(self) -> Set<StopId> {
+  var selection = Set<StopId>()
+  for index, sketch in @all() {
+    if sketch.is_selected { selection.add(StopId(index)) }
+  }
+
+  selection
+}
