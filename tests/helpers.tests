@@ -24,6 +24,8 @@ pub fn points(ramp: Ramp<F64>) -> List<(Position, F64)> {
   ramp.stops().map(stop => (stop.position, stop.value))
 }
 
+pub fn positions(ramp: Ramp<F64>) -> List<Position> { ramp.stops().map(stop => stop.position) }
+
 // A new ramp numbers its stops from 0, in the order that they were given.
 pub fn ids(numbers: [Int]) -> Set<StopId> { Set.of(numbers.map(number => StopId(number))) }
 
@@ -57,8 +59,17 @@ pub fn editor_of(
   editor
 }
 
+// It shows `abc` on the long bar, and on the canvas along a line from (100, 100) to (300, 100).
+pub fn editor_with_line() -> Editor<F64> {
+  editor_of(abc, canvas: guide_of(:line, end: (300.0, 100.0)))
+}
+
 pub fn selected_points(editor: Editor<F64>) -> List<(Position, F64)> {
   editor.selected().map(marker => (marker.stop.position, marker.stop.value))
+}
+
+pub fn selected_positions(editor: Editor<F64>) -> List<Position> {
+  editor.selected().map(marker => marker.stop.position)
 }
 
 // Few places, so that generated stops often stack.

@@ -1,7 +1,8 @@
 // Each of the distances that an app can set, tried just inside and just outside its limit.
 
-import gradient_stops { Editor, Guide, Metrics, Position, Ramp, Stop, StopId, Surface }
+import gradient_stops { Editor, Guide, Metrics, Position, StopId, Surface }
 import vectors { vec2 }
+import ./helpers { guide_of, positions, ramp_of }
 
 // These all differ from the defaults and from each other, so no one can stand in for another.
 const for_touch = Metrics {
@@ -13,23 +14,11 @@ const for_touch = Metrics {
   tear_distance: 70.0,
 }
 
-fn mix(a: F64, b: F64, weight: F64) -> F64 { a + (b - a) * weight }
-
 // Position p is at x = 1000 p, and the row of stops is at y = 50.
 fn editor_on(surface: Surface, middle: Position = 0.5) -> Editor<F64> {
-  stops: List<Stop<F64>> = [
-    Stop { position: 0, value: 1.0 },
-    Stop { position: middle, value: 2.0 },
-    Stop { position: 1, value: 3.0 },
-  ]
-
-  var editor = Editor<F64>.new(Ramp<F64>.new(stops, mix), for_touch)
-  editor.place(surface, Guide.new(:line, vec2(0.0, 0.0), vec2(1000.0, 0.0)))
+  var editor = Editor<F64>.new(ramp_of([(0, 1.0), (middle, 2.0), (1, 3.0)]), for_touch)
+  editor.place(surface, guide_of(:line, (0.0, 0.0), (1000.0, 0.0)))
   editor
-}
-
-fn positions(editor: Editor<F64>) -> List<Position> {
-  editor.ramp.stops().map(stop => stop.position)
 }
 
 test "the rows are as far apart as the app says" {
@@ -62,7 +51,7 @@ test "a press adds from the top of the bar to the bottom of the row of stops" {
 
 test "a bar that's thicker than the row of stops can be pressed all over" {
   var editor = Editor<F64>.new(editor_on(:bar).ramp, Metrics { bar_thickness: 200.0 })
-  editor.place(:bar, Guide.new(:line, vec2(0.0, 0.0), vec2(1000.0, 0.0)))
+  editor.place(:bar, guide_of(:line, (0.0, 0.0), (1000.0, 0.0)))
   expect editor.target(:bar, vec2(100.0, 100.0)) == :add(0.1)
   expect editor.target(:bar, vec2(100.0, 101.0)) == :nothing
 }
@@ -72,7 +61,7 @@ test "a drag begins at the threshold, and after that follows the smallest move" 
   editor.press(:bar, vec2(500.0, 50.0))
   path: List<(F64, Position)> = [(509.0, 0.5), (510.0, 0.51), (501.0, 0.501)]
   for (x, expected) in path {
-    expect editor.drag(vec2(x, 50.0)) == :handled and positions(editor)[1] == expected
+    expect editor.drag(vec2(x, 50.0)) == :handled and positions(editor.ramp)[1] == expected
   }
 }
 
@@ -82,7 +71,7 @@ test "a stop snaps within the snapping distance" {
   path: List<(F64, Position)> = [(983.0, 0.983), (985.0, 1), (17.0, 0.017), (15.0, 0)]
   for (x, expected) in path {
     editor.drag(vec2(x, 50.0))
-    expect positions(editor)[1] == expected
+    expect positions(editor.ramp)[1] == expected
   }
 }
 
@@ -97,22 +86,19 @@ test "a stop is torn off beyond the tearing distance from the bar, or from where
   }
 }
 
-fn editor_without_reach(guide: Guide) -> Editor<F64> {
-  stops: List<Stop<F64>> = [Stop { position: 0, value: 0.0 }, Stop { position: 1, value: 100.0 }]
-  var editor = Editor<F64>.new(Ramp<F64>.new(stops, mix), Metrics { grab_radius: 0.0 })
-  editor.place(:bar, guide)
+fn editor_without_reach(bar: Guide = guide_of(:line, (0.0, 50.0), (300.0, 50.0))) -> Editor<F64> {
+  var editor = Editor<F64>.new(ramp_of([(0, 0.0), (1, 100.0)]), Metrics { grab_radius: 0.0 })
+  editor.place(:bar, bar)
   editor
 }
 
-fn short_bar() -> Guide { Guide.new(:line, vec2(0.0, 50.0), vec2(300.0, 50.0)) }
-
 test "with a grab radius of 0, a press would add a stop at every pixel between the bar's ends" {
-  editor = editor_without_reach(short_bar())
+  editor = editor_without_reach()
   for x in 1..300 { expect editor.target(:bar, vec2(F64(x), 50.0)) is :add(_) }
 }
 
 test "with a grab radius of 0, a press would add a stop at every degree of a conic guide" {
-  editor = editor_without_reach(Guide.new(:conic, vec2(0.0, 0.0), vec2(100.0, 0.0)))
+  editor = editor_without_reach(guide_of(:conic, (0.0, 0.0), (100.0, 0.0)))
   for degrees in 1..360 {
     angle = F64(degrees).to_radians()
     expect editor.target(:bar, vec2(angle.cos(), angle.sin()) * 100.0) is :add(_)
@@ -120,15 +106,15 @@ test "with a grab radius of 0, a press would add a stop at every degree of a con
 }
 
 test "with a grab radius of 0, a second click grabs the stop that the first one added" {
-  var editor = editor_without_reach(short_bar())
+  var editor = editor_without_reach()
   editor.press(:bar, vec2(100.0, 50.0))
-  expect editor.release() == :committed and positions(editor) == [0, 0.333333333, 1]
+  expect editor.release() == :committed and positions(editor.ramp) == [0, 0.333333333, 1]
   expect editor.target(:bar, vec2(100.0, 50.0)) == :grab(:stop(StopId(2)))
   editor.press(:bar, vec2(100.0, 50.0))
-  expect editor.release() == :handled and positions(editor) == [0, 0.333333333, 1]
+  expect editor.release() == :handled and positions(editor.ramp) == [0, 0.333333333, 1]
 }
 
 test "with a grab radius of 0, a press beyond an end is ignored, however close it is" {
-  var editor = editor_without_reach(short_bar())
+  var editor = editor_without_reach()
   expect editor.press(:bar, vec2(each(301.0, 300.0000001, -1e-7, -1.0), 50.0)) == :ignored
 }

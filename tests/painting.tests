@@ -1,27 +1,21 @@
 // The value that paints each point of the artwork.
 
-import gradient_stops { Guide, Offset, Position, Ramp, Shape, Stop }
+import gradient_stops { Guide, Offset, Position, Ramp, Shape }
 import vectors { vec2 }
-
-fn mix(a: F64, b: F64, weight: F64) -> F64 { a + (b - a) * weight }
-
-fn ramp_of(points: [(Position, F64)]) -> Ramp<F64> {
-  Ramp<F64>.new(points.map(((position, value)) => Stop { position, value }), mix)
-}
+import ./helpers { guide_of, ramp_of }
 
 fn band() -> Ramp<F64> { ramp_of([(0, 0.0), (0, 100.0), (1, 100.0), (1, 0.0)]) }
-
-fn guide_of(shape: Shape) -> Guide { Guide.new(shape, vec2(100.0, 100.0), vec2(300.0, 100.0)) }
 
 test "a band that's clear at both ends is clear before a line's start too" {
   (x, value) =
     each((50.0, 0.0), (99.0, 0.0), (100.0, 100.0), (299.0, 100.0), (300.0, 0.0), (350.0, 0.0))
-  expect band().value_at(guide_of(:line), vec2(x, 100.0)) == value
+  expect band().value_at(guide_of(:line, end: (300.0, 100.0)), vec2(x, 100.0)) == value
   expect band().sample(0) == 100.0
 }
 
 test "nothing is before the start of a radial guide" {
-  expect band().value_at(guide_of(:radial), vec2(each(100.0, 50.0), 100.0)) == 100.0
+  expect band().value_at(guide_of(:radial, end: (300.0, 100.0)), vec2(each(100.0, 50.0), 100.0))
+    == 100.0
 }
 
 // Few places, so that generated stops often stack, at the ends too.
@@ -36,12 +30,12 @@ test "a point has the first stop's value before a line's start, and otherwise it
   shape: Shape,
   end: (Pixel, Pixel),
 ) {
-  var points = List<(Position, F64)>()
+  var stops = List<(Position, F64)>()
   for index, place in [first, 0] + rest {
-    points.push((Offset.units(place * 500_000_000), F64(index)))
+    stops.push((Offset.units(place * 500_000_000), F64(index)))
   }
 
-  ramp = ramp_of(points)
+  ramp = ramp_of(stops)
   start = vec2(20.0, -30.0)
   guide = Guide.new(shape, start, start + vec2(F64(end.0), F64(end.1))) catch _ { return }
   for x in -6..=6 {
@@ -62,5 +56,5 @@ test "the first stop shows just before the start and far before it, on a tiny li
 
 test "a point that can't be measured has no value" {
   point = vec2(each(F64.nan(), F64.infinity(), -F64.infinity()), 100.0)
-  expect band().value_at(guide_of(each(Shape.all)), point) is none
+  expect band().value_at(guide_of(each(Shape.all), end: (300.0, 100.0)), point) is none
 }

@@ -1,31 +1,8 @@
 // An app that saves the gradient, and gives it back to the editor.
 
-import gradient_stops { Editor, Guide, Position, Ramp, Shape, Stop, StopId, Surface }
+import gradient_stops { Editor, Guide, Ramp, Shape, Surface }
 import vectors { vec2 }
-
-const abc: List<(Position, F64)> = [(0, 0.0), (0.5, 50.0), (1, 100.0)]
-
-fn mix(a: F64, b: F64, weight: F64) -> F64 { a + (b - a) * weight }
-
-fn ramp_of(stops: [(Position, F64)]) -> Ramp<F64> {
-  Ramp<F64>.new(stops.map(((position, value)) => Stop { position, value }), mix)
-}
-
-fn editor_of(stops: [(Position, F64)]) -> Editor<F64> {
-  var editor = Editor<F64>.new(ramp_of(stops))
-  editor.place(:bar, Guide.new(:line, vec2(0.0, 50.0), vec2(400.0, 50.0)))
-  editor
-}
-
-fn ids(numbers: [Int]) -> Set<StopId> { Set.of(numbers.map(number => StopId(number))) }
-
-fn points(editor: Editor<F64>) -> List<(Position, F64)> {
-  editor.ramp.stops().map(stop => (stop.position, stop.value))
-}
-
-fn selected(editor: Editor<F64>) -> List<(Position, F64)> {
-  editor.selected().map(marker => (marker.stop.position, marker.stop.value))
-}
+import ./helpers { abc, editor_of, guide_of, ids, mix, points, ramp_of, selected_points }
 
 fn reloaded(editor: Editor<F64>) -> Ramp<F64> { Ramp<F64>.new(editor.ramp.stops(), mix) }
 
@@ -33,13 +10,13 @@ test "a new stop stays selected through a reload, and through undoing and redoin
   var editor = editor_of([(0, 0.0), (1, 100.0)])
   editor.press(:bar, vec2(100.0, 50.0))
   editor.release()
-  expect editor.set_ramp(reloaded(editor)) == :handled and selected(editor) == [(0.25, 25.0)]
+  expect editor.set_ramp(reloaded(editor)) == :handled and selected_points(editor) == [(0.25, 25.0)]
   editor.set_value(7.0)
-  expect points(editor) == [(0, 0.0), (0.25, 7.0), (1, 100.0)] and editor.steps_to_undo() == 3
+  expect points(editor.ramp) == [(0, 0.0), (0.25, 7.0), (1, 100.0)] and editor.steps_to_undo() == 3
   for _ in 0..2 { editor.key(:undo) }
-  expect selected(editor) == [(0.25, 25.0)]
+  expect selected_points(editor) == [(0.25, 25.0)]
   editor.key(:redo)
-  expect selected(editor) == [(0.25, 25.0)]
+  expect selected_points(editor) == [(0.25, 25.0)]
 }
 
 test "a reload keeps the selection's place in a stack, and other positions keep it by id" {
@@ -47,13 +24,13 @@ test "a reload keeps the selection's place in a stack, and other positions keep 
   editor.select(ids([1]))
   editor.key(:reverse)
   editor.set_ramp(reloaded(editor))
-  expect points(editor) == [(0, 100.0), (0.5, 90.0), (0.5, 10.0), (1, 0.0)]
-  expect selected(editor) == [(0.5, 10.0)]
+  expect points(editor.ramp) == [(0, 100.0), (0.5, 90.0), (0.5, 10.0), (1, 0.0)]
+  expect selected_points(editor) == [(0.5, 10.0)]
 
   var moved = editor.ramp
   moved.move(editor.selection, 0.3)
   editor.set_ramp(moved)
-  expect selected(editor) == [(0.8, 10.0)]
+  expect selected_points(editor) == [(0.8, 10.0)]
 }
 
 test "a ramp with the same positions keeps the selection in place, whatever its ids and values" {
@@ -61,7 +38,7 @@ test "a ramp with the same positions keeps the selection in place, whatever its 
   reversed.reverse()
   editor.select(ids([0]))
   editor.set_ramp(reversed)
-  expect selected(editor) == [(0, 100.0)]
+  expect selected_points(editor) == [(0, 100.0)]
 }
 
 test "a ramp that ends a drag is committed, whether or not it's the editor's own" {
@@ -69,7 +46,7 @@ test "a ramp that ends a drag is committed, whether or not it's the editor's own
   editor.press(:bar, vec2(200.0, 68.0))
   editor.drag(vec2(300.0, 68.0))
   if each(true, false) {
-    expect editor.set_ramp(editor.ramp) == :committed and selected(editor) == [(0.75, 50.0)]
+    expect editor.set_ramp(editor.ramp) == :committed and selected_points(editor) == [(0.75, 50.0)]
   } else {
     expect editor.set_ramp(ramp_of([(0, 1.0), (1, 2.0)])) == :committed
   }
@@ -90,14 +67,10 @@ test "a ramp is only handled after a press that changed nothing, or with no drag
   expect editor.set_ramp(ramp) == :handled and editor.steps_to_undo() == 1
 }
 
-fn guide_to(x: F64, shape: Shape = :line) -> Guide {
-  Guide.new(shape, vec2(0.0, 0.0), vec2(x, 0.0))
-}
-
 // A line's end has been dragged from 300 to 317, and is still held.
 fn editor_with_end_pulled() -> Editor<F64> {
   var editor = editor_of(abc)
-  editor.place(:canvas, guide_to(300.0))
+  editor.place(:canvas, guide_of(:line, (0.0, 0.0), (300.0, 0.0)))
   editor.press(:canvas, vec2(300.0, 0.0))
   editor.drag(vec2(317.0, 0.0))
   editor
@@ -109,23 +82,25 @@ const rounded_end = 316.99999999999994
 test "a guide that only differs by rounding keeps the anchors' steps, and another doesn't" {
   var editor = editor_with_end_pulled()
   editor.release()
-  editor.place(:canvas, guide_to(rounded_end))
-  expect editor.guide(:canvas) == guide_to(317.0) and editor.steps_to_undo() == 1
+  editor.place(:canvas, guide_of(:line, (0.0, 0.0), (rounded_end, 0.0)))
+  expect editor.guide(:canvas) == guide_of(:line, (0.0, 0.0), (317.0, 0.0))
+    and editor.steps_to_undo() == 1
   editor.key(:undo)
-  expect editor.guide(:canvas) == guide_to(300.0)
+  expect editor.guide(:canvas) == guide_of(:line, (0.0, 0.0), (300.0, 0.0))
 
   editor.key(:redo)
-  other = each(guide_to(317.00001), guide_to(317.0, :radial))
+  other =
+    each(guide_of(:line, (0.0, 0.0), (317.00001, 0.0)), guide_of(:radial, (0.0, 0.0), (317.0, 0.0)))
   editor.place(:canvas, other)
   expect editor.guide(:canvas) == other and editor.steps_to_undo() == 0
 }
 
 test "a guide that only differs by rounding neither takes a drag's step nor makes an edit" {
   var editor = editor_with_end_pulled()
-  editor.place(:canvas, guide_to(rounded_end))
+  editor.place(:canvas, guide_of(:line, (0.0, 0.0), (rounded_end, 0.0)))
   expect editor.release() == :committed and editor.steps_to_undo() == 1
   editor.press(:canvas, vec2(317.0, 0.0))
-  editor.place(:canvas, guide_to(rounded_end))
+  editor.place(:canvas, guide_of(:line, (0.0, 0.0), (rounded_end, 0.0)))
   expect editor.release() == :handled and editor.steps_to_undo() == 1
 }
 
@@ -140,7 +115,7 @@ test "the limit is a millionth of a pixel, for each end, in any direction, and o
   (x, y, is_near) = each(shifts)
   (start_share, end_share) = each((1.0, 0.0), (0.0, 1.0), (1.0, 1.0))
   shape = each(Shape.all)
-  shown = guide_to(300.0, shape)
+  shown = guide_of(shape, (0.0, 0.0), (300.0, 0.0))
   given =
     Guide.new(shape, shown.start + vec2(x, y) * start_share, shown.end + vec2(x, y) * end_share)
 

@@ -2,11 +2,11 @@
 // NOTES.md after each one.
 
 import gradient_stops {
-  Editor, Guide, Key, Marker, Modifiers, Point, Position, Ramp, Response, Shape, Stop, StopId,
-  Surface,
+  Editor, Guide, Key, Marker, Modifiers, Point, Ramp, Response, Shape, Stop, StopId, Surface,
 }
 import random
 import vectors { vec2 }
+import ./helpers { guide_of, mix, positions }
 
 type Event =
   | press(Surface, Point)
@@ -21,8 +21,6 @@ type Event =
   | set_ramp(Ramp<F64>)
   | set_grid(Int?)
 
-fn mix(a: F64, b: F64, weight: F64) -> F64 { a + (b - a) * weight }
-
 fn new_editor(max_steps: Size = 100) -> Editor<F64> {
   stops: List<Stop<F64>> = [
     Stop { position: 0, value: 1.0, midpoint: 0.3 },
@@ -32,8 +30,8 @@ fn new_editor(max_steps: Size = 100) -> Editor<F64> {
   ]
 
   var editor = Editor<F64>.new(Ramp<F64>.new(stops, mix), max_steps: max_steps)
-  editor.place(:bar, Guide.new(:line, vec2(0.0, 0.0), vec2(300.0, 0.0)))
-  editor.place(:canvas, Guide.new(:conic, vec2(0.0, 0.0), vec2(60.0, 80.0)))
+  editor.place(:bar, guide_of(:line, (0.0, 0.0), (300.0, 0.0)))
+  editor.place(:canvas, guide_of(:conic, (0.0, 0.0), (60.0, 80.0)))
   editor
 }
 
@@ -117,7 +115,7 @@ test "no run of events breaks a rule" (seed: u32) {
       send(edit editor, event, Modifiers { shift: rng.below(3) == 0, alt: rng.below(4) == 0 })
 
     expect editor.ramp.markers.size >= 2
-    expect editor.ramp.stops().map(stop => stop.position).is_sorted()
+    expect positions(editor.ramp).is_sorted()
     expect editor.selected().size == editor.selection.size
 
     if event is :set_value(_) | :select(_) | :set_ramp(_) {

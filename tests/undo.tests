@@ -1,35 +1,13 @@
 // Undo and redo, by example.
 
-import gradient_stops { Editor, Guide, Key, Modifiers, Point, Position, Ramp, Stop, StopId }
+import gradient_stops { Editor, Guide, Position }
 import vectors { vec2 }
+import ./helpers { abc, alt, editor_of, editor_with_line, guide_of, ids, points, ramp_of, shift }
 
-const abc: List<(Position, F64)> = [(0, 0.0), (0.5, 50.0), (1, 100.0)]
 const cba: List<(Position, F64)> = [(0, 100.0), (0.5, 50.0), (1, 0.0)]
 
-fn mix(a: F64, b: F64, weight: F64) -> F64 { a + (b - a) * weight }
-
-fn ramp_of(stops: [(Position, F64)]) -> Ramp<F64> {
-  Ramp<F64>.new(stops.map(((position, value)) => Stop { position, value }), mix)
-}
-
-fn line(start: (F64, F64), end: (F64, F64)) -> Guide {
-  Guide.new(:line, vec2(start.0, start.1), vec2(end.0, end.1))
-}
-
-fn editor_of(stops: [(Position, F64)]) -> Editor<F64> {
-  var editor = Editor<F64>.new(ramp_of(stops))
-  editor.place(:bar, line((0.0, 50.0), (400.0, 50.0)))
-  editor
-}
-
-fn ids(numbers: [Int]) -> Set<StopId> { Set.of(numbers.map(number => StopId(number))) }
-
-fn points(editor: Editor<F64>) -> List<(Position, F64)> {
-  editor.ramp.stops().map(stop => (stop.position, stop.value))
-}
-
 fn shows(editor: Editor<F64>, stops: [(Position, F64)], selected: [Int]) -> Bool {
-  points(editor) == stops and editor.selection == ids(selected)
+  points(editor.ramp) == stops and editor.selection == ids(selected)
 }
 
 // How many there are to undo, and to redo.
@@ -136,7 +114,7 @@ test "nudges that cancel out stay one step, which restores the order of a stack"
   editor.select(ids([1]))
   editor.key(:right)
   editor.key(:left)
-  expect points(editor) == [(0, 0.0), (0.5, 90.0), (0.5, 10.0), (1, 100.0)]
+  expect points(editor.ramp) == [(0, 0.0), (0.5, 90.0), (0.5, 10.0), (1, 100.0)]
   expect steps(editor) == (1, 0)
   editor.key(:undo)
   expect shows(editor, stacked, [1])
@@ -183,8 +161,8 @@ test "nudges join with any modifiers, but values and the other keys don't join t
   var editor = editor_of(abc)
   editor.select(ids([1]))
   editor.key(:right)
-  editor.key(:right, Modifiers { shift: true })
-  editor.key(:left, Modifiers { alt: true })
+  editor.key(:right, shift)
+  editor.key(:left, alt)
   expect steps(editor) == (1, 0)
   if each(false, true) { editor.set_value(7.0) } else { editor.key(:home) }
   editor.key(:right)
@@ -212,14 +190,6 @@ test "closing a run leaves a drag running" {
   expect editor.release() == :committed and steps(editor) == (1, 0)
 }
 
-fn line_to(x: F64) -> Guide { line((100.0, 100.0), (x, 100.0)) }
-
-fn editor_with_line() -> Editor<F64> {
-  var editor = editor_of(abc)
-  editor.place(:canvas, line_to(300.0))
-  editor
-}
-
 // Presses on the line's end and takes it to x, without letting go.
 fn pull_end(edit editor: Editor<F64>, x: F64) {
   editor.press(:canvas, editor.guide(:canvas)?.end else panic("the canvas is shown"))
@@ -235,11 +205,12 @@ test "an anchor's drag is undone and redone in the view of now" {
   var editor = editor_with_line()
   drag_end(edit editor, 350.0)
   editor.change_view(64.0, vec2(-6400.0, -6400.0))
-  expect editor.guide(:canvas) == line((0.0, 0.0), (16000.0, 0.0))
+  expect editor.guide(:canvas) == guide_of(:line, (0.0, 0.0), (16000.0, 0.0))
   expect editor.key(:undo) == :committed
-  expect editor.guide(:canvas) == line((0.0, 0.0), (12800.0, 0.0))
+  expect editor.guide(:canvas) == guide_of(:line, (0.0, 0.0), (12800.0, 0.0))
   editor.change_view(1.0 / 64.0, vec2(100.0, 100.0))
-  expect editor.key(:redo) == :committed and editor.guide(:canvas) == line_to(350.0)
+  expect editor.key(:redo) == :committed
+    and editor.guide(:canvas) == guide_of(:line, end: (350.0, 100.0))
 }
 
 test "a different guide forgets the anchors' steps, and the same one doesn't" {
@@ -248,17 +219,17 @@ test "a different guide forgets the anchors' steps, and the same one doesn't" {
   drag_end(edit editor, 350.0)
   editor.key(:reverse)
   expect steps(editor) == (3, 0)
-  editor.place(:canvas, line_to(350.0))
+  editor.place(:canvas, guide_of(:line, end: (350.0, 100.0)))
   editor.place(:bar, none)
   expect steps(editor) == (3, 0)
-  other = line((0.0, 0.0), (50.0, 0.0))
+  other = guide_of(:line, (0.0, 0.0), (50.0, 0.0))
   editor.place(:canvas, other)
   expect steps(editor) == (2, 0)
 
   editor.key(:undo)
-  expect points(editor) == cba
+  expect points(editor.ramp) == cba
   editor.key(:undo)
-  expect points(editor) == abc and editor.guide(:canvas) == other
+  expect points(editor.ramp) == abc and editor.guide(:canvas) == other
 }
 
 test "hiding the canvas, or a view that loses a kept guide, forgets them in both directions" {
@@ -282,7 +253,7 @@ test "hiding the canvas, or a view that loses a kept guide, forgets them in both
   shown = editor.guide(:canvas)
   expect steps(editor) == (0, 1)
   editor.key(:redo)
-  expect points(editor) == cba and editor.guide(:canvas) == shown
+  expect points(editor.ramp) == cba and editor.guide(:canvas) == shown
 }
 
 test "a change of view that's refused leaves the history alone" {
@@ -290,7 +261,7 @@ test "a change of view that's refused leaves the history alone" {
   drag_end(edit editor, 101.0)
   expect editor.change_view(1.0, vec2(1e17, 0.0)) fails _
   editor.key(:undo)
-  expect editor.guide(:canvas) == line_to(300.0)
+  expect editor.guide(:canvas) == guide_of(:line, end: (300.0, 100.0))
 }
 
 test "an anchor's drag is a step whichever call ends it, even after a scroll" {
@@ -314,9 +285,11 @@ test "an anchor's drag is a step whichever call ends it, even after a scroll" {
   }
 
   for _ in 0..later_steps { editor.key(:undo) }
-  expect steps(editor).0 == 1 and editor.guide(:canvas) == line((100.0, 110.0), (350.0, 110.0))
+  expect steps(editor).0 == 1
+    and editor.guide(:canvas) == guide_of(:line, (100.0, 110.0), (350.0, 110.0))
   editor.key(:undo)
-  expect shows(editor, abc, [1]) and editor.guide(:canvas) == line((100.0, 110.0), (300.0, 110.0))
+  expect shows(editor, abc, [1])
+    and editor.guide(:canvas) == guide_of(:line, (100.0, 110.0), (300.0, 110.0))
 }
 
 test "an anchor's drag makes no step if the app has the last word on the guide" {
@@ -324,7 +297,7 @@ test "an anchor's drag makes no step if the app has the last word on the guide" 
   editor.key(:reverse)
   editor.key(:undo)
   pull_end(edit editor, each(300.0, 350.0))
-  choices: List<Guide?> = [none, line_to(200.0)]
+  choices: List<Guide?> = [none, guide_of(:line, end: (200.0, 100.0))]
   placed = each(choices)
   editor.place(:canvas, placed)
   expect editor.release() == :committed and steps(editor) == (0, 1)
@@ -334,15 +307,16 @@ test "an anchor's drag makes no step if the app has the last word on the guide" 
 test "an anchor's drag still makes its step if a guide that's placed during it doesn't last" {
   var editor = editor_with_line()
   pull_end(edit editor, 350.0)
-  editor.place(:canvas, line_to(200.0))
+  editor.place(:canvas, guide_of(:line, end: (200.0, 100.0)))
   if each(false, true) {
     editor.drag(vec2(350.0, 100.0))
   } else {
-    editor.place(:canvas, line_to(350.0))
+    editor.place(:canvas, guide_of(:line, end: (350.0, 100.0)))
   }
 
   editor.release()
-  expect editor.key(:undo) == :committed and editor.guide(:canvas) == line_to(300.0)
+  expect editor.key(:undo) == :committed
+    and editor.guide(:canvas) == guide_of(:line, end: (300.0, 100.0))
 }
 
 test "an anchor's drag ends a run, even if it's then forgotten" {
@@ -360,9 +334,9 @@ test "the oldest step is dropped first, and clearing leaves the stops" {
   var editor = Editor<F64>.new(ramp_of(abc), max_steps: 2)
   for _ in 0..3 { editor.key(:reverse) }
   expect editor.key(:undo) == :committed and editor.key(:undo) == :committed
-  expect points(editor) == cba and editor.key(:undo) == :ignored
+  expect points(editor.ramp) == cba and editor.key(:undo) == :ignored
   editor.clear_history()
-  expect points(editor) == cba and editor.key(:redo) == :ignored
+  expect points(editor.ramp) == cba and editor.key(:redo) == :ignored
 }
 
 test "an editor that keeps no steps still edits" {
@@ -370,7 +344,7 @@ test "an editor that keeps no steps still edits" {
   expect editor.key(:reverse) == :committed and editor.key(:undo) == :ignored
   editor.select(ids([1]))
   for value in [1.0, 2.0] { expect editor.set_value(value) == :committed }
-  expect steps(editor) == (0, 0) and points(editor)[1] == (0.5, 2.0)
+  expect steps(editor) == (0, 0) and points(editor.ramp)[1] == (0.5, 2.0)
 }
 
 test "it keeps 100 steps by default" {
@@ -384,7 +358,7 @@ test "an editor can keep more steps than the default, and undo them all" {
   for _ in 0..151 { editor.key(:reverse) }
   expect steps(editor) == (150, 0)
   for _ in 0..150 { expect editor.key(:undo) == :committed }
-  expect points(editor) == cba and steps(editor) == (0, 150)
+  expect points(editor.ramp) == cba and steps(editor) == (0, 150)
   expect editor.key(:undo) == :ignored
 }
 

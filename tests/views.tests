@@ -1,49 +1,29 @@
 // Zooming and scrolling the canvas, with and without a drag.
 
-import gradient_stops { BadViewChange, Editor, Guide, Point, Ramp, Response, Shape, Stop, Surface }
+import gradient_stops { BadViewChange, Editor, Point, Response, Shape, Surface }
 import vectors { vec2 }
-
-fn mix(a: F64, b: F64, weight: F64) -> F64 { a + (b - a) * weight }
-
-fn guide(shape: Shape, start: (F64, F64), end: (F64, F64)) -> Guide {
-  Guide.new(shape, vec2(start.0, start.1), vec2(end.0, end.1))
-}
-
-fn editor_with(canvas: Guide?) -> Editor<F64> {
-  stops: List<Stop<F64>> = [
-    Stop { position: 0, value: 0.0 },
-    Stop { position: 0.5, value: 50.0 },
-    Stop { position: 1, value: 100.0 },
-  ]
-
-  var editor = Editor<F64>.new(Ramp<F64>.new(stops, mix))
-  editor.place(:bar, guide(:line, (0.0, 50.0), (400.0, 50.0)))
-  editor.place(:canvas, canvas)
-  editor
-}
-
-fn editor_with_line() -> Editor<F64> { editor_with(guide(:line, (100.0, 100.0), (300.0, 100.0))) }
+import ./helpers { abc, editor_of, editor_with_line, guide_of }
 
 test "a scroll while a line's end is held leaves its start in the artwork, and so does canceling" {
   var editor = editor_with_line()
   editor.press(:canvas, vec2(300.0, 100.0))
   editor.drag(vec2(350.0, 100.0))
   editor.change_view(1.0, vec2(-50.0, 0.0))
-  expect editor.guide(:canvas) == guide(:line, (50.0, 100.0), (300.0, 100.0))
+  expect editor.guide(:canvas) == guide_of(:line, (50.0, 100.0), (300.0, 100.0))
   editor.drag(vec2(350.0, 100.0))
-  expect editor.guide(:canvas) == guide(:line, (50.0, 100.0), (350.0, 100.0))
+  expect editor.guide(:canvas) == guide_of(:line, (50.0, 100.0), (350.0, 100.0))
   editor.cancel()
-  expect editor.guide(:canvas) == guide(:line, (50.0, 100.0), (250.0, 100.0))
+  expect editor.guide(:canvas) == guide_of(:line, (50.0, 100.0), (250.0, 100.0))
 }
 
 test "a zoom isn't an edit, and an anchor stays as many pixels off as it was grabbed" {
   var editor = editor_with_line()
   editor.press(:canvas, vec2(302.0, 100.0))
   editor.change_view(2.0, vec2(0.0, 0.0))
-  expect editor.guide(:canvas) == guide(:line, (200.0, 200.0), (600.0, 200.0))
+  expect editor.guide(:canvas) == guide_of(:line, (200.0, 200.0), (600.0, 200.0))
   if each(false, true) {
     editor.drag(vec2(502.0, 200.0))
-    expect editor.guide(:canvas) == guide(:line, (200.0, 200.0), (500.0, 200.0))
+    expect editor.guide(:canvas) == guide_of(:line, (200.0, 200.0), (500.0, 200.0))
     expect editor.release() == :committed
   } else {
     expect editor.release() == :handled
@@ -51,17 +31,17 @@ test "a zoom isn't an edit, and an anchor stays as many pixels off as it was gra
 }
 
 test "a circle's center carries its rim through a zoom, and a bad scale is refused" {
-  var editor = editor_with(guide(:radial, (100.0, 100.0), (200.0, 100.0)))
+  var editor = editor_of(abc, canvas: guide_of(:radial, (100.0, 100.0), (200.0, 100.0)))
   editor.press(:canvas, vec2(100.0, 100.0))
   editor.drag(vec2(120.0, 100.0))
   editor.change_view(2.0, vec2(-100.0, -100.0))
-  expect editor.guide(:canvas) == guide(:radial, (140.0, 100.0), (340.0, 100.0))
+  expect editor.guide(:canvas) == guide_of(:radial, (140.0, 100.0), (340.0, 100.0))
   editor.drag(vec2(150.0, 110.0))
   expect editor.change_view(each(0.0, -1.0, F64.nan()), vec2(0.0, 0.0)) fails BadViewChange {}
-  expect editor.guide(:canvas) == guide(:radial, (150.0, 110.0), (350.0, 110.0))
+  expect editor.guide(:canvas) == guide_of(:radial, (150.0, 110.0), (350.0, 110.0))
   expect editor.is_dragging()
   editor.cancel()
-  expect editor.guide(:canvas) == guide(:radial, (100.0, 100.0), (300.0, 100.0))
+  expect editor.guide(:canvas) == guide_of(:radial, (100.0, 100.0), (300.0, 100.0))
 }
 
 // The view, as an app keeps it: a point of the artwork is at point * scale + shift on the screen.
@@ -108,8 +88,8 @@ test "only the pointer moves the gradient in the artwork, and canceling puts it 
   slip: (Slip, Slip),
   steps: List<(Change, (i8, i8)?)>,
 ) {
-  original = guide(shape, (100.3, 100.0), (300.0, 140.7))
-  var editor = editor_with(original), camera = Camera {}
+  original = guide_of(shape, (100.3, 100.0), (300.0, 140.7))
+  var editor = editor_of(abc, canvas: original), camera = Camera {}
   is_start_held = each(false, true)
   offset = vec2(F64(slip.0), F64(slip.1))
   editor.press(:canvas, offset + if is_start_held { original.start } else { original.end })
@@ -176,9 +156,9 @@ test "a hidden canvas stays hidden, and the guide of its held anchor still follo
   expect editor.change_view(0.0, vec2(0.0, 0.0)) fails BadViewChange {}
   editor.change_view(1.0, vec2(-50.0, 0.0))
   expect editor.guide(:canvas) is none
-  editor.place(:canvas, guide(:line, (0.0, 0.0), (9.0, 9.0)))
+  editor.place(:canvas, guide_of(:line, (0.0, 0.0), (9.0, 9.0)))
   editor.cancel()
-  expect editor.guide(:canvas) == guide(:line, (50.0, 100.0), (250.0, 100.0))
+  expect editor.guide(:canvas) == guide_of(:line, (50.0, 100.0), (250.0, 100.0))
 }
 
 test "a shake moves an anchor only if the view has taken it from under the pointer" {
@@ -187,7 +167,7 @@ test "a shake moves an anchor only if the view has taken it from under the point
   (scroll, end, response) = each((2.0, 302.0, Response.handled), (3.0, 301.0, Response.committed))
   editor.change_view(1.0, vec2(scroll, 0.0))
   editor.drag(vec2(301.0, 100.0))
-  expect editor.guide(:canvas) == guide(:line, (100.0 + scroll, 100.0), (end, 100.0))
+  expect editor.guide(:canvas) == guide_of(:line, (100.0 + scroll, 100.0), (end, 100.0))
   expect editor.release() == response
 }
 
@@ -206,7 +186,7 @@ test "any other drag goes on as it does after place" (
   surface: Surface,
   steps: List<(Change, i8, i8)>,
 ) {
-  var editor = editor_with(guide(shape, (100.0, 100.0), (300.0, 100.0)))
+  var editor = editor_of(abc, canvas: guide_of(shape, (100.0, 100.0), (300.0, 100.0)))
   editor.select(Set.of(editor.ramp.markers[..2].map(marker => marker.id)))
   for handle in editor.handles(surface).filter(handle => handle.part is not :anchor(_)) {
     var viewed = copy editor, placed = copy editor, camera = Camera {}
