@@ -1,9 +1,7 @@
 import math { tau }
-import random
 import vectors { vec2 }
 import ./guides { Shape }
 import ./positions { Midpoint }
-import ./ramps { GroupEnd }
 import ../tests/helpers {
   Sketch, Tenths, abc, alt, editor_of, guide_of, ids, points, ramp_of, row, selected_points, shift,
   short_bar, tenths, three_stops,
@@ -379,134 +377,6 @@ test "dragging any handle away and back restores the ramp" (
   glide(edit editor, pointer, start)
   expect editor.release() == :handled and editor.ramp.markers == sketch.ramp().markers
   expect editor.guide(:canvas) == guide_of(shape)
-}
-
-// Looks at every line that's allowed, and keeps the last of the nearest.
-fn line_by_search(
-  aim: Position,
-  divisions: Divisions,
-  is_allowed: fn(Position) -> Bool,
-) -> Position {
-  lines: List<Position> = List.filled_by(divisions + 1, index => {
-    Offset.units((2 * index * 1_000_000_000 + divisions) / (2 * divisions))
-  })
-
-  lines.filter(is_allowed).reversed().min_by(line => (line - aim).abs())
-    else panic("both ends of the bar are lines")
-}
-
-test "what's dragged lands on the stop that it would without a grid, or else on a line" (
-  sketch: Sketch,
-  shape: Shape,
-  divisions: Divisions,
-  seed: u32,
-) {
-  guide = guide_of(shape)
-  var rng = random.new(seed), start = Editor<F64>.new(sketch.ramp())
-  start.place(:canvas, guide)
-  start.selection = sketch.selection()
-  for handle in start.handles(:canvas) {
-    var editor = copy start
-    editor.set_grid(if rng.below(2) == 0 { divisions } else { 1 + rng.below(12) })
-    editor.press(:canvas, handle.point)
-    grabbed = editor
-    for _ in 0..5 {
-      point = guide.point_at(Offset.units(rng.below(1_000_000_001)))
-      var plain = copy editor
-      plain.set_grid(none)
-      plain.drag(point)
-      expected = ramp_with_grid(grabbed, editor, point) else plain.ramp
-      editor.drag(point)
-      expect editor.ramp.markers == expected.markers
-    }
-  }
-}
-
-// The ramp after a move that stays near the bar, or none if the grid should make no difference.
-fn ramp_with_grid(grabbed: Editor<F64>, now: Editor<F64>, point: Point) -> Ramp<F64>? {
-  spot = try now.spot_for_test(point)
-  view = try now.view(:canvas)
-  held = try now.gesture?.held
-  var grip = match held {
-    :stop(stop) => stop.grip
-    :stretch(stretch) => stretch.grip
-    :midpoint(_) | :anchor(_) => return none
-  }
-
-  aim = grip.follow(view, spot)
-  others = grabbed.ramp.markers.filter(marker => not grabbed.selection.has(marker.id))
-  aimed = grip.landing(view, aim, [], can_snap: false)
-  gap_to_origin = (F64(grip.origin) - aim.along).abs()
-  is_snapped = others.any(marker => {
-    gap = (F64(marker.stop.position) - aim.along).abs()
-    gap <= gap_to_origin and gap * view.guide.length() <= 4.0
-  })
-
-  if is_snapped { return none }
-  divisions = try now.grid
-  var ramp = grabbed.ramp
-  if held is :stretch(stretch) {
-    end = stretch.end
-    group = grabbed.selected()
-    other = group[if end is :first { group.size - 1 } else { 0 }].stop.position
-    to = if is_ahead(aimed, other, end) {
-      line_by_search(aimed, divisions, line => is_ahead(line, other, end))
-    } else {
-      other
-    }
-
-    ramp.stretch(grabbed.selection, end, to)
-  } else {
-    ramp.move(grabbed.selection, line_by_search(aimed, divisions, _ => true) - grip.origin)
-  }
-
-  ramp
-}
-
-fn is_ahead(at: Position, other_end: Position, held: GroupEnd) -> Bool {
-  if held is :first { at < other_end } else { at > other_end }
-}
-
-// Without a grid, a group is a stack if its end is aimed at the other or past it, or snaps there.
-test "the grid neither squeezes a group into a stack nor keeps it from being one" (
-  shape: Shape,
-  seed: u32,
-) {
-  guide = guide_of(shape)
-  var rng = random.new(seed)
-  for _ in 0..20 {
-    // The group's ends are often on lines, and often have no line between them.
-    low = rng.below(100)
-    high = min(100, low + 1 + rng.below(if rng.below(2) == 0 { 5 } else { 100 }))
-    places = [low, high, rng.below(101)]
-    var editor = editor_of(places.map(place => (hundredths(place), 1.0)), guide_of(shape))
-    editor.select(ids([0, 1]))
-    editor.set_grid(1 + rng.below(if rng.below(4) == 0 { 1000 } else { 12 }))
-    ends = editor.handles(:bar).filter(handle => handle.part is :stretch(_))
-    editor.press(:bar, ends[rng.below(2)].point)
-    for _ in 0..10 {
-      aim = (places[rng.below(2)] + rng.below(21) - 10).clamp(0, 100)
-      point = guide.point_at(hundredths(aim), -36.0)
-      var plain = copy editor
-      plain.set_grid(none)
-      plain.drag(point)
-      editor.drag(point)
-      expect is_stack(editor.selected()) == is_stack(plain.selected())
-    }
-  }
-}
-
-fn hundredths(count: Int) -> Position { Offset.units(count * 10_000_000) }
-
-fn is_stack(markers: [Marker<F64>]) -> Bool {
-  markers.all(marker => marker.stop.position == markers[0].stop.position)
-}
-
-// It's none for a shake.
-fn Editor.spot_for_test(self, point: Point) -> Spot? {
-  gesture = try @gesture
-  if not gesture.has_moved and distance(gesture.pressed_at, point) < 3.0 { return none }
-  @canvas?.locate(point)
 }
 
 test "canceling undoes the drag, the new stop and its selection" {

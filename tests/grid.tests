@@ -1,11 +1,25 @@
-// Snapping to a grid, by example.
+// Snapping to a grid, first by example, and then against a model.
 
-import gradient_stops { BadGrid, Editor, Guide, Modifiers, Position }
+import gradient_stops {
+  BadGrid, Divisions, Editor, GroupEnd, Guide, Marker, Modifiers, Offset, Part, Position, Ramp,
+  Shape,
+}
+import random
 import vectors { vec2 }
-import ./helpers { abc, alt, editor_of, ids, points, ramp_of, selected_positions, shift }
+import ./helpers {
+  Sketch, abc, alt, editor_of, guide_of, ids, points, ramp_of, selected_positions, shift,
+}
 
 const off_grid: List<(Position, F64)> = [(0, 0.0), (0.2, 20.0), (0.63, 63.0), (1, 100.0)]
 const with_group: List<(Position, F64)> = [(0, 0.0), (0.2, 20.0), (0.33, 33.0), (1, 100.0)]
+
+const narrow: List<(Position, F64)> = [
+  (0, 0.0),
+  (0.62, 62.0),
+  (0.63, 63.0),
+  (0.64, 64.0),
+  (1, 100.0),
+]
 
 test "a new editor has no grid, and one that's given moves no stop and can be taken away" {
   var editor = Editor<F64>.new(ramp_of(off_grid))
@@ -217,14 +231,6 @@ test "it's still restored if a zoom has taken the press further from the guide" 
   expect editor.release() == :handled and points(editor.ramp) == off_grid
 }
 
-const narrow: List<(Position, F64)> = [
-  (0, 0.0),
-  (0.62, 62.0),
-  (0.63, 63.0),
-  (0.64, 64.0),
-  (1, 100.0),
-]
-
 test "a group's end passes over a line behind its other end, and stacks if it's aimed there" {
   var editor = editor_of(narrow, grid: 10)
   editor.select(ids([1, 2, 3]))
@@ -277,4 +283,149 @@ test "a narrow group's end still snaps onto another stop, and is restored by goi
   expect selected_positions(editor) == [0.62, 0.66, 0.7]
   editor.drag(vec2(256.0, 14.0))
   expect selected_positions(editor) == [0.62, 0.63, 0.64] and editor.release() == :handled
+}
+
+// The drag of a stop or a group's end with a grid, in the plainest way. The pointer pressed right
+// on the handle, and stays on the bar.
+data Model { grabbed: Editor<F64>, part: Part, origin: Position, last_aimed: Position }
+
+// It's none for a handle that takes no notice of the grid.
+fn Model.of(grabbed: Editor<F64>, part: Part) -> Model? {
+  origin = match part {
+    :stop(id) => try grabbed.ramp.markers.first_where(marker => marker.id == id)?.stop.position
+    :stretch(end) => end_of_group(grabbed, end)
+    :midpoint(_) | :anchor(_) => return none
+  }
+
+  Model { grabbed, part, origin, last_aimed: origin }
+}
+
+// The ramp after a move, or none if it snaps onto another stop, where the grid makes no difference.
+fn Model.move(edit self, guide: Guide, pointer: Position) -> Ramp<F64>? {
+  aim: Offset = if guide.shape is :conic { around_seam(pointer, @last_aimed) } else { pointer }
+  aimed: Position = aim.clamp(0, 1)
+  @last_aimed = aimed
+  group = @grabbed.selection
+  is_snapped = @grabbed.ramp.markers.any(marker => {
+    gap = (marker.stop.position - aim).abs()
+    not group.has(marker.id) and gap <= (@origin - aim).abs() and F64(gap) * guide.length() <= 4.0
+  })
+
+  if is_snapped { return none }
+  divisions = @grabbed.grid else panic("the model is for an editor with a grid")
+  var ramp = @grabbed.ramp
+  if @part is :stretch(end) {
+    other = end_of_group(@grabbed, if end is :first { :last } else { :first })
+    to = if is_ahead(aimed, other, end) {
+      line_by_search(aimed, divisions, line => is_ahead(line, other, end))
+    } else {
+      other
+    }
+
+    ramp.stretch(group, end, to)
+  } else {
+    ramp.move(group, line_by_search(aimed, divisions, _ => true) - @origin)
+  }
+
+  ramp
+}
+
+// A pointer that has crossed the seam by up to an eighth of a turn aims beyond the end that it
+// left.
+fn around_seam(pointer: Position, last_aimed: Position) -> Offset {
+  if pointer <= 0.125 and last_aimed - pointer > 0.5 { return pointer + 1 }
+  if pointer >= 0.875 and pointer - last_aimed > 0.5 { return pointer - 1 }
+  pointer
+}
+
+fn end_of_group(editor: Editor<F64>, end: GroupEnd) -> Position {
+  group = selected_positions(editor)
+  group[if end is :first { 0 } else { group.size - 1 }]
+}
+
+fn is_ahead(at: Position, other_end: Position, held: GroupEnd) -> Bool {
+  if held is :first { at < other_end } else { at > other_end }
+}
+
+// Looks at every line that's allowed, and keeps the last of the nearest.
+fn line_by_search(
+  aim: Position,
+  divisions: Divisions,
+  is_allowed: fn(Position) -> Bool,
+) -> Position {
+  lines: List<Position> = List.filled_by(divisions + 1, index => {
+    Offset.units((2 * index * 1_000_000_000 + divisions) / (2 * divisions))
+  })
+
+  lines.filter(is_allowed).reversed().min_by(line => (line - aim).abs())
+    else panic("both ends of the bar are lines")
+}
+
+test "what's dragged lands on the stop that it would without a grid, or else on a line" (
+  sketch: Sketch,
+  shape: Shape,
+  divisions: Divisions,
+  seed: u32,
+) {
+  guide = guide_of(shape)
+  var rng = random.new(seed), start = Editor<F64>.new(sketch.ramp())
+  start.place(:canvas, guide)
+  start.select(sketch.selection())
+  for handle in start.handles(:canvas) {
+    var editor = copy start
+    editor.set_grid(if rng.below(2) == 0 { divisions } else { 1 + rng.below(12) })
+    editor.press(:canvas, handle.point)
+    var model = Model.of(editor, handle.part)
+    for _ in 0..5 {
+      pointer: Position = Offset.units(rng.below(1_000_000_001))
+      point = guide.point_at(pointer)
+      var plain = copy editor
+      plain.set_grid(none)
+      plain.drag(point)
+      with_grid: Ramp<F64>? = if edit model is some(held) {
+        held.move(guide, pointer)
+      } else {
+        none
+      }
+
+      expected = with_grid else plain.ramp
+      editor.drag(point)
+      expect editor.ramp.markers == expected.markers
+    }
+  }
+}
+
+fn hundredths(count: Int) -> Position { Offset.units(count * 10_000_000) }
+
+fn is_stack(markers: [Marker<F64>]) -> Bool {
+  markers.all(marker => marker.stop.position == markers[0].stop.position)
+}
+
+// Without a grid, a group is a stack if its end is aimed at the other or past it, or snaps there.
+test "the grid neither squeezes a group into a stack nor keeps it from being one" (
+  shape: Shape,
+  seed: u32,
+) {
+  guide = guide_of(shape)
+  var rng = random.new(seed)
+  for _ in 0..20 {
+    // The group's ends are often on lines, and often have no line between them.
+    low = rng.below(100)
+    high = min(100, low + 1 + rng.below(if rng.below(2) == 0 { 5 } else { 100 }))
+    places = [low, high, rng.below(101)]
+    var editor = editor_of(places.map(place => (hundredths(place), 1.0)), guide_of(shape))
+    editor.select(ids([0, 1]))
+    editor.set_grid(1 + rng.below(if rng.below(4) == 0 { 1000 } else { 12 }))
+    ends = editor.handles(:bar).filter(handle => handle.part is :stretch(_))
+    editor.press(:bar, ends[rng.below(2)].point)
+    for _ in 0..10 {
+      aim = (places[rng.below(2)] + rng.below(21) - 10).clamp(0, 100)
+      point = guide.point_at(hundredths(aim), -36.0)
+      var plain = copy editor
+      plain.set_grid(none)
+      plain.drag(point)
+      editor.drag(point)
+      expect is_stack(editor.selected()) == is_stack(plain.selected())
+    }
+  }
 }
