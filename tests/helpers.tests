@@ -2,7 +2,7 @@
 // public names. Every ramp is of plain numbers, and a stop is written as (position, value).
 
 import gradient_stops {
-  Editor, Guide, Midpoint, Modifiers, Offset, Position, Ramp, Shape, Stop, StopId,
+  Editor, Guide, Midpoint, Modifiers, Offset, Point, Position, Ramp, Shape, Stop, StopId,
 }
 import vectors { vec2 }
 
@@ -70,6 +70,18 @@ pub fn selected_points(editor: Editor<F64>) -> List<(Position, F64)> {
 
 pub fn selected_positions(editor: Editor<F64>) -> List<Position> {
   editor.selected().map(marker => marker.stop.position)
+}
+
+// Clicks in the short bar's row of stops.
+pub fn click(edit editor: Editor<F64>, x: F64, modifiers: Modifiers = Modifiers {}) {
+  editor.press(:bar, vec2(x, row), modifiers)
+  editor.release()
+}
+
+// A real pointer reports the points on its way too.
+pub fn glide(edit editor: Editor<F64>, from: Point, to: Point) {
+  for step in 1..20 { editor.drag(from.mix(to, F64(step) / 20.0)) }
+  editor.drag(to)
 }
 
 // Few places, so that generated stops often stack.
