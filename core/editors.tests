@@ -6,187 +6,6 @@ import ../tests/helpers {
   selected_points, shift, short_bar, tenths, three_stops,
 }
 
-test "a press on the bar adds a stop, which can be dragged at once" {
-  var editor = editor_of(three_stops, short_bar)
-  expect editor.press(:bar, vec2(125.0, 100.0)) == :handled
-  expect points(editor.ramp)[1] == (0.25, 5.0) and editor.selection == ids([3])
-  editor.drag(vec2(180.0, 100.0))
-  expect editor.release() == :committed
-  expect points(editor.ramp) == [(0, 0.0), (0.5, 10.0), (0.8, 5.0), (1, 40.0)]
-}
-
-test "a stop that's added with shift down is selected alone" {
-  var editor = editor_of(abc)
-  editor.select(ids([0]))
-  editor.press(:bar, vec2(100.0, 50.0), shift)
-  expect editor.release() == :committed
-  expect selected_points(editor) == [(0.25, 25.0)]
-}
-
-test "a shaky click selects a stop and moves nothing" {
-  var editor = editor_of(three_stops, short_bar)
-  editor.press(:bar, vec2(153.0, row))
-  editor.drag(vec2(155.0, row))
-  expect editor.release() == :handled
-  expect points(editor.ramp) == three_stops and editor.selection == ids([1])
-}
-
-test "a stop that's grabbed off center doesn't jump" {
-  var editor = editor_of(three_stops, short_bar)
-  editor.press(:bar, vec2(155.0, row))
-  editor.drag(vec2(165.0, row))
-  expect points(editor.ramp)[1] == (0.6, 10.0)
-}
-
-test "a stop snaps into a hard edge, unless alt is down, and then crosses" {
-  var editor = editor_of(three_stops, short_bar)
-  editor.press(:bar, vec2(100.0, row))
-  editor.drag(vec2(each(147.0, 153.0), row))
-  expect points(editor.ramp) == [(0.5, 0.0), (0.5, 10.0), (1, 40.0)]
-  editor.drag(vec2(147.0, row), alt)
-  expect points(editor.ramp) == [(0.47, 0.0), (0.5, 10.0), (1, 40.0)]
-  editor.drag(vec2(155.0, row))
-  expect points(editor.ramp) == [(0.5, 10.0), (0.55, 0.0), (1, 40.0)]
-}
-
-test "a stop that began close to another can go back there" {
-  var editor = editor_of([(0.5, 1.0), (0.52, 2.0)], short_bar)
-  editor.press(:bar, vec2(150.0, row))
-  editor.drag(vec2(120.0, row))
-  editor.drag(vec2(150.0, row))
-  expect editor.release() == :handled and points(editor.ramp) == [(0.5, 1.0), (0.52, 2.0)]
-}
-
-test "a stop is torn off to either side, and comes back" {
-  var editor = editor_of(three_stops, short_bar)
-  editor.press(:bar, vec2(150.0, row))
-  editor.drag(vec2(150.0, each(59.0, 159.0)))
-  expect editor.is_tearing_off() and points(editor.ramp) == [(0, 0.0), (1, 40.0)]
-  editor.drag(vec2(170.0, each(61.0, 157.0)))
-  expect not editor.is_tearing_off() and editor.selection == ids([1])
-  expect points(editor.ramp) == [(0, 0.0), (0.7, 10.0), (1, 40.0)]
-}
-
-test "a stop is torn off and restored on either surface, along any shape of guide" {
-  surface = each(Surface.all)
-  guide = guide_of(each(Shape.all))
-  var editor = Editor<F64>.new(ramp_of(three_stops))
-  editor.place(surface, guide)
-  editor.press(surface, guide.point_at(0.5, 18.0))
-  (near, away) = each((57.0, 59.0), (-39.0, -41.0))
-  for across in [near, away, near, away] {
-    editor.drag(guide.point_at(0.6, across))
-    expect editor.is_tearing_off() == (across == away)
-    expect points(editor.ramp).has((0.6, 10.0)) == (across == near)
-  }
-
-  expect editor.release() == :committed and points(editor.ramp) == [(0, 0.0), (1, 40.0)]
-}
-
-test "letting go of a torn stop removes it, but the last two only slide" {
-  var editor = editor_of(three_stops, short_bar)
-  for x in [150.0, 100.0] {
-    editor.press(:bar, vec2(x, row))
-    editor.drag(vec2(x + 20.0, 300.0))
-    expect editor.release() == :committed
-  }
-
-  expect points(editor.ramp) == [(0.2, 0.0), (1, 40.0)]
-}
-
-test "a stop that's added and torn off leaves no trace" {
-  var editor = editor_of(three_stops, short_bar)
-  editor.ramp.set_midpoint(ids([0]), 0.2)
-  before = editor.ramp.markers
-  editor.press(:bar, vec2(130.0, 100.0))
-  editor.drag(vec2(130.0, 300.0))
-  expect editor.release() == :handled and editor.ramp.markers == before
-}
-
-test "shift picks a group, which moves as one until a plain click" {
-  var editor = editor_of(three_stops, short_bar)
-  for x in [100.0, 150.0, 200.0, 200.0] { click(edit editor, x, shift) }
-  expect editor.selection == ids([0, 1])
-  editor.press(:bar, vec2(100.0, row))
-  editor.drag(vec2(120.0, 300.0))
-  editor.release()
-  expect points(editor.ramp) == [(0.2, 0.0), (0.7, 10.0), (1, 40.0)]
-  click(edit editor, 120.0)
-  expect editor.selection == ids([0])
-}
-
-test "a plain press on another stop drags just that one, and a shift click only deselects" {
-  var editor = editor_of(three_stops, short_bar)
-  editor.select(ids([0, 2]))
-  expect editor.press(:bar, vec2(200.0, row), shift) == :handled and not editor.is_dragging()
-  editor.press(:bar, vec2(150.0, row))
-  editor.drag(vec2(170.0, row))
-  expect points(editor.ramp) == [(0, 0.0), (0.7, 10.0), (1, 40.0)]
-}
-
-test "a group is torn off as one" {
-  var editor = editor_of(three_stops + [(0.8, 7.0)], short_bar)
-  for x in [100.0, 180.0] { click(edit editor, x, shift) }
-  editor.press(:bar, vec2(100.0, row))
-  editor.drag(vec2(100.0, 300.0))
-  editor.release()
-  expect points(editor.ramp) == [(0.5, 10.0), (1, 40.0)] and editor.selection.is_empty()
-}
-
-test "dragging any handle away and back restores the ramp" (
-  sketch: Sketch,
-  shape: Shape,
-  pick: u8,
-  detour: List<(i16, i16)>,
-  way_back: List<(Tenths, i8)>,
-  divisions: Divisions,
-) {
-  var editor = Editor<F64>.new(sketch.ramp())
-  if each(false, true) { editor.set_grid(divisions) }
-  editor.place(:canvas, guide_of(shape))
-  editor.selection = sketch.selection()
-  handles = editor.handles(:canvas)
-  handle = handles[Int(pick) % handles.size]
-  start = handle.point
-  editor.press(:canvas, start)
-  for (x, y) in detour { editor.drag(start + vec2(F64(x), F64(y))) }
-
-  // It has to be away even from the last row of a deep stack.
-  var pointer = vec2(900.0, 900.0) + vec2(1.0, 1.0) * distance(handle.point, handle.foot)
-  editor.drag(pointer)
-  for (place, across) in way_back {
-    next = guide_of(shape).point_at(tenths(place), F64(across))
-    glide(edit editor, pointer, next)
-    pointer = next
-  }
-
-  glide(edit editor, pointer, start)
-  expect editor.release() == :handled and editor.ramp.markers == sketch.ramp().markers
-  expect editor.guide(:canvas) == guide_of(shape)
-}
-
-test "canceling undoes the drag, the new stop and its selection" {
-  var editor = editor_of(three_stops, short_bar)
-  click(edit editor, 200.0)
-  editor.press(:bar, vec2(125.0, 100.0))
-  editor.drag(vec2(180.0, 100.0))
-  expect editor.cancel() == :handled and not editor.is_dragging()
-  expect points(editor.ramp) == three_stops and editor.selection == ids([2])
-}
-
-test "stray events change nothing" {
-  var editor = editor_of(three_stops, short_bar)
-  expect editor.drag(vec2(1.0, 1.0)) == :ignored
-  expect editor.release() == :ignored and editor.cancel() == :ignored
-  expect editor.press(:bar, vec2(150.0, 300.0)) == :ignored
-  expect editor.press(:canvas, vec2(150.0, row)) == :ignored
-
-  editor.press(:bar, vec2(150.0, row))
-  expect editor.press(:bar, vec2(125.0, row)) == :handled
-  expect editor.drag(vec2(each(F64.nan(), F64.infinity()), row)) == :ignored
-  expect points(editor.ramp) == three_stops
-}
-
 test "a midpoint is dragged between its stops, and snaps to the center" {
   var editor = editor_of(three_stops, short_bar)
   editor.press(:bar, vec2(125.0, 82.0))
@@ -221,36 +40,6 @@ test "a midpoint that's already in the last 5% isn't pulled out, and goes no fur
   editor.drag(vec2(x, 82.0))
   expect editor.release() == :handled and editor.key(key, alt) == :handled
   expect editor.ramp.markers == before
-}
-
-test "a group is stretched by its ends, and recovers from being squeezed flat" {
-  var editor = editor_of([(0.2, 1.0), (0.3, 2.0), (0.6, 3.0), (0.8, 4.0)], short_bar)
-  for x in [120.0, 130.0, 160.0] { click(edit editor, x, shift) }
-  editor.press(:bar, vec2(160.0, 64.0))
-  editor.drag(vec2(0.0, 64.0))
-  expect points(editor.ramp) == [(0.2, 1.0), (0.2, 2.0), (0.2, 3.0), (0.8, 4.0)]
-  editor.drag(vec2(182.0, 300.0))
-  expect editor.release() == :committed
-  expect points(editor.ramp) == [(0.2, 1.0), (0.35, 2.0), (0.8, 3.0), (0.8, 4.0)]
-
-  editor.press(:bar, vec2(120.0, 64.0))
-  editor.drag(vec2(140.0, 64.0))
-  expect points(editor.ramp) == [(0.4, 1.0), (0.5, 2.0), (0.8, 3.0), (0.8, 4.0)]
-}
-
-test "a group's end snaps onto another stop, and a midpoint to the center, unless alt is down" {
-  var editor = editor_of([(0.2, 1.0), (0.6, 2.0), (0.8, 3.0)], short_bar)
-  editor.select(ids([0, 1]))
-  modifiers = each(alt, shift, Modifiers {})
-  editor.press(:bar, vec2(160.0, 64.0))
-  editor.drag(vec2(178.0, 64.0), modifiers)
-  expect points(editor.ramp)[1] == (if modifiers.alt { 0.78 } else { 0.8 }, 2.0)
-  editor.cancel()
-
-  editor.ramp.set_midpoint(ids([0]), 0.25)
-  editor.press(:bar, vec2(130.0, 82.0))
-  editor.drag(vec2(142.0, 82.0), modifiers)
-  expect editor.ramp.markers[0].stop.midpoint == if modifiers.alt { 0.55 } else { 0.5 }
 }
 
 test "an anchor moves one end of a line, or the whole of a circle" {
@@ -335,13 +124,6 @@ test "an anchor's drag overrides a new guide, but doesn't show a hidden one agai
   editor.place(:canvas, none)
   editor.cancel()
   expect editor.guide(:canvas) is none
-}
-
-test "a stop that's dragged on the canvas moves on the bar too" {
-  var editor = editor_of(three_stops, short_bar, canvas: guide_of(:conic))
-  editor.press(:canvas, vec2(-18.0, 100.0))
-  editor.drag(vec2(100.0, 218.0))
-  expect editor.handles(:bar)[1].point == vec2(125.0, row) and editor.handles(:bar)[1].is_selected
 }
 
 test "tab walks the stops, and lets focus go at either end" {

@@ -84,6 +84,13 @@ pub fn glide(edit editor: Editor<F64>, from: Point, to: Point) {
   editor.drag(to)
 }
 
+// The editor has no call for this, so it's done as an app would do it.
+pub fn set_midpoint(edit editor: Editor<F64>, stops: Set<StopId>, midpoint: Midpoint) {
+  var ramp = editor.ramp
+  ramp.set_midpoint(stops, midpoint)
+  editor.set_ramp(ramp)
+}
+
 // Few places, so that generated stops often stack.
 pub type Tenths = Int where 0 <= it <= 10
 
