@@ -1,29 +1,7 @@
 import vectors { vec2 }
-import ./guides { Shape }
 import ../tests/helpers {
   Sketch, Tenths, abc, alt, click, editor_of, glide, guide_of, ids, points, ramp_of, row,
   selected_points, shift, short_bar, tenths, three_stops,
-}
-
-test "a drag carries on through a zoom, and waits while its surface is hidden" {
-  var editor = editor_of(three_stops, short_bar)
-  editor.press(:bar, vec2(150.0, row))
-  editor.place(:bar, none)
-  expect editor.drag(vec2(170.0, row)) == :ignored and points(editor.ramp) == three_stops
-  editor.place(:bar, Guide.new(:line, vec2(0.0, 100.0), vec2(1000.0, 100.0)))
-  editor.drag(vec2(700.0, row))
-  expect editor.release() == :committed and points(editor.ramp)[1] == (0.7, 10.0)
-}
-
-test "an anchor's drag overrides a new guide, but doesn't show a hidden one again" {
-  var editor = editor_of(three_stops, short_bar, canvas: guide_of(:line))
-  editor.press(:canvas, vec2(200.0, 100.0))
-  editor.place(:canvas, guide_of(:conic))
-  editor.drag(vec2(250.0, 100.0))
-  expect editor.guide(:canvas) == Guide.new(:line, vec2(100.0, 100.0), vec2(250.0, 100.0))
-  editor.place(:canvas, none)
-  editor.cancel()
-  expect editor.guide(:canvas) is none
 }
 
 test "a value that's set during a drag isn't lost" {

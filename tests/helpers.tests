@@ -7,6 +7,7 @@ import gradient_stops {
 import vectors { vec2 }
 
 pub const abc: List<(Position, F64)> = [(0, 0.0), (0.5, 50.0), (1, 100.0)]
+pub const cba: List<(Position, F64)> = [(0, 100.0), (0.5, 50.0), (1, 0.0)]
 
 // These are at the same positions, but the middle value isn't the blend of the other two.
 pub const three_stops: List<(Position, F64)> = [(0, 0.0), (0.5, 10.0), (1, 40.0)]
@@ -72,6 +73,9 @@ pub fn selected_positions(editor: Editor<F64>) -> List<Position> {
   editor.selected().map(marker => marker.stop.position)
 }
 
+// How many steps there are to undo, and to redo.
+pub fn steps(editor: Editor<F64>) -> (Int, Int) { (editor.steps_to_undo(), editor.steps_to_redo()) }
+
 // Clicks in the short bar's row of stops.
 pub fn click(edit editor: Editor<F64>, x: F64, modifiers: Modifiers = Modifiers {}) {
   editor.press(:bar, vec2(x, row), modifiers)
@@ -82,6 +86,17 @@ pub fn click(edit editor: Editor<F64>, x: F64, modifiers: Modifiers = Modifiers 
 pub fn glide(edit editor: Editor<F64>, from: Point, to: Point) {
   for step in 1..20 { editor.drag(from.mix(to, F64(step) / 20.0)) }
   editor.drag(to)
+}
+
+// Presses on the end of the canvas's guide and takes it to (x, 100), without letting go.
+pub fn pull_end(edit editor: Editor<F64>, x: F64) {
+  editor.press(:canvas, editor.guide(:canvas)?.end else panic("the canvas is shown"))
+  editor.drag(vec2(x, 100.0))
+}
+
+pub fn drag_end(edit editor: Editor<F64>, x: F64) {
+  pull_end(edit editor, x)
+  expect editor.release() == :committed
 }
 
 // The editor has no call for this, so it's done as an app would do it.

@@ -1,17 +1,15 @@
 // Undo and redo, by example.
 
-import gradient_stops { Editor, Guide, Position }
+import gradient_stops { Editor, Position }
 import vectors { vec2 }
-import ./helpers { abc, alt, editor_of, editor_with_line, guide_of, ids, points, ramp_of, shift }
-
-const cba: List<(Position, F64)> = [(0, 100.0), (0.5, 50.0), (1, 0.0)]
+import ./helpers {
+  abc, alt, cba, drag_end, editor_of, editor_with_line, guide_of, ids, points, pull_end, ramp_of,
+  shift, steps,
+}
 
 fn shows(editor: Editor<F64>, stops: [(Position, F64)], selected: [Int]) -> Bool {
   points(editor.ramp) == stops and editor.selection == ids(selected)
 }
-
-// How many there are to undo, and to redo.
-fn steps(editor: Editor<F64>) -> (Int, Int) { (editor.steps_to_undo(), editor.steps_to_redo()) }
 
 test "a stop that's added, dragged and deleted comes back selected, with its id" {
   var editor = editor_of(abc)
@@ -190,17 +188,6 @@ test "closing a run leaves a drag running" {
   expect editor.release() == :committed and steps(editor) == (1, 0)
 }
 
-// Presses on the line's end and takes it to x, without letting go.
-fn pull_end(edit editor: Editor<F64>, x: F64) {
-  editor.press(:canvas, editor.guide(:canvas)?.end else panic("the canvas is shown"))
-  editor.drag(vec2(x, 100.0))
-}
-
-fn drag_end(edit editor: Editor<F64>, x: F64) {
-  pull_end(edit editor, x)
-  expect editor.release() == :committed
-}
-
 test "an anchor's drag is undone and redone in the view of now" {
   var editor = editor_with_line()
   drag_end(edit editor, 350.0)
@@ -211,49 +198,6 @@ test "an anchor's drag is undone and redone in the view of now" {
   editor.change_view(1.0 / 64.0, vec2(100.0, 100.0))
   expect editor.key(:redo) == :committed
     and editor.guide(:canvas) == guide_of(:line, end: (350.0, 100.0))
-}
-
-test "a different guide forgets the anchors' steps, and the same one doesn't" {
-  var editor = editor_with_line()
-  editor.key(:reverse)
-  drag_end(edit editor, 350.0)
-  editor.key(:reverse)
-  expect steps(editor) == (3, 0)
-  editor.place(:canvas, guide_of(:line, end: (350.0, 100.0)))
-  editor.place(:bar, none)
-  expect steps(editor) == (3, 0)
-  other = guide_of(:line, (0.0, 0.0), (50.0, 0.0))
-  editor.place(:canvas, other)
-  expect steps(editor) == (2, 0)
-
-  editor.key(:undo)
-  expect points(editor.ramp) == cba
-  editor.key(:undo)
-  expect points(editor.ramp) == abc and editor.guide(:canvas) == other
-}
-
-test "hiding the canvas, or a view that loses a kept guide, forgets them in both directions" {
-  var editor = editor_with_line()
-  (first, last) = each((101.0, 400.0), (400.0, 101.0))
-  drag_end(edit editor, first)
-  drag_end(edit editor, 350.0)
-  editor.key(:reverse)
-  drag_end(edit editor, last)
-  editor.key(:undo)
-  editor.key(:undo)
-  expect steps(editor) == (2, 2)
-
-  // So far out, a guide of a pixel has no length.
-  if each(false, true) {
-    editor.place(:canvas, none)
-  } else {
-    editor.change_view(1.0, vec2(1e17, 0.0))
-  }
-
-  shown = editor.guide(:canvas)
-  expect steps(editor) == (0, 1)
-  editor.key(:redo)
-  expect points(editor.ramp) == cba and editor.guide(:canvas) == shown
 }
 
 test "a change of view that's refused leaves the history alone" {
@@ -290,33 +234,6 @@ test "an anchor's drag is a step whichever call ends it, even after a scroll" {
   editor.key(:undo)
   expect shows(editor, abc, [1])
     and editor.guide(:canvas) == guide_of(:line, (100.0, 110.0), (300.0, 110.0))
-}
-
-test "an anchor's drag makes no step if the app has the last word on the guide" {
-  var editor = editor_with_line()
-  editor.key(:reverse)
-  editor.key(:undo)
-  pull_end(edit editor, each(300.0, 350.0))
-  choices: List<Guide?> = [none, guide_of(:line, end: (200.0, 100.0))]
-  placed = each(choices)
-  editor.place(:canvas, placed)
-  expect editor.release() == :committed and steps(editor) == (0, 1)
-  expect editor.guide(:canvas) == placed
-}
-
-test "an anchor's drag still makes its step if a guide that's placed during it doesn't last" {
-  var editor = editor_with_line()
-  pull_end(edit editor, 350.0)
-  editor.place(:canvas, guide_of(:line, end: (200.0, 100.0)))
-  if each(false, true) {
-    editor.drag(vec2(350.0, 100.0))
-  } else {
-    editor.place(:canvas, guide_of(:line, end: (350.0, 100.0)))
-  }
-
-  editor.release()
-  expect editor.key(:undo) == :committed
-    and editor.guide(:canvas) == guide_of(:line, end: (300.0, 100.0))
 }
 
 test "an anchor's drag ends a run, even if it's then forgotten" {

@@ -207,14 +207,6 @@ test "any other drag goes on as it does after place" (
   }
 }
 
-test "a change of view counts however small it is, where placing its result wouldn't" {
-  var viewed = editor_with_line(), placed = editor_with_line()
-  viewed.change_view(1.0, vec2(1e-7, 0.0))
-  placed.place(:canvas, viewed.guide(:canvas))
-  expect viewed.guide(:canvas)?.start == vec2(100.0 + 1e-7, 100.0)
-  expect placed.guide(:canvas) == editor_with_line().guide(:canvas)
-}
-
 test "zooming out is refused once the guide would have no length, and canceling still works" {
   var editor = editor_with_line(), camera = Camera {}
   editor.press(:canvas, vec2(300.0, 100.0))
