@@ -1,8 +1,10 @@
-// An app that saves the gradient, and gives it back to the editor.
+// Which stops stay selected when the app gives the editor a ramp, as after saving and reloading it.
 
 import gradient_stops { Editor, Ramp }
 import vectors { vec2 }
-import ./helpers { abc, editor_of, ids, mix, points, ramp_of, selected_points }
+import ./helpers {
+  abc, click, editor_of, ids, mix, points, selected_points, short_bar, three_stops,
+}
 
 fn reloaded(editor: Editor<F64>) -> Ramp<F64> { Ramp<F64>.new(editor.ramp.stops(), mix) }
 
@@ -41,28 +43,12 @@ test "a ramp with the same positions keeps the selection in place, whatever its 
   expect selected_points(editor) == [(0, 100.0)]
 }
 
-test "a ramp that ends a drag is committed, whether or not it's the editor's own" {
-  var editor = editor_of(abc)
-  editor.press(:bar, vec2(200.0, 68.0))
-  editor.drag(vec2(300.0, 68.0))
-  if each(true, false) {
-    expect editor.set_ramp(editor.ramp) == :committed and selected_points(editor) == [(0.75, 50.0)]
-  } else {
-    expect editor.set_ramp(ramp_of([(0, 1.0), (1, 2.0)])) == :committed
-  }
-
-  expect editor.steps_to_undo() == 2 and editor.release() == :ignored
-}
-
-test "a ramp is committed after a press that added a stop" {
-  var editor = editor_of(abc)
-  editor.press(:bar, vec2(100.0, 50.0))
-  expect editor.set_ramp(editor.ramp) == :committed and editor.steps_to_undo() == 2
-}
-
-test "a ramp is only handled after a press that changed nothing, or with no drag running" {
-  var editor = editor_of(abc)
-  if each(true, false) { editor.press(:bar, vec2(200.0, 68.0)) }
-  ramp = each(editor.ramp, ramp_of([(0, 1.0), (1, 2.0)]))
-  expect editor.set_ramp(ramp) == :handled and editor.steps_to_undo() == 1
+test "a new ramp keeps only the selected stops that still exist" {
+  var editor = editor_of(three_stops, short_bar)
+  saved = editor.ramp
+  click(edit editor, 125.0)
+  editor.select(ids([0, 3, 77]))
+  expect editor.selection == ids([0, 3])
+  editor.set_ramp(saved)
+  expect points(editor.ramp) == three_stops and editor.selection == ids([0])
 }

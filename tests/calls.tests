@@ -1,7 +1,9 @@
+// The app's calls `select`, `set_value` and `set_ramp`: when they end a drag, and what they answer.
+
+import gradient_stops { Stop }
 import vectors { vec2 }
-import ../tests/helpers {
-  Sketch, Tenths, abc, alt, click, editor_of, glide, guide_of, ids, points, ramp_of, row,
-  selected_points, shift, short_bar, tenths, three_stops,
+import ./helpers {
+  abc, editor_of, guide_of, ids, points, ramp_of, row, selected_points, short_bar, three_stops,
 }
 
 test "a value that's set during a drag isn't lost" {
@@ -81,12 +83,28 @@ test "a new value is committed, and a selection or a new ramp isn't, unless it e
   expect editor.set_ramp(earlier) == :committed
 }
 
-test "a new ramp keeps only the selected stops that still exist" {
-  var editor = editor_of(three_stops, short_bar)
-  saved = editor.ramp
-  click(edit editor, 125.0)
-  editor.select(ids([0, 3, 77]))
-  expect editor.selection == ids([0, 3])
-  editor.set_ramp(saved)
-  expect points(editor.ramp) == three_stops and editor.selection == ids([0])
+test "a ramp that ends a drag is committed, whether or not it's the editor's own" {
+  var editor = editor_of(abc)
+  editor.press(:bar, vec2(200.0, 68.0))
+  editor.drag(vec2(300.0, 68.0))
+  if each(true, false) {
+    expect editor.set_ramp(editor.ramp) == :committed and selected_points(editor) == [(0.75, 50.0)]
+  } else {
+    expect editor.set_ramp(ramp_of([(0, 1.0), (1, 2.0)])) == :committed
+  }
+
+  expect editor.steps_to_undo() == 2 and editor.release() == :ignored
+}
+
+test "a ramp is committed after a press that added a stop" {
+  var editor = editor_of(abc)
+  editor.press(:bar, vec2(100.0, 50.0))
+  expect editor.set_ramp(editor.ramp) == :committed and editor.steps_to_undo() == 2
+}
+
+test "a ramp is only handled after a press that changed nothing, or with no drag running" {
+  var editor = editor_of(abc)
+  if each(true, false) { editor.press(:bar, vec2(200.0, 68.0)) }
+  ramp = each(editor.ramp, ramp_of([(0, 1.0), (1, 2.0)]))
+  expect editor.set_ramp(ramp) == :handled and editor.steps_to_undo() == 1
 }
