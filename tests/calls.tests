@@ -1,7 +1,9 @@
 // The app's calls `select`, `set_value` and `set_ramp`: when they end a drag, and what they answer.
 
-import gradient_stops { Stop }
+import gradient_stops { Modifiers, Stop, StopId }
+import random
 import vectors { vec2 }
+import ./events { random_event, send, session_editor }
 import ./helpers {
   abc, editor_of, guide_of, ids, points, ramp_of, row, selected_points, short_bar, three_stops,
 }
@@ -107,4 +109,24 @@ test "a ramp is only handled after a press that changed nothing, or with no drag
   if each(true, false) { editor.press(:bar, vec2(200.0, 68.0)) }
   ramp = each(editor.ramp, ramp_of([(0, 1.0), (1, 2.0)]))
   expect editor.set_ramp(ramp) == :handled and editor.steps_to_undo() == 1
+}
+
+test "an app that echoes the selection after every event gets what a quiet one does" (seed: u32) {
+  var rng = random.new(seed), quiet = session_editor(), echoing = session_editor()
+  for _ in 0..150 {
+    event = random_event(edit rng, quiet, [quiet.ramp])
+    modifiers = Modifiers { shift: rng.below(3) == 0 }
+    expect send(edit echoing, event, modifiers) == send(edit quiet, event, modifiers)
+
+    // A list has its own order, and may still show a stop that's torn off.
+    shown = echoing.selected().map(marker => marker.id).reversed()
+    gone = List
+      .filled_by(10, id => StopId(id))
+      .filter(id => not echoing.ramp.markers.any(marker => marker.id == id))
+    expect echoing.select(Set.of(shown + gone)) == :handled
+    if shown.is_empty() { expect echoing.set_value(7.0) == :handled }
+
+    expect echoing.ramp.markers == quiet.ramp.markers and echoing.selection == quiet.selection
+    expect echoing.is_dragging() == quiet.is_dragging()
+  }
 }

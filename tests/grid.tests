@@ -6,6 +6,7 @@ import gradient_stops {
 }
 import random
 import vectors { vec2 }
+import ./events { random_event, random_grid, send, session_editor }
 import ./helpers {
   Sketch, abc, alt, editor_of, guide_of, ids, points, ramp_of, selected_positions, shift,
 }
@@ -427,5 +428,20 @@ test "the grid neither squeezes a group into a stack nor keeps it from being one
       editor.drag(point)
       expect is_stack(editor.selected()) == is_stack(plain.selected())
     }
+  }
+}
+
+test "with alt down in every move, an editor with a grid does what one without does" (seed: u32) {
+  var rng = random.new(seed), plain = session_editor(), gridded = session_editor()
+  for _ in 0..150 {
+    gridded.set_grid(random_grid(edit rng))
+    event = random_event(edit rng, plain, [plain.ramp])
+    if event is :set_grid(_) { continue }
+
+    needs_alt = event is :drag(_) and gridded.grid is not none
+    modifiers = Modifiers { shift: rng.below(3) == 0, alt: needs_alt or rng.below(4) == 0 }
+    expect send(edit gridded, event, modifiers) == send(edit plain, event, modifiers)
+    expect gridded.ramp.markers == plain.ramp.markers and gridded.selection == plain.selection
+    expect gridded.guide(:canvas) == plain.guide(:canvas)
   }
 }

@@ -1,7 +1,9 @@
 // What `place` does to a running drag and to the history, and when it leaves the canvas alone.
 
-import gradient_stops { Editor, Guide, Shape, Surface }
+import gradient_stops { Editor, Guide, Modifiers, Shape, Surface }
+import random
 import vectors { vec2 }
+import ./events { history_event, jitter, send, session_editor }
 import ./helpers {
   abc, cba, drag_end, editor_of, editor_with_line, guide_of, points, pull_end, row, short_bar,
   steps, three_stops,
@@ -163,4 +165,27 @@ test "a change of view counts however small it is, where placing its result woul
   placed.place(:canvas, viewed.guide(:canvas))
   expect viewed.guide(:canvas)?.start == vec2(100.0 + 1e-7, 100.0)
   expect placed.guide(:canvas) == editor_with_line().guide(:canvas)
+}
+
+test "an app that lays out its saved guide after every event gets what a quiet one does" (
+  seed: u32,
+) {
+  var rng = random.new(seed), quiet = session_editor(), placing = session_editor()
+  for _ in 0..150 {
+    event = history_event(edit rng, quiet)
+    modifiers = Modifiers { shift: rng.below(3) == 0 }
+    expect send(edit placing, event, modifiers) == send(edit quiet, event, modifiers)
+
+    // The app keeps the guide in the artwork's units, under some zoom and scroll.
+    shown = placing.guide(:canvas) else continue
+    scale = 0.1 + 10.0 * rng.float()
+    shift = jitter(edit rng, 5000.0)
+    ends = [shown.start, shown.end].map(end => (end - shift) * (1.0 / scale) * scale + shift)
+    placing.place(:canvas, Guide.new(shown.shape, ends[0], ends[1]))
+
+    expect placing.guide(:canvas) == quiet.guide(:canvas)
+    expect placing.ramp.markers == quiet.ramp.markers
+    expect placing.steps_to_undo() == quiet.steps_to_undo()
+    expect placing.steps_to_redo() == quiet.steps_to_redo()
+  }
 }

@@ -1,7 +1,9 @@
 // Which stops stay selected when the app gives the editor a ramp, as after saving and reloading it.
 
-import gradient_stops { Editor, Ramp }
+import gradient_stops { Editor, Modifiers, Ramp, Stop }
+import random
 import vectors { vec2 }
+import ./events { random_event, send, session_editor }
 import ./helpers {
   abc, click, editor_of, ids, mix, points, selected_points, short_bar, three_stops,
 }
@@ -51,4 +53,21 @@ test "a new ramp keeps only the selected stops that still exist" {
   expect editor.selection == ids([0, 3])
   editor.set_ramp(saved)
   expect points(editor.ramp) == three_stops and editor.selection == ids([0])
+}
+
+fn stops_and_selection(editor: Editor<F64>) -> List<(Stop<F64>, Bool)> {
+  editor.ramp.markers.map(marker => (marker.stop, editor.selection.has(marker.id)))
+}
+
+test "saving the stops and loading them back never changes which are selected" (seed: u32) {
+  var rng = random.new(seed), editor = session_editor()
+  for _ in 0..150 {
+    event = random_event(edit rng, editor, [session_editor().ramp])
+    _ = send(edit editor, event, Modifiers { shift: rng.below(3) == 0 })
+    if rng.below(5) > 0 { continue }
+
+    before = stops_and_selection(editor)
+    editor.set_ramp(Ramp<F64>.new(editor.ramp.stops(), mix))
+    expect stops_and_selection(editor) == before
+  }
 }

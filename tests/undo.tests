@@ -1,10 +1,12 @@
-// Undo and redo, by example.
+// Undo and redo, first by example, and then against a model. What `place` does to the history is in
+// placing.tests.
 
-import gradient_stops { Editor, Position }
+import gradient_stops { Editor, Guide, Key, Marker, Modifiers, Point, Position, Shape, StopId }
+import random
 import vectors { vec2 }
+import ./events { history_event, pick, send, session_editor }
 import ./helpers {
-  abc, alt, cba, drag_end, editor_of, editor_with_line, guide_of, ids, points, pull_end, ramp_of,
-  shift, steps,
+  abc, cba, drag_end, editor_of, editor_with_line, guide_of, ids, points, pull_end, ramp_of, steps,
 }
 
 fn shows(editor: Editor<F64>, stops: [(Position, F64)], selected: [Int]) -> Bool {
@@ -159,8 +161,8 @@ test "nudges join with any modifiers, but values and the other keys don't join t
   var editor = editor_of(abc)
   editor.select(ids([1]))
   editor.key(:right)
-  editor.key(:right, shift)
-  editor.key(:left, alt)
+  editor.key(:right, Modifiers { shift: true })
+  editor.key(:left, Modifiers { alt: true })
   expect steps(editor) == (1, 0)
   if each(false, true) { editor.set_value(7.0) } else { editor.key(:home) }
   editor.key(:right)
@@ -287,4 +289,149 @@ test "a drag that's running when the history is cleared still makes its step" {
   expect steps(editor) == (0, 0) and editor.release() == :committed and steps(editor) == (1, 0)
   editor.key(:undo)
   expect shows(editor, cba, [])
+}
+
+// What an app can see of an editor. The guide is in the artwork, and not in pixels.
+data Scene { markers: List<Marker<F64>>, selection: Set<StopId>, guide: (Shape, Point, Point)? }
+
+type Kind = value | nudge | anchor | other
+
+data Entry { kind: Kind, before: Scene, after: Scene }
+
+// The history in the plainest way: one list of whole scenes, of which the first few are done.
+data Model {
+  max_steps: Size,
+  entries: List<Entry> = [],
+  done: Int = 0,
+  is_run_open: Bool = false,
+  // A point of the artwork is at point * scale + shift on the screen.
+  scale: F64 = 1.0,
+  shift: Point = vec2(0.0, 0.0),
+}
+
+fn Model.scene(self, editor: Editor<F64>) -> Scene {
+  guide = editor.guide(:canvas).map(shown => {
+    (shown.shape, (shown.start - @shift) * (1.0 / @scale), (shown.end - @shift) * (1.0 / @scale))
+  })
+
+  Scene { markers: editor.ramp.markers, selection: editor.selection, guide }
+}
+
+fn Model.add(edit self, kind: Kind, before: Scene, after: Scene) {
+  if @is_run_open and kind is :value | :nudge and edit @entries.last() is some(latest) {
+    if latest.kind == kind and latest.after.selection == before.selection {
+      latest.after = after
+      return
+    }
+  }
+
+  all = @entries[..@done] + [Entry { kind, before, after }]
+  @entries = all.last_items(@max_steps)
+  @done = @entries.size
+  @is_run_open = kind is not :anchor
+}
+
+fn Model.forget_anchors(edit self) {
+  @done = @entries[..@done].count(entry => entry.kind is not :anchor)
+  @entries.retain(entry => entry.kind is not :anchor)
+}
+
+// The scene that an undo or a redo should lead to, or none if there's no step to take.
+fn Model.travel(edit self, key: Key, now: Scene) -> Scene? {
+  entry = try @entries.get(if key is :undo { @done - 1 } else { @done })
+  @done += if key is :undo { -1 } else { 1 }
+  @is_run_open = false
+  scene = if key is :undo { entry.before } else { entry.after }
+  if entry.kind is :anchor { scene } else { Scene { ..scene, guide: now.guide } }
+}
+
+fn is_same_scene(a: Scene, b: Scene) -> Bool {
+  if a.markers != b.markers or a.selection != b.selection { return false }
+  (shape, start, end) = a.guide else return b.guide is none
+  b.guide is some((other_shape, other_start, other_end))
+    and shape == other_shape
+    and (start - other_start).length() < 1e-6
+    and (end - other_end).length() < 1e-6
+}
+
+fn is_same_guide(given: Guide?, shown: Guide?) -> Bool {
+  given is some(a)
+    and shown is some(b)
+    and a.shape == b.shape
+    and max((a.start - b.start).length(), (a.end - b.end).length()) < 1e-6
+}
+
+test "undo and redo agree with a list of whole scenes" (seed: u32) {
+  var rng = random.new(seed)
+  max_steps = pick<Size>(edit rng, [0, 1, 3, 100, 100])
+  var editor = session_editor(max_steps), model = Model { max_steps }
+
+  // Of the drag that's running: the scene before its press, and where it has put a guide.
+  var unpressed = model.scene(editor), is_anchor_held = false, dragged: Guide? = none
+  for _ in 0..300 {
+    if rng.below(20) == 0 {
+      editor.close_run()
+      model.is_run_open = false
+    }
+
+    if rng.below(100) == 0 {
+      editor.clear_history()
+      model = Model { ..model, entries: [], done: 0 }
+    }
+
+    event = history_event(edit rng, editor)
+    before = model.scene(editor)
+    was_dragging = editor.is_dragging()
+    shown = editor.guide(:canvas)
+    if event is :press(surface, point) and not was_dragging {
+      unpressed = before
+      is_anchor_held = editor.target(surface, point) is :grab(:anchor(_))
+      dragged = none
+    }
+
+    var released = copy editor
+    is_drag_an_edit = released.release() is :committed
+    response =
+      send(edit editor, event, Modifiers { shift: rng.below(3) == 0, alt: rng.below(4) == 0 })
+    after = model.scene(editor)
+
+    if was_dragging and not editor.is_dragging() and event is not :cancel | :key(:escape) {
+      if is_anchor_held {
+        if is_drag_an_edit and shown is not none and shown == dragged {
+          model.add(:anchor, unpressed, before)
+        }
+      } else if before.markers != unpressed.markers {
+        model.add(:other, unpressed, before)
+      }
+    }
+
+    match event {
+      :key(_) if was_dragging => {}
+      :key(key) if key is :undo | :redo => {
+        expected = model.travel(key, before)
+        expect response == if expected is none { :ignored } else { :committed }
+        expect is_same_scene(after, expected else before)
+      }
+      :key(key) => if after.markers != before.markers {
+        model.add(if key is :left | :right { :nudge } else { :other }, before, after)
+      }
+      :set_value(_) => if not before.selection.is_empty() { model.add(:value, before, after) }
+      :set_ramp(_) => model.add(:other, before, after)
+      :place(surface, guide) => if surface is :canvas and not is_same_guide(guide, shown) {
+        model.forget_anchors()
+      }
+      :change_view(scale, shift) => {
+        model.scale *= scale
+        model.shift = model.shift * scale + shift
+        if dragged is some(guide) {
+          dragged = Guide.new(guide.shape, guide.start * scale + shift, guide.end * scale + shift)
+        }
+      }
+      :drag(_) => if editor.guide(:canvas) != shown { dragged = editor.guide(:canvas) }
+      :press(_, _) | :release | :cancel | :select(_) | :set_grid(_) => {}
+    }
+
+    expect editor.steps_to_undo() == model.done
+    expect editor.steps_to_redo() == model.entries.size - model.done
+  }
 }
