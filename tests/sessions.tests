@@ -1,110 +1,167 @@
-// Long runs of events in any order, through the public interface, checked against the rules in
-// NOTES.md after each one.
+// The rules that hold after every event, whatever came before it, each tried on random sessions.
 
-import gradient_stops { Guide, Marker, Modifiers, Point, Ramp, Shape, Stop }
+import gradient_stops { Editor, Guide, Marker, Modifiers, Point, Ramp, Response, Shape, Stop }
 import random
-import ./events { random_event, send, session_editor }
+import ./events { Event, random_event, send, session_editor }
 import ./helpers { positions }
+
+// What an app would have saved, if it saved after each `committed`, and kept what it passed to
+// `set_ramp`, `place` and `change_view`.
+data Saved { ramp: Ramp<F64>, guide: Guide?, was_placed_in_drag: Bool = false }
+
+fn Saved.update(edit self, event: Event, response: Response, editor: Editor<F64>) {
+  if event is :set_ramp(ramp) { @ramp = ramp }
+  if event is :place(:canvas, guide) {
+    @guide = guide
+    @was_placed_in_drag = editor.is_dragging()
+  }
+
+  if event is :change_view(scale, shift) and @guide is some(guide) {
+    @guide = Guide.new(guide.shape, guide.start * scale + shift, guide.end * scale + shift)
+  }
+
+  if response is :committed {
+    self = Saved { ramp: editor.ramp, guide: editor.guide(:canvas) }
+  }
+}
+
+// One event of a session, with the editor and what the app has saved on either side of it.
+data Turn {
+  event: Event,
+  response: Response,
+  before: Editor<F64>,
+  after: Editor<F64>,
+  saved_before: Saved,
+  saved_after: Saved,
+}
+
+fn session(seed: u32) -> List<Turn> {
+  var rng = random.new(seed), editor = session_editor(), turns = List<Turn>()
+  var saved = Saved { ramp: editor.ramp, guide: editor.guide(:canvas) }
+  var committed_ramps: List<Ramp<F64>> = [editor.ramp]
+  for _ in 0..150 {
+    before = editor
+    saved_before = saved
+    event = random_event(edit rng, editor, committed_ramps)
+    response =
+      send(edit editor, event, Modifiers { shift: rng.below(3) == 0, alt: rng.below(4) == 0 })
+    saved.update(event, response, editor)
+    if response is :committed { committed_ramps.push(editor.ramp) }
+    turns.push(Turn { event, response, before, after: editor, saved_before, saved_after: saved })
+  }
+
+  turns
+}
 
 fn find(ramp: Ramp<F64>, wanted: Marker<F64>) -> Stop<F64>? {
   ramp.markers.first_where(marker => marker.id == wanted.id)?.stop
 }
 
-test "no run of events breaks a rule" (seed: u32) {
-  var rng = random.new(seed), editor = session_editor()
+test "there are always two stops or more, in order, and every selected stop is one of them" (
+  seed: u32,
+) {
+  for turn in session(seed) {
+    expect turn.after.ramp.markers.size >= 2
+    expect positions(turn.after.ramp).is_sorted()
+    expect turn.after.selected().size == turn.after.selection.size
+  }
+}
 
-  // What an app would have saved, if it saved after each `committed`, and kept what it passed to
-  // `set_ramp`, `place` and `change_view`.
-  var saved = editor.ramp, saved_guide = editor.guide(:canvas), was_placed_in_drag = false
-  var history: List<Ramp<F64>> = [saved], seen = List<List<Marker<F64>>>()
-  for _ in 0..150 {
-    before = editor
-    seen.push(before.ramp.markers)
-    event = random_event(edit rng, editor, history)
-    response =
-      send(edit editor, event, Modifiers { shift: rng.below(3) == 0, alt: rng.below(4) == 0 })
-
-    expect editor.ramp.markers.size >= 2
-    expect positions(editor.ramp).is_sorted()
-    expect editor.selected().size == editor.selection.size
-
-    if event is :set_value(_) | :select(_) | :set_ramp(_) {
-      is_idle = if event is :select(_) {
-        editor.selection == before.selection
-      } else {
-        event is :set_value(_) and before.selection.is_empty()
-      }
-
-      expect editor.is_dragging() == (is_idle and before.is_dragging())
-      if is_idle { expect response == :handled }
-    }
-
-    if event is :set_grid(divisions) {
-      expect editor.grid == divisions and editor.ramp.markers == before.ramp.markers
-      expect editor.is_dragging() == before.is_dragging()
-    } else {
-      expect editor.grid == before.grid
-    }
-
-    // Whichever call ends a drag where it is has to report what the drag did to the stops.
-    is_canceled = event is :cancel | :key(:escape)
-    if before.ramp.markers != saved.markers and not editor.is_dragging() and not is_canceled {
-      expect response == :committed
-    }
-
-    if event is :set_ramp(ramp) { saved = ramp }
-    if event is :place(:canvas, guide) {
-      saved_guide = guide
-      was_placed_in_drag = editor.is_dragging()
-    }
-
-    if event is :change_view(scale, shift) and saved_guide is some(guide) {
-      saved_guide = Guide.new(guide.shape, guide.start * scale + shift, guide.end * scale + shift)
-    }
-
+test "an event that's ignored leaves the stops and the selection alone" (seed: u32) {
+  for Turn { response, before, after, .. } in session(seed) {
     if response is :ignored {
-      expect editor.ramp.markers == before.ramp.markers and editor.selection == before.selection
+      expect after.ramp.markers == before.ramp.markers and after.selection == before.selection
+    }
+  }
+}
+
+test "select, set_value and set_ramp end any drag, unless they have nothing to do" (seed: u32) {
+  for Turn { event, response, before, after, .. } in session(seed) {
+    is_idle = match event {
+      :select(_) => after.selection == before.selection
+      :set_value(_) => before.selection.is_empty()
+      :set_ramp(_) => false
+      else => continue
     }
 
-    for marker in editor.ramp.markers {
-      value = find(saved, marker)?.value else find(before.ramp, marker)?.value
-      if event is :key(:undo | :redo) and response is :committed {
-        // It goes back to a ramp that the app has seen, whatever its values were.
-        expect seen.has(editor.ramp.markers)
-      } else if event is :set_value(given) and editor.selection.has(marker.id) {
+    expect after.is_dragging() == (is_idle and before.is_dragging())
+    if is_idle { expect response == :handled }
+  }
+}
+
+test "only set_grid changes the grid, and it moves no stop and ends no drag" (seed: u32) {
+  for Turn { event, before, after, .. } in session(seed) {
+    if event is :set_grid(divisions) {
+      expect after.grid == divisions and after.ramp.markers == before.ramp.markers
+      expect after.is_dragging() == before.is_dragging()
+    } else {
+      expect after.grid == before.grid
+    }
+  }
+}
+
+test "a drag never moves a stop that isn't selected" (seed: u32) {
+  for Turn { event, before, after, .. } in session(seed) {
+    if event is not :drag(_) or before.is_tearing_off() { continue }
+    for marker in before.ramp.markers.filter(marker => not before.selection.has(marker.id)) {
+      expect find(after.ramp, marker)?.position == marker.stop.position
+    }
+  }
+}
+
+test "a stop keeps its value until it's given one, and a new stop takes the ramp's" (seed: u32) {
+  for Turn { event, response, before, after, saved_before, .. } in session(seed) {
+    // The next test has these.
+    if event is :key(:undo | :redo) and response is :committed { continue }
+
+    known = if event is :set_ramp(ramp) { ramp } else { saved_before.ramp }
+    for marker in after.ramp.markers {
+      value = find(known, marker)?.value else find(before.ramp, marker)?.value
+      if event is :set_value(given) and after.selection.has(marker.id) {
         expect marker.stop.value == given
       } else if value is some(kept) {
         expect marker.stop.value == kept
       } else if not before.is_tearing_off() {
-        expect marker.stop.value == saved.sample(marker.stop.position)
+        expect marker.stop.value == known.sample(marker.stop.position)
       }
     }
+  }
+}
 
-    if event is :drag(_) and not before.is_tearing_off() {
-      for marker in before.ramp.markers.filter(marker => not before.selection.has(marker.id)) {
-        expect find(editor.ramp, marker)?.position == marker.stop.position
-      }
+test "undo and redo only lead to stops that the app has seen" (seed: u32) {
+  var seen = List<List<Marker<F64>>>()
+  for Turn { event, response, before, after, .. } in session(seed) {
+    seen.push(before.ramp.markers)
+    if event is :key(:undo | :redo) and response is :committed {
+      expect seen.has(after.ramp.markers)
     }
+  }
+}
 
-    if response is :committed {
-      // A release may have moved the guide instead, and so may an undo or a redo, but any other
-      // key changes the stops.
-      if event is :key(key) and key is not :undo | :redo {
-        expect editor.ramp.markers != saved.markers
-      }
+test "whichever call ends a drag where it is reports what the drag did to the stops" (seed: u32) {
+  for Turn { event, response, before, after, saved_before, .. } in session(seed) {
+    is_unsaved = before.ramp.markers != saved_before.ramp.markers
+    is_canceled = event is :cancel | :key(:escape)
+    if is_unsaved and not after.is_dragging() and not is_canceled { expect response == :committed }
+  }
+}
 
-      saved = editor.ramp
-      saved_guide = editor.guide(:canvas)
-      was_placed_in_drag = false
-      history.push(saved)
+// An undo or a redo may have moved the guide instead.
+test "any other key than undo or redo is only committed if it changes the stops" (seed: u32) {
+  for Turn { event, response, after, saved_before, .. } in session(seed) {
+    if response is :committed and event is :key(key) and key is not :undo | :redo {
+      expect after.ramp.markers != saved_before.ramp.markers
     }
+  }
+}
 
-    if not editor.is_dragging() {
-      expect editor.ramp.markers == saved.markers
+test "between drags, the editor has the stops and the guide that the app has saved" (seed: u32) {
+  for Turn { after, saved_after, .. } in session(seed) {
+    if after.is_dragging() { continue }
+    expect after.ramp.markers == saved_after.ramp.markers
 
-      // An anchor's drag overrides a guide that's placed during it, even if it's then canceled.
-      if not was_placed_in_drag { expect editor.guide(:canvas) == saved_guide }
-    }
+    // An anchor's drag overrides a guide that's placed during it, even if it's then canceled.
+    if not saved_after.was_placed_in_drag { expect after.guide(:canvas) == saved_after.guide }
   }
 }
 
