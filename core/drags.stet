@@ -28,7 +28,7 @@ pub fn HeldStop.drag<T: Owned + Copy>(
 ) -> (Ramp<T>, Set<StopId>) {
   aim = @grip.follow(move.view, move.spot, is_torn_off: was_torn_off)
   magnets = other_positions(grabbed, group)
-  landing = @grip.landing(move.view, aim, magnets, not move.is_alt_down, move.grid)
+  landing = @grip.landing(move, aim, magnets, :any_line)
   ramp = dragged(grabbed, group, landing - @grip.origin, aim.is_away)
   is_torn_off = ramp.markers.size < grabbed.markers.size
   if not is_torn_off { return (ramp, group) }
@@ -88,7 +88,7 @@ pub fn HeldEnd.drag<T: Owned + Copy>(
   aim = @grip.follow(move.view, move.spot)
   other_end = position_of_end(grabbed, group, if @end is :first { :last } else { :first })
   magnets = other_positions(grabbed, group)
-  landing = @grip.landing(move.view, aim, magnets, not move.is_alt_down, move.grid, other_end)
+  landing = @grip.landing(move, aim, magnets, :short_of(other_end))
   ramp = grabbed
   ramp.stretch(group, @end, landing)
 }
@@ -109,7 +109,7 @@ pub fn HeldMidpoint.new<T: Owned + Copy>(id: StopId, ramp: Ramp<T>, pressed: Spo
 
 pub fn HeldMidpoint.drag<T: Owned + Copy>(edit self, move: Move, edit ramp: Ramp<T>) {
   aim = @grip.follow(move.view, move.spot)
-  landing = @grip.landing(move.view, aim, [center_of(@segment)], not move.is_alt_down)
+  landing = @grip.landing(move, aim, [center_of(@segment)], :no_line)
   ramp.set_midpoint(Set.of([@id]), midpoint_at(@segment, landing))
 }
 

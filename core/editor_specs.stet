@@ -134,11 +134,12 @@ spec fn Gesture.landing_without_grid(
   grip: Grip,
   view: View,
   pointer: Spot,
-  can_snap: Bool,
+  is_alt_down: Bool,
 ) -> Position {
   var moved = grip
   aim = moved.follow(view, pointer)
-  moved.landing(view, aim, other_positions(@grabbed.ramp, @grabbed.selection), can_snap)
+  move = Move { view, spot: pointer, is_alt_down, grid: none }
+  moved.landing(move, aim, other_positions(@grabbed.ramp, @grabbed.selection), :any_line)
 }
 
 // If an anchor is held, its drag has left the ramp alone, and the canvas has the guide that the

@@ -150,7 +150,7 @@ pub fn Editor.drag(
       and old @gesture is some(was)
       and was.held is :stretch(held)
       and (old self).view(was.surface) is some(shown) {
-    to = was.landing_without_grid(held.grip, shown, spot, not modifiers.alt)
+    to = was.landing_without_grid(held.grip, shown, spot, modifiers.alt)
     @ramp.is_stack(@selection)
       == was.grabbed.ramp.is_squeezed_flat(was.grabbed.selection, held.end, to)
   }

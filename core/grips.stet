@@ -89,46 +89,58 @@ fn position_of(along: F64) -> Position {
   nearest_position(along) else panic("it comes from finite spots")
 }
 
-// The nearest magnet that's in range, or else the grid's nearest line, or else just where the
-// pointer aims. A magnet doesn't win over the place where the drag began, and nor does a line once
-// the pointer has been away and come back, so it's always possible to go back there.
-//
-// If it's a group's end that's held, no line takes it onto its `other_end` or across it. So whether
-// the group becomes a stack is never up to the grid.
-pub fn Grip.landing(
-  self,
-  view: View,
-  aim: Aim,
-  magnets: [Position],
-  can_snap: Bool,
-  grid: Divisions? = none,
-  other_end: Position? = none,
-) -> Position {
+// Which of the grid's lines a handle may land on, if there's a grid. A group's end stays short of
+// its other end, so whether the group becomes a stack is never up to the grid.
+pub type Lines = no_line | any_line | short_of(Position)
+
+// Where what's held ends up. The first of these that applies decides:
+// 1. With alt down, it goes just where it's aimed.
+// 2. A magnet that's in range takes it.
+// 3. If the pointer has been away and is back at its press, it's restored, even between lines.
+// 4. With a grid, it takes the nearest of the lines that it may.
+pub fn Grip.landing(self, move: Move, aim: Aim, magnets: [Position], lines: Lines) -> Position {
   claim if aim.along == F64(@origin)
-      and (grid is none or not can_snap or (@has_been_away and not aim.is_away)) {
+      and (move.grid is none
+        or lines is :no_line
+        or move.is_alt_down
+        or (@has_been_away and not aim.is_away)) {
     result == @origin
   }
 
   proof survives_as_float(@origin)
-  gap_to_origin = (F64(@origin) - aim.along).abs()
-  if can_snap and magnets.min_by(magnet => (F64(magnet) - aim.along).abs()) is some(magnet) {
-    gap = (F64(magnet) - aim.along).abs()
-    if gap <= gap_to_origin and gap * view.guide.length() <= view.metrics.snap_distance {
-      proof stay_apart_as_floats(magnet, @origin)
-      prove if aim.along == F64(@origin) { gap_to_origin == 0.0 }
-      prove if aim.along == F64(@origin) { gap == (F64(magnet) - F64(@origin)).abs() }
-      return magnet
-    }
-  }
-
   aimed = position_of(aim.along)
   prove if aim.along == F64(@origin) { aimed == @origin }
-  if aimed == @origin and @has_been_away and not aim.is_away { return aimed }
-  if not can_snap { return aimed }
+  if move.is_alt_down {
+    aimed
+  } else if @magnet_in_range(move.view, aim, magnets) is some(magnet) {
+    magnet
+  } else if aimed == @origin and @has_been_away and not aim.is_away {
+    @origin
+  } else {
+    on_grid(aimed, move.grid, lines)
+  }
+}
 
+// The nearest magnet, if it's within the snapping distance. It doesn't win over the place where the
+// drag began, so it's always possible to go back there.
+fn Grip.magnet_in_range(self, view: View, aim: Aim, magnets: [Position]) -> Position? {
+  claim if aim.along == F64(@origin) and result is some(magnet) { magnet == @origin }
+
+  magnet = try magnets.min_by(magnet => (F64(magnet) - aim.along).abs())
+  gap = (F64(magnet) - aim.along).abs()
+  gap_to_origin = (F64(@origin) - aim.along).abs()
+  proof stay_apart_as_floats(magnet, @origin)
+  prove if aim.along == F64(@origin) { gap_to_origin == 0.0 }
+  prove if aim.along == F64(@origin) { gap == (F64(magnet) - F64(@origin)).abs() }
+  is_in_range = gap <= gap_to_origin and gap * view.guide.length() <= view.metrics.snap_distance
+  if is_in_range { magnet } else { none }
+}
+
+fn on_grid(aimed: Position, grid: Divisions?, lines: Lines) -> Position {
   divisions = grid else return aimed
-  match other_end {
-    some(barrier) => nearest_line_short_of(barrier, aimed, divisions)
-    none => nearest_line(aimed, divisions)
+  match lines {
+    :no_line => aimed
+    :any_line => nearest_line(aimed, divisions)
+    :short_of(other_end) => nearest_line_short_of(other_end, aimed, divisions)
   }
 }
