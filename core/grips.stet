@@ -13,6 +13,8 @@ const seam_hold = 0.125
 pub type Grip {
   pub readonly origin: Position,
   pub readonly pressed: Spot,
+  // Where the last move aimed. Only a conic guide needs it, but it's kept on every shape, since the
+  // app may place a conic one during the drag.
   previous: Position,
   pub readonly has_been_away: Bool,
 }
@@ -42,21 +44,40 @@ pub fn Grip.follow(edit self, view: View, pointer: Spot, is_torn_off: Bool = fal
   // What's held moves as far as the pointer has, so it doesn't jump if it was grabbed off center.
   var along = F64(@origin) + (pointer.along - @pressed.along)
 
-  // While a stop is torn off, the pointer may cut across a circle, so its path says nothing. The
-  // stop comes back where it's aimed, and at the seam it arrives from where it began.
-  if is_torn_off and view.guide.shape is :conic {
-    is_at_seam = view.guide.pixels_ahead(0, along).abs() <= view.metrics.grab_radius
-    @previous = if is_at_seam { @origin } else { position_of(along.floor_mod(1.0)) }
+  if view.guide.shape is :conic {
+    along = around_circle(along, @arrives_from(view, Aim { along, is_away }, is_torn_off))
   }
-
-  // Dragging back has to restore it, whichever way around a circle the pointer came.
-  is_elsewhere = view.guide.pixels_ahead(@origin, along).abs() > view.metrics.grab_radius
-  if @has_been_away and not is_away and not is_elsewhere { @previous = @origin }
-  if view.guide.shape is :conic { along = around_circle(along, @previous) }
 
   @previous = position_of(along)
   if is_away { @has_been_away = true }
   Aim { along, is_away }
+}
+
+// The position that what's held comes from on a conic bar, which decides its side of the seam.
+fn Grip.arrives_from(self, view: View, aim: Aim, is_torn_off: Bool) -> Position {
+  reach = view.metrics.grab_radius
+
+  // Dragging back has to restore it, whichever way around the circle the pointer came.
+  if @has_been_away and not aim.is_away {
+    is_elsewhere = view.guide.pixels_ahead(@origin, aim.along).abs() > reach
+    if not is_elsewhere { return @origin }
+  }
+
+  if not is_torn_off { return @previous }
+
+  // While a stop is torn off, the pointer may cut across the circle, so its path says nothing. The
+  // stop comes back where it's aimed, and at the seam it arrives from where it began.
+  is_at_seam = view.guide.pixels_ahead(0, aim.along).abs() <= reach
+  if is_at_seam { @origin } else { position_of(aim.along.floor_mod(1.0)) }
+}
+
+// Picks among the fractions that are the same place on a circle. Near the seam it stays with the
+// end that it was at, or a stop there would flicker from one end of the ramp to the other.
+fn around_circle(along: F64, previous: Position) -> F64 {
+  claim if along == F64(previous) { result == along }
+
+  nearest = along + (F64(previous) - along).round()
+  if -seam_hold <= nearest <= 1.0 + seam_hold { nearest } else { nearest.floor_mod(1.0) }
 }
 
 // The pointer is right where it pressed. On a conic bar, it could also have got there by going once
@@ -74,15 +95,6 @@ pub spec fn is_pulled_away(pressed: Spot, pointer: Spot, tear_distance: F64) -> 
   lowest = min(pressed.across, 0.0) - tear_distance
   highest = max(pressed.across, 0.0) + tear_distance
   not (lowest <= pointer.across and pointer.across <= highest)
-}
-
-// Picks among the fractions that are the same place on a circle. Near the seam it stays with the
-// end that it was at, or a stop there would flicker from one end of the ramp to the other.
-fn around_circle(along: F64, previous: Position) -> F64 {
-  claim if along == F64(previous) { result == along }
-
-  nearest = along + (F64(previous) - along).round()
-  if -seam_hold <= nearest <= 1.0 + seam_hold { nearest } else { nearest.floor_mod(1.0) }
 }
 
 fn position_of(along: F64) -> Position {

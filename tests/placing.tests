@@ -5,8 +5,8 @@ import random
 import vectors { vec2 }
 import ./events { history_event, jitter, send, session_editor }
 import ./helpers {
-  abc, cba, drag_end, editor_of, editor_with_line, guide_of, points, pull_end, row, short_bar,
-  steps, three_stops,
+  abc, cba, drag_end, editor_of, editor_with_line, guide_of, points, pull_end, row, selected_points,
+  short_bar, steps, three_stops,
 }
 
 test "a drag carries on along a new guide, and waits while its surface is hidden" {
@@ -17,6 +17,16 @@ test "a drag carries on along a new guide, and waits while its surface is hidden
   editor.place(:bar, Guide.new(:line, vec2(0.0, 100.0), vec2(1000.0, 100.0)))
   editor.drag(vec2(700.0, row))
   expect editor.release() == :committed and points(editor.ramp)[1] == (0.7, 10.0)
+}
+
+test "a stop whose line is replaced by a conic guide comes to the seam from where it was" {
+  var editor = editor_of(three_stops, short_bar)
+  editor.press(:bar, vec2(100.0, row))
+  editor.drag(vec2(190.0, row))
+  conic = guide_of(:conic)
+  editor.place(:bar, conic)
+  editor.drag(conic.point_at(0.05, 18.0))
+  expect selected_points(editor) == [(1, 0.0)]
 }
 
 test "an anchor's drag overrides a new guide, but doesn't show a hidden one again" {
