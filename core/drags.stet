@@ -10,7 +10,7 @@ import ./ramps { GroupEnd, Ramp, StopId, between, keeps_spacing, only_these_move
 import ./segments { Segment }
 
 // A stop that's held takes the rest of its group along.
-pub data HeldStop { id: StopId, grip: Grip }
+pub data HeldStop { id: StopId, grip: Grip, is_torn_off: Bool = false }
 
 pub fn HeldStop.new<T: Owned + Copy>(id: StopId, ramp: Ramp<T>, pressed: Spot) -> HeldStop {
   HeldStop { id, grip: Grip.new(ramp.markers[index_of(ramp, id)].stop.position, pressed) }
@@ -24,13 +24,12 @@ pub fn HeldStop.drag<T: Owned + Copy>(
   grabbed: Ramp<T>,
   group: Set<StopId>,
   before_press: Ramp<T>,
-  was_torn_off: Bool,
 ) -> (Ramp<T>, Set<StopId>) {
-  aim = @grip.follow(move.view, move.spot, is_torn_off: was_torn_off)
+  aim = @grip.follow(move.view, move.spot, is_torn_off: @is_torn_off)
   magnets = other_positions(grabbed, group)
   landing = @grip.landing(move, aim, magnets, :any_line)
-  ramp = dragged(grabbed, group, landing - @grip.origin, aim.is_away)
-  is_torn_off = ramp.markers.size < grabbed.markers.size
+  Dragged { ramp, is_torn_off } = dragged(grabbed, group, landing - @grip.origin, aim.is_away)
+  @is_torn_off = is_torn_off
   if not is_torn_off { return (ramp, group) }
 
   // Adding a stop split a midpoint, so tearing that stop off again has to undo the split too.
@@ -38,32 +37,36 @@ pub fn HeldStop.drag<T: Owned + Copy>(
   (ramp, Set())
 }
 
+data Dragged<T: Owned + Copy> { ramp: Ramp<T>, is_torn_off: Bool }
+
 // The ramp when a group has been dragged by an offset, and perhaps away from the bar.
 fn dragged<T: Owned + Copy>(
   grabbed: Ramp<T>,
   group: Set<StopId>,
   offset: Offset,
   is_away: Bool,
-) -> Ramp<T> {
+) -> Dragged<T> {
   spec others = grabbed.markers.filter(marker => not group.has(marker.id))
 
+  claim result.is_torn_off == (is_away and others.size >= 2)
   claim if is_away and others.size >= 2 {
-    identical(result.markers, others)
+    identical(result.ramp.markers, others)
   } else {
-    only_these_moved(result.markers, grabbed.markers, group)
+    only_these_moved(result.ramp.markers, grabbed.markers, group)
   }
 
-  claim keeps_spacing(result.markers, grabbed.markers, group)
-  claim if offset == 0 and not is_away { identical(result.markers, grabbed.markers) }
+  claim keeps_spacing(result.ramp.markers, grabbed.markers, group)
+  claim if offset == 0 and not is_away { identical(result.ramp.markers, grabbed.markers) }
 
   var ramp = grabbed
-  if is_away and ramp.can_remove(group) {
+  is_torn_off = is_away and ramp.can_remove(group)
+  if is_torn_off {
     ramp.remove(group) catch _ { panic("two others remain") }
   } else {
     ramp.move(group, offset)
   }
 
-  ramp
+  Dragged { ramp, is_torn_off }
 }
 
 pub data HeldEnd { end: GroupEnd, grip: Grip }

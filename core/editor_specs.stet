@@ -36,10 +36,13 @@ pub spec fn Editor.is_laid_out_like(self, other: Editor<T>) -> Bool {
     }
 }
 
-// Nothing changes until the pointer has moved, and only a stop's drag changes the selection.
+// Nothing changes until the pointer has moved, and only a stop's drag changes the selection. Stops
+// are missing from the ramp just while they're torn off.
 spec fn Gesture.fits(self, ramp: Ramp<T>, selection: Set<StopId>) -> Bool {
   is_selection_kept = identical(selection, @grabbed.selection)
+  is_torn_off = @held is :stop(held) and held.is_torn_off
   (@has_moved or (identical(ramp, @grabbed.ramp) and is_selection_kept))
+    and is_torn_off == (ramp.markers.size < @grabbed.ramp.markers.size)
     and if @held is :stop(held) { @grabbed.selection.has(held.id) } else { is_selection_kept }
 }
 

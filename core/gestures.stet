@@ -20,7 +20,10 @@ pub fn Editor.is_dragging(self) -> Bool { @gesture is not none }
 
 // Whether letting go now would remove the stops that are held.
 pub fn Editor.is_tearing_off(self) -> Bool {
-  @gesture is some(gesture) and @ramp.markers.size < gesture.grabbed.ramp.markers.size
+  claim result
+    == (@gesture is some(gesture) and @ramp.markers.size < gesture.grabbed.ramp.markers.size)
+
+  @gesture?.held is :stop(held) and held.is_torn_off
 }
 
 // Grabs a handle or adds a stop. A second press, before the first is released, does nothing.
@@ -157,7 +160,6 @@ pub fn Editor.drag(
 
   view = @view(@gesture?.surface else return :ignored) else return :ignored
   spot = view.guide.locate(point) else return :ignored
-  was_torn_off = @is_tearing_off()
   edit gesture = @gesture else return :ignored
   if gesture.is_shake(point, @metrics.drag_threshold) { return :handled }
 
@@ -166,8 +168,7 @@ pub fn Editor.drag(
   grabbed = gesture.grabbed.ramp
   group = gesture.grabbed.selection
   match edit gesture.held {
-    :stop(held) =>
-      (@ramp, @selection) = held.drag(move, grabbed, group, gesture.before.ramp, was_torn_off)
+    :stop(held) => (@ramp, @selection) = held.drag(move, grabbed, group, gesture.before.ramp)
     :stretch(held) => held.drag(move, grabbed, group, edit @ramp)
     :midpoint(held) => held.drag(move, edit @ramp)
     :anchor(held) => held.drag(point - gesture.pressed_at, edit @canvas)
