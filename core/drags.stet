@@ -25,7 +25,7 @@ pub fn HeldStop.drag<T: Owned + Copy>(
   group: Set<StopId>,
   before_press: Ramp<T>,
 ) -> (Ramp<T>, Set<StopId>) {
-  aim = @grip.follow(move.view, move.spot, is_torn_off: @is_torn_off)
+  aim = @grip.follow(move.layout, move.spot, is_torn_off: @is_torn_off)
   magnets = other_positions(grabbed, group)
   landing = @grip.landing(move, aim, magnets, :any_line)
   Dragged { ramp, is_torn_off } = dragged(grabbed, group, landing - @grip.origin, aim.is_away)
@@ -88,7 +88,7 @@ pub fn HeldEnd.drag<T: Owned + Copy>(
   group: Set<StopId>,
   edit ramp: Ramp<T>,
 ) {
-  aim = @grip.follow(move.view, move.spot)
+  aim = @grip.follow(move.layout, move.spot)
   other_end = position_of_end(grabbed, group, if @end is :first { :last } else { :first })
   magnets = other_positions(grabbed, group)
   landing = @grip.landing(move, aim, magnets, :short_of(other_end))
@@ -111,7 +111,7 @@ pub fn HeldMidpoint.new<T: Owned + Copy>(id: StopId, ramp: Ramp<T>, pressed: Spo
 }
 
 pub fn HeldMidpoint.drag<T: Owned + Copy>(edit self, move: Move, edit ramp: Ramp<T>) {
-  aim = @grip.follow(move.view, move.spot)
+  aim = @grip.follow(move.layout, move.spot)
   landing = @grip.landing(move, aim, [center_of(@segment)], :no_line)
   ramp.set_midpoint(Set.of([@id]), midpoint_at(@segment, landing))
 }

@@ -135,13 +135,13 @@ spec fn Gesture.leads_to(
 spec fn Gesture.landing_without_grid(
   self,
   grip: Grip,
-  view: View,
+  layout: Layout,
   pointer: Spot,
   is_alt_down: Bool,
 ) -> Position {
   var moved = grip
-  aim = moved.follow(view, pointer)
-  move = Move { view, spot: pointer, is_alt_down, grid: none }
+  aim = moved.follow(layout, pointer)
+  move = Move { layout, spot: pointer, is_alt_down, grid: none }
   moved.landing(move, aim, other_positions(@grabbed.ramp, @grabbed.selection), :any_line)
 }
 

@@ -9,7 +9,7 @@ import ./grids { Divisions }
 import ./grips { Grip, Move, is_pulled_away }
 import ./guides { Guide, Point, Spot, can_follow, distance, follow_alike, has_followed }
 import ./handles {
-  Handle, Metrics, Part, Target, View, is_any_in_reach, is_nearest_in_reach, stands_for,
+  Handle, Metrics, Part, Target, Layout, is_any_in_reach, is_nearest_in_reach, stands_for,
 }
 import ./histories { Direction, History, Run, Step }
 import ./positions { Offset, Position }
@@ -263,8 +263,8 @@ pub fn Editor.selected(self) -> List<Marker<T>> {
   @ramp.markers.filter(marker => @selection.has(marker.id))
 }
 
-fn Editor.view(self, surface: Surface) -> View? {
-  View { guide: try @guide(surface), has_anchors: surface is :canvas, metrics: @metrics }
+fn Editor.layout(self, surface: Surface) -> Layout? {
+  Layout { guide: try @guide(surface), has_anchors: surface is :canvas, metrics: @metrics }
 }
 
 pub fn Editor.handles(self, surface: Surface) -> List<Handle<T>> {
@@ -273,8 +273,8 @@ pub fn Editor.handles(self, surface: Surface) -> List<Handle<T>> {
       and every i, marker in @ramp.markers { stands_for(result[i], marker, @selection) }
   }
 
-  view = @view(surface) else return []
-  view.handles(@ramp, @selection)
+  layout = @layout(surface) else return []
+  layout.handles(@ramp, @selection)
 }
 
 // What a press there would do, as for choosing a cursor or previewing a new stop.
@@ -296,8 +296,8 @@ pub fn Editor.target(self, surface: Surface, point: Point) -> Target {
       and is_nearest_in_reach(part, @handles(surface), point, @metrics.grab_radius)
   }
 
-  view = @view(surface) else return :nothing
-  view.target(@ramp, @selection, point)
+  layout = @layout(surface) else return :nothing
+  layout.target(@ramp, @selection, point)
 }
 
 fn Editor.snapshot(self) -> Snapshot<T> { Snapshot { ramp: @ramp, selection: @selection } }

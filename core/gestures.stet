@@ -152,19 +152,19 @@ pub fn Editor.drag(
   claim if (old self).spot_of_move(point) is some(spot)
       and old @gesture is some(was)
       and was.held is :stretch(held)
-      and (old self).view(was.surface) is some(shown) {
+      and (old self).layout(was.surface) is some(shown) {
     to = was.landing_without_grid(held.grip, shown, spot, modifiers.alt)
     @ramp.is_stack(@selection)
       == was.grabbed.ramp.is_squeezed_flat(was.grabbed.selection, held.end, to)
   }
 
-  view = @view(@gesture?.surface else return :ignored) else return :ignored
-  spot = view.guide.locate(point) else return :ignored
+  layout = @layout(@gesture?.surface else return :ignored) else return :ignored
+  spot = layout.guide.locate(point) else return :ignored
   edit gesture = @gesture else return :ignored
   if gesture.is_shake(point, @metrics.drag_threshold) { return :handled }
 
   gesture.has_moved = true
-  move = Move { view, spot, is_alt_down: modifiers.alt, grid: @grid }
+  move = Move { layout, spot, is_alt_down: modifiers.alt, grid: @grid }
   grabbed = gesture.grabbed.ramp
   group = gesture.grabbed.selection
   match edit gesture.held {

@@ -2,7 +2,7 @@
 
 import ./grids { Divisions, nearest_line, nearest_line_short_of }
 import ./guides { Guide, Spot }
-import ./handles { View }
+import ./handles { Layout }
 import ./positions { Position, nearest_position, stay_apart_as_floats, survives_as_float }
 
 // How far past the seam of a conic bar the pointer can go, as a fraction of a turn, before what it
@@ -20,7 +20,7 @@ pub type Grip {
 }
 
 // One move of the pointer, with the settings that it's made under.
-pub data Move { view: View, spot: Spot, is_alt_down: Bool, grid: Divisions? }
+pub data Move { layout: Layout, spot: Spot, is_alt_down: Bool, grid: Divisions? }
 
 // Where the pointer would put what it holds. `along` isn't kept within the bar.
 pub data Aim { along: F64, is_away: Bool }
@@ -29,23 +29,23 @@ pub fn Grip.new(origin: Position, pressed: Spot) -> Grip {
   Grip { origin, pressed, previous: origin, has_been_away: false }
 }
 
-pub fn Grip.follow(edit self, view: View, pointer: Spot, is_torn_off: Bool = false) -> Aim {
-  claim result.is_away == is_pulled_away(@pressed, pointer, view.metrics.tear_distance)
+pub fn Grip.follow(edit self, layout: Layout, pointer: Spot, is_torn_off: Bool = false) -> Aim {
+  claim result.is_away == is_pulled_away(@pressed, pointer, layout.metrics.tear_distance)
   claim @origin == old @origin and identical(@pressed, old @pressed)
   claim @has_been_away == (old @has_been_away or result.is_away)
-  claim if (old self).is_back(view.guide, pointer) {
+  claim if (old self).is_back(layout.guide, pointer) {
     result.along == F64(@origin) and not result.is_away
   }
 
-  tear = view.metrics.tear_distance
+  tear = layout.metrics.tear_distance
   is_away =
     not min(@pressed.across, 0.0) - tear <= pointer.across <= max(@pressed.across, 0.0) + tear
 
   // What's held moves as far as the pointer has, so it doesn't jump if it was grabbed off center.
   var along = F64(@origin) + (pointer.along - @pressed.along)
 
-  if view.guide.shape is :conic {
-    along = around_circle(along, @arrives_from(view, Aim { along, is_away }, is_torn_off))
+  if layout.guide.shape is :conic {
+    along = around_circle(along, @arrives_from(layout, Aim { along, is_away }, is_torn_off))
   }
 
   @previous = position_of(along)
@@ -54,12 +54,12 @@ pub fn Grip.follow(edit self, view: View, pointer: Spot, is_torn_off: Bool = fal
 }
 
 // The position that what's held comes from on a conic bar, which decides its side of the seam.
-fn Grip.arrives_from(self, view: View, aim: Aim, is_torn_off: Bool) -> Position {
-  reach = view.metrics.grab_radius
+fn Grip.arrives_from(self, layout: Layout, aim: Aim, is_torn_off: Bool) -> Position {
+  reach = layout.metrics.grab_radius
 
   // Dragging back has to restore it, whichever way around the circle the pointer came.
   if @has_been_away and not aim.is_away {
-    is_elsewhere = view.guide.pixels_ahead(@origin, aim.along).abs() > reach
+    is_elsewhere = layout.guide.pixels_ahead(@origin, aim.along).abs() > reach
     if not is_elsewhere { return @origin }
   }
 
@@ -67,7 +67,7 @@ fn Grip.arrives_from(self, view: View, aim: Aim, is_torn_off: Bool) -> Position 
 
   // While a stop is torn off, the pointer may cut across the circle, so its path says nothing. The
   // stop comes back where it's aimed, and at the seam it arrives from where it began.
-  is_at_seam = view.guide.pixels_ahead(0, aim.along).abs() <= reach
+  is_at_seam = layout.guide.pixels_ahead(0, aim.along).abs() <= reach
   if is_at_seam { @origin } else { position_of(aim.along.floor_mod(1.0)) }
 }
 
@@ -124,7 +124,7 @@ pub fn Grip.landing(self, move: Move, aim: Aim, magnets: [Position], lines: Line
   prove if aim.along == F64(@origin) { aimed == @origin }
   if move.is_alt_down {
     aimed
-  } else if @magnet_in_range(move.view, aim, magnets) is some(magnet) {
+  } else if @magnet_in_range(move.layout, aim, magnets) is some(magnet) {
     magnet
   } else if aimed == @origin and @has_been_away and not aim.is_away {
     @origin
@@ -135,7 +135,7 @@ pub fn Grip.landing(self, move: Move, aim: Aim, magnets: [Position], lines: Line
 
 // The nearest magnet, if it's within the snapping distance. It doesn't win over the place where the
 // drag began, so it's always possible to go back there.
-fn Grip.magnet_in_range(self, view: View, aim: Aim, magnets: [Position]) -> Position? {
+fn Grip.magnet_in_range(self, layout: Layout, aim: Aim, magnets: [Position]) -> Position? {
   claim if aim.along == F64(@origin) and result is some(magnet) { magnet == @origin }
 
   magnet = try magnets.min_by(magnet => (F64(magnet) - aim.along).abs())
@@ -144,7 +144,7 @@ fn Grip.magnet_in_range(self, view: View, aim: Aim, magnets: [Position]) -> Posi
   proof stay_apart_as_floats(magnet, @origin)
   prove if aim.along == F64(@origin) { gap_to_origin == 0.0 }
   prove if aim.along == F64(@origin) { gap == (F64(magnet) - F64(@origin)).abs() }
-  is_in_range = gap <= gap_to_origin and gap * view.guide.length() <= view.metrics.snap_distance
+  is_in_range = gap <= gap_to_origin and gap * layout.guide.length() <= layout.metrics.snap_distance
   if is_in_range { magnet } else { none }
 }
 

@@ -44,11 +44,11 @@ pub data Handle<T: Owned + Copy> {
 
 pub type Target = grab(Part) | add(Position) | nothing
 
-// One place where the ramp is shown.
-pub data View { guide: Guide, has_anchors: Bool, metrics: Metrics }
+// How the ramp is laid out on one surface.
+pub data Layout { guide: Guide, has_anchors: Bool, metrics: Metrics }
 
 // The stops from left to right, and then the midpoints, the group's ends and the anchors.
-pub fn View.handles<T: Owned + Copy>(
+pub fn Layout.handles<T: Owned + Copy>(
   self,
   ramp: Ramp<T>,
   selection: Set<StopId>,
@@ -84,7 +84,7 @@ pub spec fn stands_for<T: Owned + Copy>(
     and identical(value, marker.stop.value)
 }
 
-fn View.stop_handles<T: Owned + Copy>(
+fn Layout.stop_handles<T: Owned + Copy>(
   self,
   markers: [Marker<T>],
   selection: Set<StopId>,
@@ -107,7 +107,7 @@ fn View.stop_handles<T: Owned + Copy>(
 }
 
 // A blend that's too short to see has no handle, which would only crowd its neighbors'.
-fn View.midpoint_handles<T: Owned + Copy>(self, markers: [Marker<T>]) -> List<Handle<T>> {
+fn Layout.midpoint_handles<T: Owned + Copy>(self, markers: [Marker<T>]) -> List<Handle<T>> {
   var handles = List<Handle<T>>()
   for index in 1..markers.size {
     left = markers[index - 1]
@@ -123,7 +123,7 @@ fn View.midpoint_handles<T: Owned + Copy>(self, markers: [Marker<T>]) -> List<Ha
   handles
 }
 
-fn View.stretch_handles<T: Owned + Copy>(
+fn Layout.stretch_handles<T: Owned + Copy>(
   self,
   ramp: Ramp<T>,
   selection: Set<StopId>,
@@ -137,26 +137,26 @@ fn View.stretch_handles<T: Owned + Copy>(
   [@handle_at<T>(:stretch(:first), low, -2), @handle_at<T>(:stretch(:last), high, last_row)]
 }
 
-fn View.handle_at<T: Owned + Copy>(self, part: Part, at: Position, row: Int) -> Handle<T> {
+fn Layout.handle_at<T: Owned + Copy>(self, part: Part, at: Position, row: Int) -> Handle<T> {
   point = @guide.point_at(at, F64(row) * @spacing_of(row))
   Handle { part, point, foot: @guide.point_at(at) }
 }
 
 // Up to three rows go inside a conic bar. On a small circle they close up, since a row that reached
 // the center would have all its handles at one point, on top of the anchor.
-fn View.spacing_of(self, row: Int) -> F64 {
+fn Layout.spacing_of(self, row: Int) -> F64 {
   if row >= 0 or @guide.shape is not :conic { return @metrics.row_spacing }
   min(@metrics.row_spacing, distance(@guide.start, @guide.end) / 4.0)
 }
 
 // The two ends of a conic bar are the same place.
-fn View.place_of(self, at: Position) -> Position {
+fn Layout.place_of(self, at: Position) -> Position {
   if @guide.shape is :conic and at == 1 { 0 } else { at }
 }
 
 // A press grabs the nearest handle in reach. Otherwise, on the bar or in the row of stops, it adds
 // a stop, unless it's level with one: a near miss shouldn't leave a twin behind.
-pub fn View.target<T: Owned + Copy>(
+pub fn Layout.target<T: Owned + Copy>(
   self,
   ramp: Ramp<T>,
   selection: Set<StopId>,
@@ -183,7 +183,7 @@ pub fn View.target<T: Owned + Copy>(
   :grab(:stop(id))
 }
 
-fn View.handle_in_reach<T: Owned + Copy>(self, handles: [Handle<T>], point: Point) -> Part? {
+fn Layout.handle_in_reach<T: Owned + Copy>(self, handles: [Handle<T>], point: Point) -> Part? {
   claim match result {
     some(part) => is_nearest_in_reach(part, handles, point, @metrics.grab_radius)
     none => not is_any_in_reach(handles, point, @metrics.grab_radius)
@@ -217,19 +217,19 @@ pub spec fn is_nearest_in_reach<T: Owned + Copy>(
 
 // The bar reaches a grab radius beyond each end. Even with no thickness it can be pressed, though a
 // point on a slant or a rim is rounded to one side of it.
-fn View.is_on_bar(self, spot: Spot, nearest: Position) -> Bool {
+fn Layout.is_on_bar(self, spot: Spot, nearest: Position) -> Bool {
   edge = max(@metrics.bar_thickness / 2.0, rounding_error)
   -edge <= spot.across <= max(edge, @metrics.row_spacing + @metrics.grab_radius)
     and (0.0 <= spot.along <= 1.0 or @is_in_reach(nearest, spot.along))
 }
 
-fn View.is_in_reach(self, at: Position, along: F64) -> Bool {
+fn Layout.is_in_reach(self, at: Position, along: F64) -> Bool {
   @guide.pixels_ahead(at, along).abs() <= @metrics.grab_radius
 }
 
 // The nearest stop in reach, or else one that's right at the position that `along` rounds to. Of a
 // stack, this picks the stop whose value shows on the pointer's side of the hard edge.
-fn View.stop_level_with<T: Owned + Copy>(
+fn Layout.stop_level_with<T: Owned + Copy>(
   self,
   markers: [Marker<T>],
   along: F64,

@@ -4,13 +4,13 @@ import vectors { vec2 }
 import ./guides { Shape }
 import ../tests/helpers { Sketch, guide_of, ids, ramp_of }
 
-fn view_of(shape: Shape, has_anchors: Bool = false) -> View {
-  View { guide: guide_of(shape), has_anchors, metrics: Metrics {} }
+fn layout_of(shape: Shape, has_anchors: Bool = false) -> Layout {
+  Layout { guide: guide_of(shape), has_anchors, metrics: Metrics {} }
 }
 
 test "each kind of handle has its own row" {
   ramp = ramp_of([(0, 1.0), (0.5, 2.0), (0.5, 3.0), (0.6, 4.0)])
-  handles = view_of(:line, has_anchors: true).handles(ramp, ids([0, 2]))
+  handles = layout_of(:line, has_anchors: true).handles(ramp, ids([0, 2]))
   expected: List<(Part, Point)> = [
     (:stop(0), vec2(100.0, 118.0)),
     (:stop(1), vec2(150.0, 118.0)),
@@ -31,15 +31,15 @@ test "each kind of handle has its own row" {
 
 test "one stop or a stack has no ends to stretch" {
   ramp = ramp_of([(0, 1.0), (0.5, 2.0), (0.5, 3.0)])
-  handles = view_of(:line).handles(ramp, each(ids([0]), ids([1, 2])))
+  handles = layout_of(:line).handles(ramp, each(ids([0]), ids([1, 2])))
   expect handles.all(handle => handle.part is not :stretch(_))
 }
 
 test "on a short guide, only the rows inside a circle close up" {
   shape = each(Shape.all)
   guide = Guide.new(shape, vec2(0.0, 0.0), vec2(40.0, 0.0))
-  view = View { guide, has_anchors: false, metrics: Metrics {} }
-  handles = view.handles(ramp_of([(0, 1.0), (0.5, 2.0)]), ids([0, 1]))
+  layout = Layout { guide, has_anchors: false, metrics: Metrics {} }
+  handles = layout.handles(ramp_of([(0, 1.0), (0.5, 2.0)]), ids([0, 1]))
   heights = handles.map(handle => distance(handle.point, handle.foot).round())
   inner = if shape is :conic { 10.0 } else { 18.0 }
   expect heights == [18.0, 18.0, inner, 2.0 * inner, 2.0 * inner]
@@ -47,7 +47,7 @@ test "on a short guide, only the rows inside a circle close up" {
 
 fn target_at(x: F64, y: F64) -> Target {
   ramp = ramp_of([(0.1, 1.0), (0.5, 2.0), (0.5, 3.0), (0.9, 4.0)])
-  view_of(:line).target(ramp, ids([]), vec2(x, y))
+  layout_of(:line).target(ramp, ids([]), vec2(x, y))
 }
 
 test "a press on the bar adds, unless it's near a stop" {
@@ -67,35 +67,35 @@ test "a press beside a hard edge grabs the stop that shows on that side" {
   expect target_at(148.0, 100.0) == :grab(:stop(1)) and target_at(152.0, 100.0) == :grab(:stop(2))
 
   ramp = ramp_of([(0, 1.0), (1, 2.0)])
-  expect view_of(:conic).target(ramp, ids([]), vec2(200.0, 103.0)) == :grab(:stop(0))
-  expect view_of(:conic).target(ramp, ids([]), vec2(200.0, 97.0)) == :grab(:stop(1))
+  expect layout_of(:conic).target(ramp, ids([]), vec2(200.0, 103.0)) == :grab(:stop(0))
+  expect layout_of(:conic).target(ramp, ids([]), vec2(200.0, 97.0)) == :grab(:stop(1))
 }
 
 test "with no reach, a press that rounds to a stack still grabs the stop on its side" {
   metrics = Metrics { grab_radius: 0.0 }
-  line = View { ..view_of(:line), metrics }
+  line = Layout { ..layout_of(:line), metrics }
   stacked = ramp_of([(0.5, 1.0), (0.5, 2.0)])
   expect line.target(stacked, ids([]), vec2(150.0 - 1e-8, 100.0)) == :grab(:stop(0))
   expect line.target(stacked, ids([]), vec2(150.0 + 1e-8, 100.0)) == :grab(:stop(1))
 
   // Either end of a conic bar stands for the seam.
-  conic = View { ..view_of(:conic), metrics }
+  conic = Layout { ..layout_of(:conic), metrics }
   before_seam = vec2(200.0, 100.0 - 1e-8)
   expect conic.target(ramp_of([(0, 1.0), (1, 2.0)]), ids([]), before_seam) == :grab(:stop(1))
   expect conic.target(ramp_of([(0, 1.0), (0.5, 2.0)]), ids([]), before_seam) == :grab(:stop(0))
 }
 
 test "every handle can be grabbed, even in a stack" (sketch: Sketch, shape: Shape) {
-  view = view_of(shape, has_anchors: true)
-  for handle in view.handles(sketch.ramp(), sketch.selection()) {
-    expect view.target(sketch.ramp(), sketch.selection(), handle.point) == :grab(handle.part)
+  layout = layout_of(shape, has_anchors: true)
+  for handle in layout.handles(sketch.ramp(), sketch.selection()) {
+    expect layout.target(sketch.ramp(), sketch.selection(), handle.point) == :grab(handle.part)
   }
 }
 
 test "of handles at the same point, a press grabs the first that's listed" {
-  view = View { ..view_of(:line, has_anchors: true), metrics: Metrics { row_spacing: 0.0 } }
+  layout = Layout { ..layout_of(:line, has_anchors: true), metrics: Metrics { row_spacing: 0.0 } }
   ramp = ramp_of([(0, 1.0), (0, 2.0), (1, 3.0)])
-  expect view.target(ramp, ids([0, 2]), vec2(100.0, 100.0)) == :grab(:stop(0))
+  expect layout.target(ramp, ids([0, 2]), vec2(100.0, 100.0)) == :grab(:stop(0))
 }
 
 // Lengths run from a quarter of a pixel to thousands, and often come to a whole number of rows.
@@ -112,14 +112,14 @@ test "every handle can be grabbed on a guide of any size and direction" (
   reach = if x == 0 and y == 0 { vec2(1.0, 0.0) } else { vec2(F64(x), F64(y)) }
   ramp = sketch.ramp()
   for scale in [0.25, 1.0, metrics.row_spacing, 100.0] {
-    view = View {
+    layout = Layout {
       guide: Guide.new(shape, start, start + reach * scale),
       has_anchors: true,
       metrics,
     }
 
-    for handle in view.handles(ramp, sketch.selection()) {
-      expect view.target(ramp, sketch.selection(), handle.point) == :grab(handle.part)
+    for handle in layout.handles(ramp, sketch.selection()) {
+      expect layout.target(ramp, sketch.selection(), handle.point) == :grab(handle.part)
     }
   }
 }
@@ -137,7 +137,7 @@ test "a press on the bar grabs or adds, and never a twin, whatever the metrics a
       angle = rng.float() * tau
       end = start + vec2(angle.cos(), angle.sin()) * length
       metrics = Metrics { grab_radius, bar_thickness }
-      view = View { guide: Guide.new(shape, start, end), has_anchors: false, metrics }
+      layout = Layout { guide: Guide.new(shape, start, end), has_anchors: false, metrics }
       fraction = 0.001 + 0.998 * rng.float()
       turned = angle + fraction * tau
       point = if shape is :conic {
@@ -146,12 +146,12 @@ test "a press on the bar grabs or adds, and never a twin, whatever the metrics a
         start.mix(end, fraction)
       }
 
-      target = view.target(ramp, ids([]), point)
+      target = layout.target(ramp, ids([]), point)
       expect target is not :nothing
       if target is :add(at) {
         expect F64(at).is_near(fraction, 1e-9)
         id = ramp.add(at)
-        expect view.target(ramp, ids([]), point) is :grab(part)
+        expect layout.target(ramp, ids([]), point) is :grab(part)
           and (grab_radius == 8.0 or part == :stop(id))
       }
     }
@@ -161,11 +161,11 @@ test "a press on the bar grabs or adds, and never a twin, whatever the metrics a
 test "a small circle's inner handles stay on their own side of its center" {
   center = vec2(100.0, 100.0)
   guide = Guide.new(:conic, center, center + vec2(F64(each(1..=80)), 0.0))
-  view = View { guide, has_anchors: true, metrics: Metrics {} }
+  layout = Layout { guide, has_anchors: true, metrics: Metrics {} }
   ramp = ramp_of([(0, 1.0), (0.25, 2.0), (0.75, 3.0), (1, 4.0)])
   group = each(ids([1, 2]), ids([0, 3]))
-  for handle in view.handles(ramp, group) {
-    expect view.target(ramp, group, handle.point) == :grab(handle.part)
+  for handle in layout.handles(ramp, group) {
+    expect layout.target(ramp, group, handle.point) == :grab(handle.part)
     if handle.part is not :anchor(_) {
       expect (handle.point - center).dot(handle.foot - center) > 0.0
     }
