@@ -167,7 +167,7 @@ pub fn stretch_with_grid<T: Owned + Copy>(
   plain
 }
 
-pub type Step = move(Point, Modifiers) | change_view(F64, Point) | set_grid(Int?)
+pub type DragEvent = move(Point, Modifiers) | change_view(F64, Point) | set_grid(Int?)
 
 // Presses, moves the pointer and changes the view and the grid in any order, and cancels. Returns
 // an editor that saw the same changes, and nothing of the pointer, or none if the press began no
@@ -177,7 +177,7 @@ pub fn drag_through_views_then_cancel<T: Owned + Copy>(
   surface: Surface,
   start: Point,
   modifiers: Modifiers,
-  steps: [Step],
+  events: [DragEvent],
 ) -> Editor<T>? {
   require not editor.is_dragging()
   claim if result is some(untouched) { identical(editor, untouched) }
@@ -186,10 +186,10 @@ pub fn drag_through_views_then_cancel<T: Owned + Copy>(
   editor.press(surface, start, modifiers)
   if not editor.is_dragging() { return none }
 
-  for step in steps {
+  for event in events {
     invariant editor.is_dragging() and identical(editor.canceled(), untouched)
 
-    match step {
+    match event {
       :move(point, held) => editor.drag(point, held)
       :change_view(scale, shift) => {
         editor.change_view(scale, shift) catch _ { continue }

@@ -24,7 +24,7 @@ import ./segments { Segment }
 pub type Surface = bar | canvas
 
 // With a pointer, shift adds to the selection and alt turns snapping off. With the arrow keys,
-// shift takes larger steps and alt moves midpoints.
+// shift makes a larger nudge and alt moves midpoints.
 pub data Modifiers { shift: Bool = false, alt: Bool = false }
 
 // An event that's `ignored` changed nothing, and is the caller's to use. After any other, draw
@@ -187,9 +187,9 @@ pub fn Editor.set_grid(edit self, divisions: Int?) fails BadGrid {
 // reload, the selection keeps its places in the left-to-right order. Otherwise it's kept by id, so
 // select afresh after an unrelated ramp.
 //
-// Like a change by the next two, this ends any drag where it is, since the drag's next move would
-// wipe it out. It's `committed` if that drag had changed something, and otherwise `handled`, so
-// save the ramp that you supply whatever it returns.
+// Like a change by `select` or `set_value`, this ends any drag where it is, since the drag's next
+// move would wipe it out. It's `committed` if that drag had changed something, and otherwise
+// `handled`, so save the ramp that you supply whatever it returns.
 pub fn Editor.set_ramp(edit self, take ramp: Ramp<T>) -> ignorable Response {
   claim identical(self, Editor {
     ..old self,

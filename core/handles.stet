@@ -183,6 +183,7 @@ pub fn Layout.target<T: Owned + Copy>(
   :grab(:stop(id))
 }
 
+// A handle is in reach if it's within a grab radius, measured straight to it.
 fn Layout.handle_in_reach<T: Owned + Copy>(self, handles: [Handle<T>], point: Point) -> Part? {
   claim match result {
     some(part) => is_nearest_in_reach(part, handles, point, @metrics.grab_radius)
@@ -220,15 +221,17 @@ pub spec fn is_nearest_in_reach<T: Owned + Copy>(
 fn Layout.is_on_bar(self, spot: Spot, nearest: Position) -> Bool {
   edge = max(@metrics.bar_thickness / 2.0, rounding_error)
   -edge <= spot.across <= max(edge, @metrics.row_spacing + @metrics.grab_radius)
-    and (0.0 <= spot.along <= 1.0 or @is_in_reach(nearest, spot.along))
+    and (0.0 <= spot.along <= 1.0 or @is_level_with(nearest, spot.along))
 }
 
-fn Layout.is_in_reach(self, at: Position, along: F64) -> Bool {
+// Whether a position is within a grab radius, measured along the bar and not across it.
+fn Layout.is_level_with(self, at: Position, along: F64) -> Bool {
   @guide.pixels_ahead(at, along).abs() <= @metrics.grab_radius
 }
 
-// The nearest stop in reach, or else one that's right at the position that `along` rounds to. Of a
-// stack, this picks the stop whose value shows on the pointer's side of the hard edge.
+// The nearest stop that's level with the pointer, or else one that's right at the position that
+// `along` rounds to. Of a stack, this picks the stop whose value shows on the pointer's side of the
+// hard edge.
 fn Layout.stop_level_with<T: Owned + Copy>(
   self,
   markers: [Marker<T>],
@@ -240,7 +243,7 @@ fn Layout.stop_level_with<T: Owned + Copy>(
   }
 
   nearest = try markers.min_by(marker => @guide.pixels_ahead(marker.stop.position, along).abs())
-  level = if @is_in_reach(nearest.stop.position, along) { nearest.stop.position } else { rounded }
+  level = if @is_level_with(nearest.stop.position, along) { nearest.stop.position } else { rounded }
   stack = markers.filter(marker => @place_of(marker.stop.position) == @place_of(level))
 
   // Where a conic bar's ends meet, the stops at 1 come before those at 0.

@@ -72,10 +72,10 @@ pub fn Editor.key(edit self, key: Key, modifiers: Modifiers = Modifiers {}) -> i
   }
 
   before = @snapshot()
-  step: Offset = if modifiers.shift { 0.1 } else { 0.01 }
   match key {
     :left | :right => {
-      offset = if key is :left { -step } else { step }
+      nudge: Offset = if modifiers.shift { 0.1 } else { 0.01 }
+      offset = if key is :left { -nudge } else { nudge }
       if modifiers.alt { @nudge_midpoints(offset) } else { @ramp.move(@selection, offset) }
     }
     :home => @ramp.move(@selection, -1)

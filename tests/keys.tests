@@ -42,7 +42,7 @@ test "keys nudge a stop or its midpoint, and send it to an end" {
   expect points(editor.ramp) == [(0, 0.0), (1, 10.0), (1, 40.0)] and editor.key(:right) == :handled
 }
 
-test "shift with alt takes a midpoint a large step, and home moves the stop even with alt" {
+test "shift with alt gives a midpoint a large nudge, and home moves the stop even with alt" {
   var editor = editor_of(abc)
   editor.select(ids([1]))
   expect editor.key(:right, Modifiers { shift: true, alt: true }) == :committed

@@ -169,13 +169,13 @@ test "wild points, guides and views never cause a panic" (
   shape: Shape,
   start: Point,
   end: Point,
-  steps: List<(Point, (F64, Point)?)>,
+  moves: List<(Point, (F64, Point)?)>,
 ) {
   var editor = session_editor()
   editor.place(:canvas, Guide.new(shape, start, end) catch _ { none })
   for handle in editor.handles(:canvas) {
     editor.press(:canvas, handle.point)
-    for (point, view) in steps {
+    for (point, view) in moves {
       if view is some((scale, shift)) {
         editor.change_view(scale, shift) catch _ {}
       }

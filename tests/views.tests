@@ -86,7 +86,7 @@ type Slip = Int where -5 <= it <= 5
 test "only the pointer moves the gradient in the artwork, and canceling puts it back" (
   shape: Shape,
   slip: (Slip, Slip),
-  steps: List<(Change, (i8, i8)?)>,
+  moves: List<(Change, (i8, i8)?)>,
 ) {
   original = guide_of(shape, (100.3, 100.0), (300.0, 140.7))
   var editor = editor_of(abc, canvas: original), camera = Camera {}
@@ -95,7 +95,7 @@ test "only the pointer moves the gradient in the artwork, and canceling puts it 
   editor.press(:canvas, offset + if is_start_held { original.start } else { original.end })
 
   var start = original.start, end = original.end, has_moved = false
-  for (change, move) in steps {
+  for (change, move) in moves {
     look(edit editor, edit camera, change)
     expect editor.is_dragging() and lies_at(editor, camera, start, end)
 
@@ -184,7 +184,7 @@ test "zooming in and out again doesn't make an edit of a drag that comes back" (
 test "any other drag goes on as it does after place" (
   shape: Shape,
   surface: Surface,
-  steps: List<(Change, i8, i8)>,
+  moves: List<(Change, i8, i8)>,
 ) {
   var editor = editor_of(abc, canvas: guide_of(shape, (100.0, 100.0), (300.0, 100.0)))
   editor.select(Set.of(editor.ramp.markers[..2].map(marker => marker.id)))
@@ -192,7 +192,7 @@ test "any other drag goes on as it does after place" (
     var viewed = copy editor, placed = copy editor, camera = Camera {}
     viewed.press(surface, handle.point)
     placed.press(surface, handle.point)
-    for (change, x, y) in steps {
+    for (change, x, y) in moves {
       look(edit viewed, edit camera, change)
 
       // It's hidden first, or it would keep a guide that's within a millionth of a pixel.
