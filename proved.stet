@@ -180,7 +180,11 @@ pub fn drag_through_views_then_cancel<T: Owned + Copy>(
   events: [DragEvent],
 ) -> Editor<T>? {
   require not editor.is_dragging()
+  claim identical(editor.ramp, old editor.ramp)
   claim if result is some(untouched) { identical(editor, untouched) }
+  claim if result is not none and events.all(event => event is :move(_, _)) {
+    identical(editor, old editor)
+  }
 
   var untouched = editor
   editor.press(surface, start, modifiers)
@@ -188,6 +192,8 @@ pub fn drag_through_views_then_cancel<T: Owned + Copy>(
 
   for event in events {
     invariant editor.is_dragging() and identical(editor.canceled(), untouched)
+    invariant identical(untouched.ramp, old editor.ramp)
+    invariant if events.all(each => each is :move(_, _)) { identical(untouched, old editor) }
 
     match event {
       :move(point, held) => editor.drag(point, held)
@@ -204,33 +210,6 @@ pub fn drag_through_views_then_cancel<T: Owned + Copy>(
 
   editor.cancel()
   untouched
-}
-
-// Returns whether the press began a drag.
-pub fn drag_then_cancel<T: Owned + Copy>(
-  edit editor: Editor<T>,
-  surface: Surface,
-  start: Point,
-  modifiers: Modifiers,
-  path: [(Point, Modifiers)],
-) -> Bool {
-  require not editor.is_dragging()
-  claim identical(editor.ramp, old editor.ramp)
-  claim if result { identical(editor, old editor) }
-
-  editor.press(surface, start, modifiers)
-  if not editor.is_dragging() { return false }
-
-  spec pressed = editor
-  for (point, held) in path {
-    // No move touches the copy that the press took.
-    invariant editor.is_same_drag(pressed)
-
-    editor.drag(point, held)
-  }
-
-  editor.cancel()
-  true
 }
 
 pub type Call<T: Owned + Copy> =

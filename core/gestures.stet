@@ -122,12 +122,6 @@ pub fn Editor.drag(
   point: Point,
   modifiers: Modifiers = Modifiers {},
 ) -> ignorable Response {
-  claim if old @gesture is some(was) {
-    @would_cancel_to(was.before.ramp, was.before.selection)
-  } else {
-    identical(self, old self)
-  }
-
   claim @is_same_drag(old self)
   claim identical(@canceled(), (old self).canceled())
   claim if (old self).has_own_guide() { @has_own_guide() }
