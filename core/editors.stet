@@ -9,7 +9,7 @@ import ./grids { Divisions }
 import ./grips { Grip, Move, is_pulled_away }
 import ./guides { Guide, Point, Spot, can_follow, distance, follow_alike, has_followed }
 import ./handles {
-  Handle, Metrics, Part, Target, Layout, is_any_in_reach, is_nearest_in_reach, stands_for,
+  Handle, Layout, Metrics, Part, Target, is_any_in_reach, is_nearest_in_reach, stands_for,
 }
 import ./histories { Direction, History, Run, Step }
 import ./positions { Offset, Position }

@@ -29,6 +29,7 @@ pub fn Grip.new(origin: Position, pressed: Spot) -> Grip {
   Grip { origin, pressed, previous: origin, has_been_away: false }
 }
 
+// Only a stop can be torn off, and `is_torn_off` says whether the last move left it so.
 pub fn Grip.follow(edit self, layout: Layout, pointer: Spot, is_torn_off: Bool = false) -> Aim {
   claim result.is_away == is_pulled_away(@pressed, pointer, layout.metrics.tear_distance)
   claim @origin == old @origin and identical(@pressed, old @pressed)
@@ -43,7 +44,6 @@ pub fn Grip.follow(edit self, layout: Layout, pointer: Spot, is_torn_off: Bool =
 
   // What's held moves as far as the pointer has, so it doesn't jump if it was grabbed off center.
   var along = F64(@origin) + (pointer.along - @pressed.along)
-
   if layout.guide.shape is :conic {
     along = around_circle(along, @arrives_from(layout, Aim { along, is_away }, is_torn_off))
   }
@@ -111,6 +111,7 @@ pub type Lines = no_line | any_line | short_of(Position)
 // 3. If the pointer has been away and is back at its press, it's restored, even between lines.
 // 4. With a grid, it takes the nearest of the lines that it may.
 pub fn Grip.landing(self, move: Move, aim: Aim, magnets: [Position], lines: Lines) -> Position {
+  claim if move.is_alt_down { result == nearest_position(aim.along) }
   claim if aim.along == F64(@origin)
       and (move.grid is none
         or lines is :no_line
