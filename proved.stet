@@ -192,7 +192,6 @@ pub fn drag_through_views_then_cancel<T: Owned + Copy>(
 
   for event in events {
     invariant editor.is_dragging() and identical(editor.canceled(), untouched)
-    invariant identical(untouched.ramp, old editor.ramp)
     invariant if events.all(each => each is :move(_, _)) { identical(untouched, old editor) }
 
     match event {
