@@ -26,6 +26,7 @@ These are the ones that neither SPEC.md nor README.md gives.
 - A stop that's added right on a hard edge goes last in the stack. One that lands on another stacks on the side where it was before the key or the drag, even if the drag went past and came back.
 - Adding a stop resets the midpoints on either side, so the picture stays the same, up to rounding, if the blend is linear. The old midpoint doesn't come back when that stop is removed, unless it's torn off in the drag that added it.
 - A midpoint belongs to the stop on its left, and travels with it. The editor keeps it between 5% and 95%, unless it was already outside. It has no handle if its stops are less than two grab radii apart.
+- A group can be squeezed into a stack, but not turned inside out.
 - A group is torn off whole or not at all. Stops that can't be torn off keep sliding along the bar.
 
 ### Handles and presses
